@@ -1,0 +1,96 @@
+// The customer's linked tables, as one database holds them.
+import sorted
+import xxh
+
+// Names a row. `table` is the table's position among the customer's tables.
+pub data Key { table: Size, id: Int }
+
+pub Key is Ordered
+
+// `links` are the rows that this one belongs to, which SQL calls its foreign keys.
+pub data Row { links: List<Key> = [], value: Text }
+
+// What one key holds from now on. A delete has no row.
+pub data Change { key: Key, row: Row? }
+
+// The sum of every row's hash. It doesn't depend on the order of the writes, and a write updates it
+// without reading other rows, so two databases can compare all their rows in an instant.
+pub type Checksum = i128
+
+pub type Tables {
+  rows: sorted.SortedMap<Key, Row> = sorted.SortedMap.new(),
+  children: Map<Key, Set<Key>> = Map(),  // For each key, the rows that link to it.
+  pub readonly checksum: Checksum = 0,
+}
+  claim @rows.is_valid()
+  claim @checksum == @rows.entries().sum(entry => hash(entry.key, entry.value))
+
+pub fn Tables.new() -> Tables { Tables {} }
+
+pub fn Tables.of(changes: [Change]) -> Tables {
+  var tables = Tables.new()
+  for change in changes { tables.write(change) }
+  tables
+}
+
+pub fn Tables.size(self) -> Size { @rows.size }
+
+pub fn Tables.has(self, key: Key) -> Bool { @rows.has(key) }
+
+pub fn Tables.get(self, key: Key) -> Row? { @rows.get(key) }
+
+pub fn Tables.children_of(self, key: Key) -> List<Key> {
+  if @children.get(key) is some(keys) { keys.keys() } else { [] }
+}
+
+// Links aren't checked here, since a copy gets rows in any order and may see a child first.
+pub fn Tables.write(edit self, change: Change) {
+  claim @get(change.key) == change.row
+  claim every other: Key { other == change.key or @get(other) == (old self).get(other) }
+
+  key = change.key
+  if @rows.remove(key) is some(replaced) {
+    @checksum -= hash(key, replaced)
+    for parent in replaced.links { unlink(edit @children, parent, key) }
+  }
+
+  if change.row is some(row) {
+    _ = @rows.put(key, row)
+    @checksum += hash(key, row)
+    for parent in row.links { @children.get_or_insert(parent, Set()).add(key) }
+  }
+}
+
+fn unlink(edit children: Map<Key, Set<Key>>, parent: Key, child: Key) {
+  edit siblings = children.get(parent) else return  // The row linked to this parent twice.
+  siblings.swap_remove(child)
+  if siblings.is_empty() { children.swap_remove(parent) }
+}
+
+fn hash(key: Key, row: Row) -> u64 {
+  var hasher = xxh.Xxh64.new()
+  add_key(edit hasher, key)
+  hasher.add(u64(row.links.size).le_bytes())
+  for link in row.links { add_key(edit hasher, link) }
+  hasher.add(row.value)
+  hasher.digest()
+}
+
+fn add_key(edit hasher: xxh.Xxh64, key: Key) {
+  hasher.add(u64(key.table).le_bytes())
+  hasher.add(u64.wrap(key.id).le_bytes())
+}
+
+// Returns the keys at which the two differ, by reading every row of both.
+pub fn Tables.differences(self, other: Tables) -> List<Key> {
+  var keys = List<Key>()
+  for (key, row) in @rows.pairs() {
+    if other.rows.get(key) != row { keys.push(key) }
+  }
+
+  for (key, _) in other.rows.pairs() {
+    if not @has(key) { keys.push(key) }
+  }
+
+  keys
+}
