@@ -1,3 +1,4 @@
+import ./edits { Edit }
 import ./tables { Change, Key, Row }
 
 // With so few ids and values, generated steps often meet at the same row.
@@ -12,4 +13,16 @@ pub fn delete(id: Int) -> Change { Change { key: key(id), row: none } }
 
 pub fn put_or_delete(id: Int, word: Word?) -> Change {
   if word is some(value) { put(id, value.name) } else { delete(id) }
+}
+
+pub type SmallEdit = insert(SmallId, List<SmallId>, Word) | update(SmallId, Word) | delete(SmallId)
+
+pub fn SmallEdit.full(self) -> Edit {
+  match self {
+    :insert(id, parents, word) => {
+      :insert(key(id), Row { links: parents.first_items(2).map(at => key(at)), value: word.name })
+    }
+    :update(id, word) => :update(key(id), word.name)
+    :delete(id) => :delete(key(id))
+  }
 }
