@@ -39,6 +39,11 @@ pub fn Tables.has(self, key: Key) -> Bool { @rows.has(key) }
 
 pub fn Tables.get(self, key: Key) -> Row? { @rows.get(key) }
 
+// Returns the rows in key order, starting past `after`, or at the first if that's none.
+pub fn Tables.rows_after(self, after: Key?) -> sorted.Iter<Key, Row> {
+  if after is some(key) { @rows.iter().greater_than(key) } else { @rows.iter() }
+}
+
 pub fn Tables.children_of(self, key: Key) -> List<Key> {
   if @children.get(key) is some(keys) { keys.keys() } else { [] }
 }

@@ -1,0 +1,120 @@
+// Reads rows a chunk at a time, and weaves each chunk in among the changes that race with it.
+//
+// A chunk says what a range of keys held at one position of the change log. By the time it arrives,
+// later changes may have been replayed. Those keys are newer than the chunk, so it skips them.
+import ./tables { Change, Key, Row, Tables }
+
+// A place in the change log: the number of changes that come before it.
+pub type Position = Size
+
+pub type BatchSize = Int where it >= 1
+
+pub data Chunk {
+  position: Position,
+  after: Key?,          // The range starts past this key. It's none in the first chunk.
+  through: Key?,        // The range ends with this key. It's none in the last chunk.
+  rows: Map<Key, Row>,  // A key in the range that isn't here had no row.
+}
+
+// A row that a chunk corrected.
+pub data Difference { key: Key, expected: Row?, found: Row? }
+
+pub fn Chunk.read(rows: Tables, position: Position, after: Key?, size: BatchSize) -> Chunk {
+  var chunk = Chunk { position, after, through: none, rows: Map() }
+  for entry in rows.rows_after(after) {
+    chunk.rows[entry.key] = entry.value
+    if chunk.rows.size == size { return Chunk { ..chunk, through: entry.key } }
+  }
+
+  chunk
+}
+
+// Returns the keys in the range that have a row in the chunk, in `rows` or in both.
+fn Chunk.keys_with(self, rows: Tables) -> List<Key> {
+  claim every key, _ in @rows { result.has(key) }
+
+  var keys = @rows.keys()
+  for entry in rows.rows_after(@after) {
+    if @through is some(last) and entry.key > last { break }
+    if not @rows.has(entry.key) { keys.push(entry.key) }
+  }
+
+  keys
+}
+
+// Replays the log, and remembers enough of it to tell which keys are newer than a chunk.
+pub type Weaver {
+  pub readonly position: Position,
+  pub readonly remembers_from: Position,
+  changed_at: Map<Key, Position> = Map(),  // Where each key was last changed. Deletes count too.
+
+  // Every key that was ever replayed, and where. This is never forgotten, even in a crash.
+  pub readonly history: ProofOnly<List<(Key, Position)>> = proof_only([]),
+}
+  claim every replayed in @history { replayed.1 < @position }
+  claim every key, at in @changed_at { @history.has((key, at)) }
+  claim every replayed in @history {
+    replayed.1 < @remembers_from or (@changed_at.get(replayed.0) is some(at) and at >= replayed.1)
+  }
+
+pub fn Weaver.new(position: Position) -> Weaver { Weaver { position, remembers_from: position } }
+
+pub fn Weaver.replay(edit self, edit rows: Tables, change: Change) {
+  claim rows.get(change.key) == change.row
+  claim @position == old @position + 1
+  claim @history == old @history + [(change.key, old @position)]
+
+  rows.write(change)
+  @changed_at[change.key] = @position
+  @history = proof_only(@history + [(change.key, @position)])
+  @position += 1
+}
+
+// Frees what's remembered. Chunks that were read before this point can no longer be woven in.
+pub fn Weaver.forget(edit self) {
+  claim @position == old @position and @history == old @history
+
+  @changed_at.clear()
+  @remembers_from = @position
+}
+
+// A chunk from ahead of the replay has to wait, or the replay would take its rows back in time.
+pub fn Weaver.can_weave(self, chunk: Chunk) -> Bool {
+  @remembers_from <= chunk.position <= @position
+}
+
+fn Weaver.is_newer(self, key: Key, chunk: Chunk) -> Bool {
+  @changed_at.get(key) is some(at) and at >= chunk.position
+}
+
+// Makes the chunk's range hold what the chunk says, apart from the keys that are newer.
+pub fn Weaver.weave(self, edit rows: Tables, chunk: Chunk) -> List<Difference> {
+  proved require @can_weave(chunk)
+
+  // A key that was written or deleted after the chunk was read is left as it is.
+  claim every replayed in @history {
+    replayed.1 < chunk.position or rows.get(replayed.0) == (old rows).get(replayed.0)
+  }
+
+  // Each of the chunk's other rows is copied.
+  claim every key, row in chunk.rows {
+    rows.get(key) == row
+      or any replayed in @history { replayed.0 == key and replayed.1 >= chunk.position }
+  }
+
+  var differences = List<Difference>()
+  keys = chunk.keys_with(rows)
+  for index, key in keys {
+    invariant every done in keys[..index] {
+      @is_newer(done, chunk) or rows.get(done) == chunk.rows.get(done)
+    }
+
+    if @is_newer(key, chunk) { continue }
+    if rows.get(key) != chunk.rows.get(key) {
+      differences.push(Difference { key, expected: chunk.rows.get(key), found: rows.get(key) })
+      rows.write(Change { key, row: chunk.rows.get(key) })
+    }
+  }
+
+  differences
+}
