@@ -1,0 +1,44 @@
+// The changes that the serving database has made, and that the other one may still lack.
+import ./chunks { BatchSize, Position }
+import ./tables { Change, Checksum }
+
+pub data Batch {
+  start: Position,
+  changes: List<Change>,
+  log_end: Position,   // The log may go on past this batch.
+  checksum: Checksum,  // The sender's rows at `log_end`.
+}
+
+pub type ChangeLog {
+  pub readonly confirmed: Position,  // The follower has saved every change before this.
+  pending: Deque<Change> = Deque(),
+}
+
+pub fn ChangeLog.new(start: Position) -> ChangeLog { ChangeLog { confirmed: start } }
+
+// Confirmations arrive late, so this may be more than the follower really lacks, but never less.
+pub fn ChangeLog.backlog(self) -> Size { @pending.size }
+
+pub fn ChangeLog.end(self) -> Position { @confirmed + @pending.size }
+
+pub fn ChangeLog.append(edit self, take change: Change) {
+  claim @confirmed == old @confirmed and @backlog() == (old self).backlog() + 1
+
+  @pending.push_back(change)
+}
+
+// Drops the changes that the follower has saved. An overtaken confirmation does nothing.
+pub fn ChangeLog.confirm(edit self, position: Position) {
+  require position <= @end()
+  claim @confirmed == max(old @confirmed, position) and @end() == (old self).end()
+
+  while @confirmed < position {
+    @pending.pop_front()
+    @confirmed += 1
+  }
+}
+
+pub fn ChangeLog.next_batch(self, size: BatchSize, checksum: Checksum) -> Batch {
+  changes = List.filled_by(min(size, @pending.size), index => @pending[index])
+  Batch { start: @confirmed, changes, log_end: @end(), checksum }
+}
