@@ -1,0 +1,41 @@
+// The four nodes, and what they say to each other. Any message may be lost, repeated or overtaken,
+// so a node says what it needs again at each tick, until it no longer needs it.
+import ./change_log { Batch }
+import ./chunks { Chunk }
+import ./edits { Edit }
+import ./events { Event }
+import ./follower { ChunkRequest, Progress }
+
+pub table Node | title: Str {
+  old_home     | "the old home"
+  new_home     | "the new home"
+  coordinator  | "the coordinator"
+  application  | "the application"
+}
+
+pub type Home = Node where it is :old_home | :new_home
+
+pub fn other_home(home: Home) -> Home {
+  if home is :old_home { :new_home } else { :old_home }
+}
+
+// The homes take turns to serve, and a term is the number of a turn.
+pub type Term = Size
+
+pub fn home_for(term: Term) -> Home {
+  if term % 2 == 0 { :old_home } else { :new_home }
+}
+
+pub type Message =
+  | edits(start: Size, List<Edit>)  // A part of the application's stream of edits.
+  | edits_done(Size)                // How much of that stream is saved.
+  | serving                         // The sender serves in this term.
+  | progress(Progress)
+  | batch(Batch)
+  | chunk_request(ChunkRequest)
+  | chunk(Chunk)
+
+pub data Envelope { from: Node, to: Node, term: Term, message: Message }
+
+// All that comes of one step of a node. The step's changes are saved before anything is sent.
+pub data Output { sent: List<Envelope> = [], events: List<Event> = [] }
