@@ -1,11 +1,15 @@
 // A database node. Both homes follow these same rules, and only start in different roles.
 import ./chunks { BatchSize, Chunk }
 import ./follower { Follower }
-import ./leader { Leader, Tally }
+import ./leader { Leader, PauseLimits, Tally }
 import ./messages { Envelope, Home, Message, Node, Output, Term, other_home }
 import ./tables { Change, Tables }
 
-pub data Settings { chunk_size: BatchSize = 100, replay_size: BatchSize = 50 }
+pub data Settings {
+  chunk_size: BatchSize = 100,
+  replay_size: BatchSize = 50,
+  limits: PauseLimits = PauseLimits {},
+}
 
 pub type Role = leading(Leader) | following(Follower)
 
@@ -26,8 +30,9 @@ pub fn Database.new_home(settings: Settings) -> Database {
   Database { home: :new_home, settings, rows: Tables.new(), role }
 }
 
-pub fn Database.tick(edit self) -> Output {
+pub fn Database.tick(edit self, now: Duration) -> Output {
   var output = Output {}
+  if edit @role is :leading(leader) { leader.tick(now, edit output.events) }
   match @role {
     :leading(_) => @announce(edit output)
     :following(follower) => {
@@ -41,11 +46,11 @@ pub fn Database.tick(edit self) -> Output {
   output
 }
 
-pub fn Database.receive(edit self, envelope: Envelope) -> Output {
+pub fn Database.receive(edit self, envelope: Envelope, now: Duration) -> Output {
   var output = Output {}
   if envelope.term == @term {
     match @role {
-      :leading(_) => @lead(envelope.message, edit output)
+      :leading(_) => @lead(envelope.message, now, edit output)
       :following(_) => @follow(envelope.message, edit output)
     }
   }
@@ -53,7 +58,7 @@ pub fn Database.receive(edit self, envelope: Envelope) -> Output {
   output
 }
 
-fn Database.lead(edit self, message: Message, edit output: Output) {
+fn Database.lead(edit self, message: Message, now: Duration, edit output: Output) {
   :leading(leader) = edit @role else return
   match message {
     :edits(start, requests) => {
@@ -65,7 +70,7 @@ fn Database.lead(edit self, message: Message, edit output: Output) {
       @tell_peer(edit output, :chunk(chunk))
     }
     :progress(progress) => {
-      leader.confirm(progress.position)
+      _ = leader.hear_progress(progress, @rows.checksum, @settings.limits, now, edit output.events)
       batch = leader.log.next_batch(@settings.replay_size, @rows.checksum)
       @tell_peer(edit output, :batch(batch))
     }
@@ -82,9 +87,15 @@ fn Database.follow(edit self, message: Message, edit output: Output) {
   }
 }
 
-// Loses what the node only held in memory.
-pub fn Database.crash(edit self) {
-  if edit @role is :following(follower) { follower.crash() }
+// Starts again after a crash, without what the node only held in memory.
+pub fn Database.restart(edit self) -> Output {
+  var output = Output {}
+  match edit @role {
+    :leading(leader) => leader.restart(edit output.events)
+    :following(follower) => follower.restart()
+  }
+
+  output
 }
 
 // A fault: something writes to the follower's copy behind the log's back. Returns whether it did.

@@ -9,6 +9,7 @@ type Rig {
   new_home: Database,
   in_flight: List<Envelope> = [],
   events: List<Event> = [],
+  now: Duration = 0s,
 }
 
 fn Rig.new(settings: Settings = Settings { chunk_size: 2, replay_size: 2 }) -> Rig {
@@ -23,13 +24,14 @@ fn Rig.collect(edit self, output: Output) {
 
 fn Rig.deliver(edit self, envelope: Envelope) {
   edit database = if envelope.to is :old_home { @old_home } else { @new_home }
-  output = database.receive(envelope)
+  output = database.receive(envelope, @now)
   @collect(output)
 }
 
 fn Rig.tick(edit self) {
-  @collect(@old_home.tick())
-  @collect(@new_home.tick())
+  @now += 10ms
+  @collect(@old_home.tick(@now))
+  @collect(@new_home.tick(@now))
 }
 
 fn Rig.run(edit self, ticks: Int) {

@@ -98,7 +98,7 @@ fn Follower.compare_again(edit self, edit events: List<Event>) {
   @cursor = none
 }
 
-pub fn Follower.crash(edit self) {
+pub fn Follower.restart(edit self) {
   @weaver.forget()
   @waiting = none
 }

@@ -66,7 +66,7 @@ test "a chunk from before a crash can't revive a row whose delete was forgotten"
   stale = rig.read_chunk()
   rig.write(delete(1))
   rig.deliver_batch(rig.read_batch())
-  rig.follower.crash()
+  rig.follower.restart()
   rig.deliver_chunk(stale)
   expect rig.rows.size() == 0 and rig.follower.chunk_request() == ChunkRequest { after: none }
 }
@@ -106,7 +106,7 @@ test "in any order of messages, each row held is right and the comparison finds 
       :read_chunk => chunks.insert(0, rig.read_chunk())
       :deliver_batch(age) => if batches.get(age) is some(batch) { rig.deliver_batch(batch) }
       :deliver_chunk(age) => if chunks.get(age) is some(chunk) { rig.deliver_chunk(chunk) }
-      :crash => rig.follower.crash()
+      :crash => rig.follower.restart()
     }
 
     truth = versions[rig.follower.position()]

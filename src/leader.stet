@@ -1,19 +1,40 @@
-// The rules for the database that's serving.
+// The rules for the database that's serving: it applies edits, and decides when to pause them.
 import ./change_log { ChangeLog }
 import ./chunks { Position }
 import ./edits { Edit }
-import ./tables { Tables }
+import ./events { Event, ResumeReason }
+import ./follower { Progress }
+import ./tables { Checksum, Tables }
+
+// After a pause is called off, the application gets this long to catch up before the next one.
+const rest_between_pauses = 200ms
+
+pub data PauseLimits { max_backlog: Size = 20, max_pause: Duration = 100ms }
 
 // How far the application's stream of edits has got. An edit that's refused is done too.
 pub data Tally { done: Size = 0, refused: Size = 0 }
 
-pub type Leader { pub readonly log: ChangeLog, pub readonly tally: Tally }
+// A crash loses this. That's safe, since the other home can't serve until there's been a handover.
+pub type Phase = staying | leaving(pause_from: Duration) | paused(deadline: Duration)
+
+pub type Leader {
+  pub readonly log: ChangeLog,
+  pub readonly tally: Tally,
+  pub readonly phase: Phase = :staying,
+}
 
 pub fn Leader.new(position: Position, tally: Tally) -> Leader {
   Leader { log: ChangeLog.new(position), tally }
 }
 
+pub fn Leader.is_paused(self) -> Bool { @phase is :paused(_) }
+
 pub fn Leader.apply_edits(edit self, edit rows: Tables, start: Size, requests: [Edit]) {
+  claim @phase == old @phase
+  claim if @is_paused() { identical(self, old self) and identical(rows, old rows) }
+
+  if @is_paused() { return }
+
   // This skips the edits that are repeats, and any that would leave a gap.
   for index, request in requests {
     if start + index != @tally.done { continue }
@@ -27,4 +48,45 @@ pub fn Leader.apply_edits(edit self, edit rows: Tables, start: Size, requests: [
   }
 }
 
-pub fn Leader.confirm(edit self, position: Position) { @log.confirm(position) }
+pub fn Leader.start_leaving(edit self, now: Duration) {
+  if @phase is :staying { @phase = :leaving(now) }
+}
+
+// Pauses writes or resumes them, as the follower's report calls for. Returns true if the customer
+// can be handed over now.
+pub fn Leader.hear_progress(
+  edit self,
+  progress: Progress,
+  checksum: Checksum,
+  limits: PauseLimits,
+  now: Duration,
+  edit events: List<Event>,
+) -> Bool {
+  @log.confirm(progress.position)
+  is_caught_up = progress.position == @log.end()
+  is_trusted = progress.stage is :in_step and (not is_caught_up or progress.checksum == checksum)
+
+  if @phase is :leaving(pause_from) and now >= pause_from {
+    if is_trusted and @log.backlog() <= limits.max_backlog {
+      @phase = :paused(now + limits.max_pause)
+      events.push(:paused(@log.backlog()))
+    }
+  }
+
+  if @is_paused() and not is_trusted { @resume(:rows_differ, now, edit events) }
+  @is_paused() and is_caught_up
+}
+
+pub fn Leader.tick(edit self, now: Duration, edit events: List<Event>) {
+  if @phase is :paused(deadline) and now >= deadline { @resume(:timed_out, now, edit events) }
+}
+
+fn Leader.resume(edit self, reason: ResumeReason, now: Duration, edit events: List<Event>) {
+  @phase = :leaving(now + rest_between_pauses)
+  events.push(:resumed(reason))
+}
+
+pub fn Leader.restart(edit self, edit events: List<Event>) {
+  if @is_paused() { events.push(:resumed(:crashed)) }
+  @phase = :staying
+}
