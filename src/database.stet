@@ -1,8 +1,9 @@
 // A database node. Both homes follow these same rules, and only start in different roles.
 import ./chunks { BatchSize, Chunk }
+import ./events { Event }
 import ./follower { Follower }
 import ./leader { Leader, PauseLimits, Tally }
-import ./messages { Envelope, Home, Message, Node, Output, Term, other_home }
+import ./messages { Envelope, Handover, Home, Message, Node, Output, Term, other_home }
 import ./tables { Change, Tables }
 
 pub data Settings {
@@ -11,7 +12,7 @@ pub data Settings {
   limits: PauseLimits = PauseLimits {},
 }
 
-pub type Role = leading(Leader) | following(Follower)
+pub type Role = leading(Leader) | handing_over(Handover) | following(Follower)
 
 pub type Database {
   pub readonly home: Home,
@@ -30,11 +31,16 @@ pub fn Database.new_home(settings: Settings) -> Database {
   Database { home: :new_home, settings, rows: Tables.new(), role }
 }
 
+pub fn Database.accepts_writes(self) -> Bool {
+  @role is :leading(leader) and not leader.is_paused()
+}
+
 pub fn Database.tick(edit self, now: Duration) -> Output {
   var output = Output {}
   if edit @role is :leading(leader) { leader.tick(now, edit output.events) }
   match @role {
     :leading(_) => @announce(edit output)
+    :handing_over(handover) => @tell_peer(edit output, :handover(handover))
     :following(follower) => {
       @tell_peer(edit output, :progress(follower.progress(@rows)))
       if follower.chunk_request() is some(request) {
@@ -48,10 +54,16 @@ pub fn Database.tick(edit self, now: Duration) -> Output {
 
 pub fn Database.receive(edit self, envelope: Envelope, now: Duration) -> Output {
   var output = Output {}
-  if envelope.term == @term {
-    match @role {
-      :leading(_) => @lead(envelope.message, now, edit output)
-      :following(_) => @follow(envelope.message, edit output)
+  match envelope.message {
+    :handover(handover) => @answer_handover(envelope.term, handover, edit output)
+    :accepted => @step_down(envelope.term)
+    :declined => @take_back(envelope.term, edit output)
+    else => if envelope.term == @term {
+      match @role {
+        :leading(_) => @lead(envelope.message, now, edit output)
+        :following(_) => @follow(envelope.message, edit output)
+        :handing_over(_) => {}
+      }
     }
   }
 
@@ -65,14 +77,20 @@ fn Database.lead(edit self, message: Message, now: Duration, edit output: Output
       leader.apply_edits(edit @rows, start, requests)
       @tell(edit output, :application, :edits_done(leader.tally.done))
     }
+    :leave => leader.start_leaving(now)
     :chunk_request(request) => {
       chunk = Chunk.read(@rows, leader.log.end(), request.after, @settings.chunk_size)
       @tell_peer(edit output, :chunk(chunk))
     }
     :progress(progress) => {
-      _ = leader.hear_progress(progress, @rows.checksum, @settings.limits, now, edit output.events)
-      batch = leader.log.next_batch(@settings.replay_size, @rows.checksum)
-      @tell_peer(edit output, :batch(batch))
+      checksum = @rows.checksum
+      if leader.hear_progress(progress, checksum, @settings.limits, now, edit output.events) {
+        handover = Handover { position: leader.log.end(), checksum, tally: leader.tally }
+        @hand_over(handover, edit output)
+      } else {
+        batch = leader.log.next_batch(@settings.replay_size, checksum)
+        @tell_peer(edit output, :batch(batch))
+      }
     }
     else => {}
   }
@@ -87,11 +105,66 @@ fn Database.follow(edit self, message: Message, edit output: Output) {
   }
 }
 
+// There's no timing out from here. The other home may be serving, even if nothing is heard from it.
+fn Database.hand_over(edit self, handover: Handover, edit output: Output) {
+  @term += 1
+  @role = :handing_over(handover)
+  output.events.push(:handed_over)
+  @tell_peer(edit output, :handover(handover))
+}
+
+// The rows are checked again here, since they may have changed since the report that matched.
+fn Database.answer_handover(edit self, offered: Term, handover: Handover, edit output: Output) {
+  if @role is :following(follower) and offered == @term + 1 {
+    if follower.position() == handover.position and @rows.checksum == handover.checksum {
+      @start_serving(offered, handover, :took_over, edit output)
+    } else {
+      @term = offered + 1
+      @role = :following(Follower.new(follower.position(), :comparing))
+    }
+  }
+
+  // An offer that's repeated gets the same answer again.
+  match @role {
+    :leading(_) if @term == offered => @tell_peer(edit output, :accepted)
+    :following(_) if @term == offered + 1 => @tell_peer(edit output, :declined)
+    else => {}
+  }
+}
+
+// Changes now flow this way. The rows are compared again too, so that a retreat is as careful as
+// the move was.
+fn Database.step_down(edit self, accepted: Term) {
+  if @role is :handing_over(handover) and accepted == @term {
+    @role = :following(Follower.new(handover.position, :comparing))
+  }
+}
+
+fn Database.take_back(edit self, returned: Term, edit output: Output) {
+  if @role is :handing_over(handover) and returned == @term + 1 {
+    @start_serving(returned, handover, :resumed(:declined), edit output)
+  }
+}
+
+fn Database.start_serving(
+  edit self,
+  term: Term,
+  handover: Handover,
+  event: Event,
+  edit output: Output,
+) {
+  @term = term
+  @role = :leading(Leader.new(handover.position, handover.tally))
+  output.events.push(event)
+  @announce(edit output)
+}
+
 // Starts again after a crash, without what the node only held in memory.
 pub fn Database.restart(edit self) -> Output {
   var output = Output {}
   match edit @role {
     :leading(leader) => leader.restart(edit output.events)
+    :handing_over(_) => {}
     :following(follower) => follower.restart()
   }
 

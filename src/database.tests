@@ -1,5 +1,4 @@
 import ./edits { Edit }
-import ./events { Event }
 import ./helpers { key, put }
 import ./messages { home_for }
 
@@ -75,4 +74,81 @@ test "the follower doesn't accept edits" {
   message = Message.edits(0, [update(1, "x")])
   rig.deliver(Envelope { from: :application, to: :new_home, term: each(0, 1), message })
   expect rig.is_identical()
+}
+
+fn Rig.order_to_leave(edit self, term: Term) {
+  @deliver(Envelope { from: :coordinator, to: home_for(term), term, message: :leave })
+}
+
+// Returns a rig whose old home has just sent its handover.
+fn at_handover() -> Rig {
+  var rig = Rig.new()
+  rig.run(9)
+  rig.order_to_leave(0)
+  rig.events.clear()
+  rig.tick()
+  rig.deliver(rig.in_flight.remove(0))
+  expect rig.events == [:paused(0), :handed_over]
+  rig
+}
+
+test "after a switch, edits flow back to the old home, which can take over again" {
+  var rig = Rig.new()
+  rig.send_edits(0, 0, [update(1, "x")])
+  rig.order_to_leave(0)
+  rig.run(9)
+  expect rig.new_home.accepts_writes() and not rig.old_home.accepts_writes()
+
+  // The first of these is a repeat, from an application that missed its answer.
+  rig.send_edits(1, 0, [update(1, "repeat"), :delete(key(2))])
+  rig.order_to_leave(1)
+  rig.run(9)
+  expect rig.old_home.accepts_writes() and not rig.new_home.accepts_writes()
+  expect rig.old_home.rows.differences(Tables.of([put(1, "x"), put(3, "c")])).is_empty()
+}
+
+test "a home that has handed over stays shut, even after a crash and a long silence" {
+  var rig = at_handover()
+  rig.in_flight.clear()
+  _ = rig.old_home.restart()
+  _ = rig.old_home.tick(1h)
+  rig.send_edits(0, 0, [update(1, "x")])
+  expect not rig.old_home.accepts_writes() and rig.is_identical()
+
+  rig.run(1)
+  expect rig.new_home.accepts_writes()
+}
+
+test "a lost acceptance is sent again" {
+  var rig = at_handover()
+  rig.deliver(rig.in_flight.remove(0))
+  rig.in_flight.clear()
+  rig.run(1)
+  expect rig.old_home.role is :following(_)
+}
+
+test "a row that's damaged during the handover sends the customer back, until it's repaired" {
+  var rig = at_handover()
+  expect rig.new_home.stray_write(put(2, "damaged"))
+  rig.deliver(rig.in_flight.remove(0))
+  if each(false, true) { rig.in_flight.clear() }
+  rig.run(9)
+  expect rig.events.has(:resumed(:declined)) and not rig.events.has(:took_over)
+  expect rig.old_home.accepts_writes() and rig.old_home.term == 2
+
+  rig.order_to_leave(2)
+  rig.run(9)
+  expect rig.new_home.accepts_writes() and rig.is_identical()
+}
+
+test "an old handover or order that turns up after a retreat does nothing" {
+  var rig = at_handover()
+  stale = copy rig.in_flight[0]
+  rig.run(9)
+  rig.order_to_leave(1)
+  rig.run(9)
+  rig.deliver(stale)
+  rig.order_to_leave(0)
+  rig.run(9)
+  expect rig.old_home.accepts_writes() and rig.old_home.term == 2 and rig.new_home.term == 2
 }

@@ -5,6 +5,7 @@ import ./chunks { Difference }
 pub table ResumeReason | message: Str {
   timed_out            | "the other home didn't catch up in time"
   rows_differ          | "the rows differed"
+  declined             | "the other home found that its rows differed"
   crashed              | "the paused home crashed"
 }
 
@@ -15,3 +16,5 @@ pub type Event =
   | checksums_differ
   | paused(backlog: Size)
   | resumed(ResumeReason)
+  | handed_over
+  | took_over

@@ -1,10 +1,12 @@
 // The four nodes, and what they say to each other. Any message may be lost, repeated or overtaken,
 // so a node says what it needs again at each tick, until it no longer needs it.
 import ./change_log { Batch }
-import ./chunks { Chunk }
+import ./chunks { Chunk, Position }
 import ./edits { Edit }
 import ./events { Event }
 import ./follower { ChunkRequest, Progress }
+import ./leader { Tally }
+import ./tables { Checksum }
 
 pub table Node | title: Str {
   old_home     | "the old home"
@@ -26,14 +28,21 @@ pub fn home_for(term: Term) -> Home {
   if term % 2 == 0 { :old_home } else { :new_home }
 }
 
+// Offers the next term to the follower, and says what its rows must be for it to accept.
+pub data Handover { position: Position, checksum: Checksum, tally: Tally }
+
 pub type Message =
   | edits(start: Size, List<Edit>)  // A part of the application's stream of edits.
   | edits_done(Size)                // How much of that stream is saved.
   | serving                         // The sender serves in this term.
+  | leave                           // The home that serves in this term should hand over.
   | progress(Progress)
   | batch(Batch)
   | chunk_request(ChunkRequest)
   | chunk(Chunk)
+  | handover(Handover)
+  | accepted  // The sender has taken the term that it was offered.
+  | declined  // The sender has passed up that term, and gives the next one back.
 
 pub data Envelope { from: Node, to: Node, term: Term, message: Message }
 
