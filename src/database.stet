@@ -3,7 +3,7 @@ import ./chunks { BatchSize, Chunk }
 import ./events { Event }
 import ./follower { Follower }
 import ./leader { Leader, PauseLimits, Tally }
-import ./messages { Envelope, Handover, Home, Message, Node, Output, Term, other_home }
+import ./messages { Envelope, Handover, Home, Message, Node, Output, Term, home_for, other_home }
 import ./tables { Change, Tables }
 
 pub data Settings {
@@ -21,6 +21,8 @@ pub type Database {
   pub readonly term: Term = 0,
   pub readonly role: Role,
 }
+  claim (@role is :leading(_)) == (home_for(@term) == @home)
+  claim if @role is :handing_over(handover) { @rows.checksum == handover.checksum }
 
 pub fn Database.old_home(take rows: Tables, settings: Settings) -> Database {
   Database { home: :old_home, settings, rows, role: :leading(Leader.new(0, Tally {})) }
@@ -53,6 +55,37 @@ pub fn Database.tick(edit self, now: Duration) -> Output {
 }
 
 pub fn Database.receive(edit self, envelope: Envelope, now: Duration) -> Output {
+  // Edits change nothing in a home that isn't accepting writes.
+  claim if envelope.message is :edits(_, _) and not (old self).accepts_writes() {
+    identical(@rows, old @rows)
+  }
+
+  // Writes only stop when the follower has compared its rows, and what it's known to lack fits the
+  // limit.
+  claim if (old self).accepts_writes() and not @accepts_writes() {
+    old @role is :leading(leader)
+      and envelope.message is :progress(progress)
+      and progress.stage is :in_step
+      and leader.log.end() - max(leader.log.confirmed, progress.position)
+        <= @settings.limits.max_backlog
+  }
+
+  // A home only gives up its term to a follower that reports every change, and the same checksum.
+  claim if old @role is :leading(leader) and @role is not :leading(_) {
+    envelope.message is :progress(progress)
+      and progress.stage is :in_step
+      and progress.position == leader.log.end()
+      and progress.checksum == @rows.checksum
+  }
+
+  // A follower only starts to serve if it has every change, and the same checksum.
+  claim if old @role is :following(follower) and @role is :leading(_) {
+    envelope.message is :handover(handover)
+      and envelope.term == old @term + 1
+      and handover.position == follower.position()
+      and handover.checksum == @rows.checksum
+  }
+
   var output = Output {}
   match envelope.message {
     :handover(handover) => @answer_handover(envelope.term, handover, edit output)
@@ -107,6 +140,8 @@ fn Database.follow(edit self, message: Message, edit output: Output) {
 
 // There's no timing out from here. The other home may be serving, even if nothing is heard from it.
 fn Database.hand_over(edit self, handover: Handover, edit output: Output) {
+  proved require @role is :leading(_) and handover.checksum == @rows.checksum
+
   @term += 1
   @role = :handing_over(handover)
   output.events.push(:handed_over)
@@ -153,6 +188,8 @@ fn Database.start_serving(
   event: Event,
   edit output: Output,
 ) {
+  proved require home_for(term) == @home
+
   @term = term
   @role = :leading(Leader.new(handover.position, handover.tally))
   output.events.push(event)

@@ -62,6 +62,17 @@ pub fn Leader.hear_progress(
   now: Duration,
   edit events: List<Event>,
 ) -> Bool {
+  claim @log.confirmed == max(old @log.confirmed, progress.position)
+  claim @log.end() == (old @log).end() and @tally == old @tally
+  claim if result {
+    progress.position == @log.end() and progress.checksum == checksum
+  }
+
+  claim if result { progress.stage is :in_step and @is_paused() }
+  claim if @is_paused() and not (old self).is_paused() {
+    progress.stage is :in_step and @log.backlog() <= limits.max_backlog
+  }
+
   @log.confirm(progress.position)
   is_caught_up = progress.position == @log.end()
   is_trusted = progress.stage is :in_step and (not is_caught_up or progress.checksum == checksum)
