@@ -1,0 +1,90 @@
+import ./helpers { SmallEdit, SmallId, Word, put, put_or_delete }
+import ./leader { PauseLimits }
+import ./messages { home_for }
+import ./model { Model }
+
+type Step =
+  | exchange(Home)  // The home ticks, and every message that follows from that arrives.
+  | tick(Home)
+  | deliver(age: u8)  // Any earlier message arrives, perhaps not for the first time.
+  | write(SmallEdit)
+  | leave
+  | restart(Home)
+  | stray_write(Home, SmallId, Word?)
+
+type Rig { pair: Pair, model: Model, edits_done: Size = 0, now: Duration = 0s }
+
+fn Rig.new() -> Rig {
+  initial = [put(1, "a"), put(2, "b"), put(3, "c")]
+  settings = Settings { chunk_size: 2, replay_size: 1, limits: PauseLimits { max_backlog: 2 } }
+  var model = Model {}
+  for change in initial { model.apply(:insert(change.key, change.row else continue)) }
+  Rig { pair: Pair.new(Tables.of(initial), settings), model }
+}
+
+fn Rig.term(self) -> Term { max(@pair.old_home.term, @pair.new_home.term) }
+
+fn Rig.owner(self) -> read Database {
+  if home_for(@term()) is :old_home { @pair.old_home } else { @pair.new_home }
+}
+
+fn Rig.take_step(edit self, step: Step) {
+  @now += 10ms
+  term = @term()
+  match step {
+    :exchange(home) => {
+      var next = @pair.sent.size
+      @pair.tick(home, @now)
+      while next < @pair.sent.size {
+        @pair.deliver(next, @now)
+        next += 1
+      }
+    }
+    :tick(home) => @pair.tick(home, @now)
+    :deliver(age) => if age < @pair.sent.size { @pair.deliver(@pair.sent.size - 1 - age, @now) }
+    :write(small) => {
+      is_accepted = @owner().accepts_writes()
+      @pair.ask(home_for(term), term, :edits(@edits_done, [small.full()]), @now)
+      if is_accepted {
+        @model.apply(small.full())
+        @edits_done += 1
+      }
+    }
+    :leave => @pair.ask(home_for(term), term, :leave, @now)
+    :restart(home) => @pair.restart(home)
+    :stray_write(home, id, word) => @pair.stray_write(home, put_or_delete(id, word))
+  }
+
+  for database in [@pair.old_home, @pair.new_home] {
+    if database.role is :leading(_) { expect @model.matches(database.rows) }
+  }
+}
+
+fn Rig.exchange(edit self) {
+  @take_step(:exchange(:old_home))
+  @take_step(:exchange(:new_home))
+}
+
+test "whichever home serves has just the accepted edits, and can always move again" (
+  warm_up: SmallId,
+  rounds: List<List<Step>>,
+) {
+  var rig = Rig.new()
+  for _ in 0..warm_up { rig.exchange() }
+  for steps in rounds {
+    rig.take_step(:leave)
+    for step in steps { rig.take_step(step) }
+
+    // Once the network behaves, a home that's told to leave does so. It takes one exchange for each
+    // change in the backlog, and the rest is for comparing the rows and resting between pauses.
+    backlog = if rig.owner().role is :leading(leader) { leader.log.backlog() } else { 0 }
+    leaving = home_for(rig.term())
+    for _ in 0..backlog + 40 {
+      if rig.owner().home != leaving and rig.owner().accepts_writes() { break }
+      rig.take_step(:leave)
+      rig.exchange()
+    }
+
+    expect rig.owner().home != leaving and rig.owner().accepts_writes()
+  }
+}
