@@ -18,3 +18,4 @@ pub type Event =
   | resumed(ResumeReason)
   | handed_over
   | took_over
+  | retreat_ordered

@@ -1,0 +1,56 @@
+// The customer's application. It makes edits at a steady rate, and sends each one to the home that
+// it last heard from, until that's confirmed.
+import ./edits { Edit }
+import ./messages { Envelope, Output, Term, home_for }
+
+pub type EditsPerSecond = u32 where it >= 1
+
+const max_edits_per_message = 500
+
+pub type Application {
+  stream: List<Edit>,
+  rate: EditsPerSecond,
+  term: Term = 0,
+  pub readonly confirmed: Size = 0,
+  pub readonly longest_wait: Duration = 0s,  // From making an edit to hearing that it's saved.
+}
+
+pub fn Application.new(take stream: List<Edit>, rate: EditsPerSecond) -> Application {
+  Application { stream, rate }
+}
+
+pub fn Application.is_finished(self) -> Bool { @confirmed == @stream.size }
+
+fn Application.made_at(self, index: Size) -> Duration { 1s * index / @rate }
+
+pub fn Application.tick(self, now: Duration) -> Output {
+  var end = @confirmed
+  last = min(@stream.size, @confirmed + max_edits_per_message)
+  while end < last and @made_at(end) <= now { end += 1 }
+  if end == @confirmed { return Output {} }
+
+  envelope = Envelope {
+    from: :application,
+    to: home_for(@term),
+    term: @term,
+    message: :edits(@confirmed, @stream[@confirmed..end]),
+  }
+
+  Output { sent: [envelope] }
+}
+
+pub fn Application.receive(edit self, envelope: Envelope, now: Duration) -> Output {
+  match envelope.message {
+    :serving if envelope.term > @term => {
+      @term = envelope.term
+      return @tick(now)
+    }
+    :edits_done(count) if count > @confirmed => {
+      @longest_wait = max(@longest_wait, now - @made_at(@confirmed))
+      @confirmed = count
+    }
+    else => {}
+  }
+
+  Output {}
+}

@@ -1,0 +1,34 @@
+import ./helpers { key }
+import ./messages { Message }
+
+fn deletes(from: Int, to: Int) -> List<Edit> {
+  List.filled_by(to - from, index => Edit.delete(key(from + index)))
+}
+
+fn from_home(term: Term, message: Message) -> Envelope {
+  Envelope { from: home_for(term), to: :application, term, message }
+}
+
+fn messages(output: Output) -> List<Message> { output.sent.map(envelope => envelope.message) }
+
+test "edits are sent from when they're made until they're confirmed" {
+  var application = Application.new(deletes(0, 4), 100)
+  expect messages(application.tick(19ms)) == [:edits(0, deletes(0, 2))]
+  expect messages(application.tick(20ms)) == [:edits(0, deletes(0, 3))]
+
+  _ = application.receive(from_home(0, :edits_done(3)), 25ms)
+  _ = application.receive(from_home(0, :edits_done(2)), 26ms)
+  expect messages(application.tick(29ms)).is_empty()
+  expect messages(application.tick(1h)) == [:edits(3, deletes(3, 4))]
+  expect not application.is_finished() and application.longest_wait == 25ms
+
+  _ = application.receive(from_home(0, :edits_done(4)), 90ms)
+  expect application.is_finished() and application.longest_wait == 60ms
+}
+
+test "edits go to a new home at once, and an old announcement doesn't call them back" {
+  var application = Application.new(deletes(0, 4), 100)
+  expect application.receive(from_home(1, :serving), 0s).sent[0].to == :new_home
+  _ = application.receive(from_home(0, :serving), 0s)
+  expect application.tick(0s).sent[0].to == :new_home
+}
