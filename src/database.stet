@@ -1,5 +1,5 @@
 // A database node. Both homes follow these same rules, and only start in different roles.
-import ./chunks { BatchSize, Chunk }
+import ./chunks { BatchSize, Chunk, Position }
 import ./events { Event }
 import ./follower { Follower }
 import ./leader { Leader, PauseLimits, Tally }
@@ -35,6 +35,15 @@ pub fn Database.new_home(settings: Settings) -> Database {
 
 pub fn Database.accepts_writes(self) -> Bool {
   @role is :leading(leader) and not leader.is_paused()
+}
+
+// How many changes this home's rows have had.
+pub fn Database.position(self) -> Position {
+  match @role {
+    :leading(leader) => leader.log.end()
+    :handing_over(handover) => handover.position
+    :following(follower) => follower.position()
+  }
 }
 
 pub fn Database.tick(edit self, now: Duration) -> Output {

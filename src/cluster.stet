@@ -1,0 +1,50 @@
+// The four nodes together.
+import ./application { Application }
+import ./coordinator { Coordinator }
+import ./database { Database }
+import ./messages { Envelope, Home, Node, Output }
+
+pub data Cluster {
+  old_home: Database,
+  new_home: Database,
+  coordinator: Coordinator,
+  application: Application,
+}
+
+pub fn Cluster.database(self, home: Home) -> edit Database {
+  if home is :old_home { @old_home } else { @new_home }
+}
+
+pub fn Cluster.tick(edit self, node: Node, now: Duration) -> Output {
+  match node {
+    :old_home => @old_home.tick(now)
+    :new_home => @new_home.tick(now)
+    :coordinator => Output {}
+    :application => @application.tick(now)
+  }
+}
+
+pub fn Cluster.deliver(edit self, envelope: Envelope, now: Duration) -> Output {
+  match envelope.to {
+    :old_home => @old_home.receive(envelope, now)
+    :new_home => @new_home.receive(envelope, now)
+    :coordinator => @coordinator.receive(envelope, now)
+    :application => @application.receive(envelope, now)
+  }
+}
+
+// Returns the home that serves, once the plan and the edits are done and the other has caught up.
+pub fn Cluster.final_home(self) -> Home? {
+  if not @coordinator.is_finished() or not @application.is_finished() { return none }
+  if is_settled(@old_home, @new_home) { return :old_home }
+  if is_settled(@new_home, @old_home) { return :new_home }
+  none
+}
+
+fn is_settled(serving: Database, standby: Database) -> Bool {
+  serving.accepts_writes()
+    and standby.role is :following(follower)
+    and follower.stage is :in_step
+    and standby.position() == serving.position()
+    and standby.rows.checksum == serving.rows.checksum
+}

@@ -1,0 +1,64 @@
+import ./helpers { SmallEdit, key, put }
+import ./leader { PauseLimits }
+import ./model { Model }
+
+// A customer with 30 rows, and a stream that keeps changing them.
+fn busy_workload(edit_count: Size) -> Workload {
+  rows = Tables.of(List.filled_by(30, id => put(id, "initial")))
+  Workload {
+    rows,
+    edits: List.filled_by(edit_count, n => Edit.update(key(n * 7 % 30), "edit {n}")),
+  }
+}
+
+const small_batches = Settings { chunk_size: 4, replay_size: 20 }
+
+fn Run.count(self, wanted: Event) -> Int { @timeline.count(happening => happening.event == wanted) }
+
+fn expect_both_homes_match_the_model(workload: Workload, result: Run) {
+  var model = Model {}
+  for entry in workload.rows.rows_after(none) { model.rows[entry.key] = entry.value }
+  for request in workload.edits { model.apply(request) }
+  expect model.matches(result.cluster.old_home.rows) and model.matches(result.cluster.new_home.rows)
+}
+
+test "a customer moves while edits arrive, and the old home is kept current" {
+  workload = busy_workload(800)
+  result = run(workload, Plan { settings: small_batches }, 1)
+  expect result.final_home == :new_home and result.count(:took_over) == 1
+  expect result.timeline.any(happening => happening.event is :took_over and happening.at < 500ms)
+  expect_both_homes_match_the_model(workload, result)
+}
+
+test "a retreat brings back the edits that the new home took" {
+  workload = busy_workload(1200)
+  result = run(workload, Plan { settings: small_batches, retreat_after: 200ms }, 1)
+  expect result.final_home == :old_home and result.count(:took_over) == 2
+  expect_both_homes_match_the_model(workload, result)
+}
+
+test "a customer with no rows and no edits can move" {
+  expect run(Workload { rows: Tables.new(), edits: [] }, Plan {}, 1).final_home == :new_home
+}
+
+test "if the replay can't keep up, the pause waits for the edits to ease off" {
+  settings = Settings { replay_size: 5, limits: PauseLimits { max_backlog: 3 } }
+  result = run(busy_workload(500), Plan { settings }, 1)
+  pause = result.timeline.first_where(happening => happening.event is :paused(_))
+  expect pause is some(first) and first.at > 950ms
+}
+
+test "with every message lost, time runs out and the old home still serves" {
+  plan = Plan { message_faults: MessageFaults { lose: 100 }, time_limit: 1s }
+  result = run(busy_workload(10), plan, 1)
+  expect result.final_home is none and result.ended_at == 1s
+  expect result.cluster.old_home.accepts_writes()
+}
+
+test "any edits survive a move on a bad network" (edits: List<SmallEdit>, seed: Int) {
+  workload = Workload { ..busy_workload(0), edits: edits.map(small => small.full()) }
+  message_faults = MessageFaults { lose: 20, repeat: 20, delay: 20 }
+  result = run(workload, Plan { settings: small_batches, rate: 50, message_faults }, seed)
+  expect result.final_home == :new_home
+  expect_both_homes_match_the_model(workload, result)
+}
