@@ -33,6 +33,11 @@ pub fn Cluster.deliver(edit self, envelope: Envelope, now: Duration) -> Output {
   }
 }
 
+// Only the databases hold anything in memory alone.
+pub fn Cluster.restart(edit self, node: Node) -> Output {
+  if Home.of(node) is some(home) { @database(home).restart() } else { Output {} }
+}
+
 // Returns the home that serves, once the plan and the edits are done and the other has caught up.
 pub fn Cluster.final_home(self) -> Home? {
   if not @coordinator.is_finished() or not @application.is_finished() { return none }

@@ -1,5 +1,7 @@
-// What nodes say that they've done. Events are for the report, and no node acts on one.
+// What nodes have done, and the faults that hit them. No node acts on an event.
 import ./chunks { Difference }
+import ./messages { Node }
+import ./tables { Key }
 
 // Why a pause was called off.
 pub table ResumeReason | message: Str {
@@ -19,3 +21,6 @@ pub type Event =
   | handed_over
   | took_over
   | retreat_ordered
+  | crashed(lasts: Duration)
+  | cut_off(from: Node, lasts: Duration)
+  | stray_write(Key)

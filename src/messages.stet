@@ -17,6 +17,8 @@ pub table Node | title: Str {
 
 pub type Home = Node where it is :old_home | :new_home
 
+pub const homes: [Home; 2] = [:old_home, :new_home]
+
 pub fn other_home(home: Home) -> Home {
   if home is :old_home { :new_home } else { :old_home }
 }

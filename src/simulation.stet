@@ -6,20 +6,27 @@ import ./coordinator { Coordinator }
 import ./database { Database, Settings }
 import ./edits { Edit }
 import ./events { Event }
-import ./messages { Home, Node, Output }
-import ./network { MessageFaults, Network, Traffic }
-import ./tables { Tables }
+import ./faults { Faults, Injector }
+import ./messages { Home, Node, Output, homes }
+import ./network { Network, Traffic }
+import ./tables { Key, Tables }
 
 const tick_ms = 10
 
 // The customer's rows when the move starts, and the edits that arrive during it.
 pub data Workload { rows: Tables, edits: List<Edit> }
 
+// Every key that has a row at first, or that an edit tries to insert.
+fn Workload.keys(self) -> List<Key> {
+  inserted = @edits.filter_map(request => if request is :insert(key, _) { key } else { none })
+  @rows.rows_after(none).map((key, _) => key) + inserted
+}
+
 pub data Plan {
   settings: Settings = Settings {},
   rate: EditsPerSecond = 1000,
   retreat_after: Duration? = none,
-  message_faults: MessageFaults = MessageFaults {},
+  faults: Faults = Faults {},
   time_limit: Duration = 1h,
 }
 
@@ -36,6 +43,8 @@ pub data Run {
 type World {
   cluster: Cluster,
   network: Network,
+  injector: Injector,
+  down_until: Map<Node, Duration> = Map(),
   now: Duration = 0s,
   timeline: List<Happening> = [],
 }
@@ -48,7 +57,12 @@ pub fn run(workload: Workload, plan: Plan, seed: Int) -> Run {
     application: Application.new(workload.edits, plan.rate),
   }
 
-  var world = World { cluster, network: Network.new(plan.message_faults, random.stream(seed, 0)) }
+  var world = World {
+    cluster,
+    network: Network.new(plan.faults.messages, random.stream(seed, 0)),
+    injector: Injector.new(plan.faults, workload.keys(), random.stream(seed, 1)),
+  }
+
   while world.cluster.final_home() is none and world.now < plan.time_limit { world.advance() }
 
   Run {
@@ -62,19 +76,57 @@ pub fn run(workload: Workload, plan: Plan, seed: Int) -> Run {
 
 // Simulates one millisecond.
 fn World.advance(edit self) {
+  @restart_nodes()
+  @inject_faults()
   while @network.next_arrival(@now) is some(envelope) {
-    @finish_step(envelope.to, @cluster.deliver(envelope, @now))
+    if @is_up(envelope.to) { @finish_step(envelope.to, @cluster.deliver(envelope, @now)) }
   }
 
   if @now.ms() % tick_ms == 0 {
-    for node in Node.all { @finish_step(node, @cluster.tick(node, @now)) }
+    for node in Node.all {
+      if @is_up(node) { @finish_step(node, @cluster.tick(node, @now)) }
+    }
   }
 
   @now += 1ms
 }
 
+fn World.is_up(self, node: Node) -> Bool { not @down_until.has(node) }
+
+fn World.restart_nodes(edit self) {
+  for node in Node.all {
+    if @down_until.get(node) is some(until) and @now >= until {
+      @down_until.swap_remove(node)
+      @finish_step(node, @cluster.restart(node))
+    }
+  }
+}
+
+fn World.inject_faults(edit self) {
+  if @injector.crash() is some(crash) and @is_up(crash.node) {
+    @down_until[crash.node] = @now + crash.lasts
+    @record(crash.node, :crashed(crash.lasts))
+  }
+
+  if @injector.cut() is some(cut) {
+    @network.cut(cut.from, cut.to, @now + cut.lasts)
+    @record(cut.to, :cut_off(cut.from, cut.lasts))
+  }
+
+  // These stop with the edits, since a copy that's spoiled faster than it's compared never settles.
+  if @injector.stray_write() is some(change) and not @cluster.application.is_finished() {
+    for home in homes {
+      if @cluster.database(home).stray_write(change) { @record(home, :stray_write(change.key)) }
+    }
+  }
+}
+
 fn World.finish_step(edit self, node: Node, take output: Output) {
   Output { sent, events } = take output
   for envelope in take sent { @network.send(envelope, @now) }
-  for event in take events { @timeline.push(Happening { at: @now, node, event }) }
+  for event in take events { @record(node, event) }
+}
+
+fn World.record(edit self, node: Node, take event: Event) {
+  @timeline.push(Happening { at: @now, node, event })
 }

@@ -1,6 +1,7 @@
 import ./helpers { SmallEdit, key, put }
 import ./leader { PauseLimits }
 import ./model { Model }
+import ./network { MessageFaults }
 
 // A customer with 30 rows, and a stream that keeps changing them.
 fn busy_workload(edit_count: Size) -> Workload {
@@ -12,6 +13,18 @@ fn busy_workload(edit_count: Size) -> Workload {
 }
 
 const small_batches = Settings { chunk_size: 4, replay_size: 20 }
+
+const storm = Faults {
+  messages: MessageFaults { lose: 20, repeat: 20, delay: 20 },
+  crashes: 300,
+  cuts: 300,
+}
+
+fn Run.differences(self) -> List<Key> {
+  @timeline.filter_map(happening => {
+    if happening.event is :found_difference(difference) { difference.key } else { none }
+  })
+}
 
 fn Run.count(self, wanted: Event) -> Int { @timeline.count(happening => happening.event == wanted) }
 
@@ -49,16 +62,43 @@ test "if the replay can't keep up, the pause waits for the edits to ease off" {
 }
 
 test "with every message lost, time runs out and the old home still serves" {
-  plan = Plan { message_faults: MessageFaults { lose: 100 }, time_limit: 1s }
+  plan = Plan { faults: Faults { messages: MessageFaults { lose: 100 } }, time_limit: 1s }
   result = run(busy_workload(10), plan, 1)
   expect result.final_home is none and result.ended_at == 1s
   expect result.cluster.old_home.accepts_writes()
 }
 
-test "any edits survive a move on a bad network" (edits: List<SmallEdit>, seed: Int) {
+test "any edits survive a move through crashes, on a bad network" (
+  edits: List<SmallEdit>,
+  seed: Int,
+) {
   workload = Workload { ..busy_workload(0), edits: edits.map(small => small.full()) }
-  message_faults = MessageFaults { lose: 20, repeat: 20, delay: 20 }
-  result = run(workload, Plan { settings: small_batches, rate: 50, message_faults }, seed)
+  result = run(workload, Plan { settings: small_batches, rate: 50, faults: storm }, seed)
   expect result.final_home == :new_home
   expect_both_homes_match_the_model(workload, result)
+}
+
+test "crashes and message faults alone never make the copy differ" (seed: Int) {
+  workload = busy_workload(600)
+  plan = Plan { settings: small_batches, rate: 100, retreat_after: 100ms, faults: storm }
+  result = run(workload, plan, seed)
+  expect result.final_home == :old_home and result.differences().is_empty()
+  expect result.timeline.any(happening => happening.event is :crashed(_))
+  expect_both_homes_match_the_model(workload, result)
+}
+
+test "stray writes are found and repaired, and never reach the customer" (seed: Int) {
+  workload = busy_workload(60)
+  faults = Faults { ..storm, stray_writes: 300 }
+  plan = Plan { settings: small_batches, rate: 10, retreat_after: 100ms, faults }
+  result = run(workload, plan, seed)
+  expect result.final_home == :old_home and not result.differences().is_empty()
+  expect result.differences().all(at => result.count(:stray_write(at)) > 0)
+  expect_both_homes_match_the_model(workload, result)
+}
+
+test "a seed repeats its run" {
+  plan = Plan { settings: small_batches, faults: storm }
+  expect run(busy_workload(50), plan, 7).timeline == run(busy_workload(50), plan, 7).timeline
+  expect run(busy_workload(50), plan, 7).timeline != run(busy_workload(50), plan, 8).timeline
 }
