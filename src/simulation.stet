@@ -9,6 +9,7 @@ import ./events { Event }
 import ./faults { Faults, Injector }
 import ./messages { Home, Node, Output, homes }
 import ./network { Network, Traffic }
+import ./referee { Pause, Referee, Violation }
 import ./tables { Key, Tables }
 
 const tick_ms = 10
@@ -38,12 +39,15 @@ pub data Run {
   cluster: Cluster,
   timeline: List<Happening>,
   traffic: Traffic,
+  pauses: List<Pause>,
+  violations: List<Violation>,
 }
 
 type World {
   cluster: Cluster,
   network: Network,
   injector: Injector,
+  referee: Referee,
   down_until: Map<Node, Duration> = Map(),
   now: Duration = 0s,
   timeline: List<Happening> = [],
@@ -61,16 +65,23 @@ pub fn run(workload: Workload, plan: Plan, seed: Int) -> Run {
     cluster,
     network: Network.new(plan.faults.messages, random.stream(seed, 0)),
     injector: Injector.new(plan.faults, workload.keys(), random.stream(seed, 1)),
+    referee: Referee.new(plan.settings.limits.max_backlog),
   }
 
   while world.cluster.final_home() is none and world.now < plan.time_limit { world.advance() }
+  final_home = world.cluster.final_home()
+  if final_home is not none {
+    world.referee.check_final_rows(world.cluster, workload.rows, workload.edits)
+  }
 
   Run {
-    final_home: world.cluster.final_home(),
+    final_home,
     ended_at: world.now,
     cluster: world.cluster,
     timeline: world.timeline,
     traffic: world.network.traffic,
+    pauses: world.referee.pauses,
+    violations: world.referee.violations,
   }
 }
 
@@ -125,8 +136,10 @@ fn World.finish_step(edit self, node: Node, take output: Output) {
   Output { sent, events } = take output
   for envelope in take sent { @network.send(envelope, @now) }
   for event in take events { @record(node, event) }
+  @referee.watch(@cluster, @now)
 }
 
 fn World.record(edit self, node: Node, take event: Event) {
+  @referee.hear(event)
   @timeline.push(Happening { at: @now, node, event })
 }

@@ -28,7 +28,8 @@ fn Run.differences(self) -> List<Key> {
 
 fn Run.count(self, wanted: Event) -> Int { @timeline.count(happening => happening.event == wanted) }
 
-fn expect_both_homes_match_the_model(workload: Workload, result: Run) {
+fn expect_nothing_went_wrong(workload: Workload, result: Run) {
+  expect result.violations.is_empty()
   var model = Model {}
   for entry in workload.rows.rows_after(none) { model.rows[entry.key] = entry.value }
   for request in workload.edits { model.apply(request) }
@@ -40,14 +41,14 @@ test "a customer moves while edits arrive, and the old home is kept current" {
   result = run(workload, Plan { settings: small_batches }, 1)
   expect result.final_home == :new_home and result.count(:took_over) == 1
   expect result.timeline.any(happening => happening.event is :took_over and happening.at < 500ms)
-  expect_both_homes_match_the_model(workload, result)
+  expect_nothing_went_wrong(workload, result)
 }
 
 test "a retreat brings back the edits that the new home took" {
   workload = busy_workload(1200)
   result = run(workload, Plan { settings: small_batches, retreat_after: 200ms }, 1)
   expect result.final_home == :old_home and result.count(:took_over) == 2
-  expect_both_homes_match_the_model(workload, result)
+  expect_nothing_went_wrong(workload, result)
 }
 
 test "a customer with no rows and no edits can move" {
@@ -57,8 +58,7 @@ test "a customer with no rows and no edits can move" {
 test "if the replay can't keep up, the pause waits for the edits to ease off" {
   settings = Settings { replay_size: 5, limits: PauseLimits { max_backlog: 3 } }
   result = run(busy_workload(500), Plan { settings }, 1)
-  pause = result.timeline.first_where(happening => happening.event is :paused(_))
-  expect pause is some(first) and first.at > 950ms
+  expect result.pauses is [pause] and pause.started_at > 950ms and pause.backlog <= 3
 }
 
 test "with every message lost, time runs out and the old home still serves" {
@@ -75,7 +75,7 @@ test "any edits survive a move through crashes, on a bad network" (
   workload = Workload { ..busy_workload(0), edits: edits.map(small => small.full()) }
   result = run(workload, Plan { settings: small_batches, rate: 50, faults: storm }, seed)
   expect result.final_home == :new_home
-  expect_both_homes_match_the_model(workload, result)
+  expect_nothing_went_wrong(workload, result)
 }
 
 test "crashes and message faults alone never make the copy differ" (seed: Int) {
@@ -84,7 +84,7 @@ test "crashes and message faults alone never make the copy differ" (seed: Int) {
   result = run(workload, plan, seed)
   expect result.final_home == :old_home and result.differences().is_empty()
   expect result.timeline.any(happening => happening.event is :crashed(_))
-  expect_both_homes_match_the_model(workload, result)
+  expect_nothing_went_wrong(workload, result)
 }
 
 test "stray writes are found and repaired, and never reach the customer" (seed: Int) {
@@ -94,11 +94,25 @@ test "stray writes are found and repaired, and never reach the customer" (seed: 
   result = run(workload, plan, seed)
   expect result.final_home == :old_home and not result.differences().is_empty()
   expect result.differences().all(at => result.count(:stray_write(at)) > 0)
-  expect_both_homes_match_the_model(workload, result)
+  expect_nothing_went_wrong(workload, result)
 }
 
 test "a seed repeats its run" {
   plan = Plan { settings: small_batches, faults: storm }
   expect run(busy_workload(50), plan, 7).timeline == run(busy_workload(50), plan, 7).timeline
   expect run(busy_workload(50), plan, 7).timeline != run(busy_workload(50), plan, 8).timeline
+}
+
+test "without faults, the pause doesn't grow with the customer" {
+  size = each(30, 3000)
+  workload = Workload {
+    ..busy_workload(2000),
+    rows: Tables.of(List.filled_by(size, id => put(id, "a"))),
+  }
+
+  result = run(workload, Plan {}, 1)
+  expect result.pauses is [pause]
+    and pause.ending is :switched
+    and pause.backlog > 0
+    and pause.lasted <= 20ms
 }
