@@ -2,7 +2,8 @@
 import ./application { Application }
 import ./coordinator { Coordinator }
 import ./database { Database }
-import ./messages { Envelope, Home, Node, Output }
+import ./leader { Tally }
+import ./messages { Envelope, Home, Node, Output, homes }
 
 pub data Cluster {
   old_home: Database,
@@ -36,6 +37,17 @@ pub fn Cluster.deliver(edit self, envelope: Envelope, now: Duration) -> Output {
 // Only the databases hold anything in memory alone.
 pub fn Cluster.restart(edit self, node: Node) -> Output {
   if Home.of(node) is some(home) { @database(home).restart() } else { Output {} }
+}
+
+// The tally moves with the customer, so a home that's handing over may hold an older one.
+pub fn Cluster.tally(self) -> Tally {
+  tallies = homes.filter_map(home => match @database(home).role {
+    :leading(leader) => leader.tally
+    :handing_over(handover) => handover.tally
+    :following(_) => none
+  })
+
+  tallies.max_by(tally => tally.done) else panic("a home only follows once the other has served")
 }
 
 // Returns the home that serves, once the plan and the edits are done and the other has caught up.

@@ -43,6 +43,10 @@ pub data Run {
   violations: List<Violation>,
 }
 
+pub fn Run.difference_count(self) -> Size {
+  @timeline.count(happening => happening.event is :found_difference(_))
+}
+
 type World {
   cluster: Cluster,
   network: Network,

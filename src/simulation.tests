@@ -1,5 +1,5 @@
 import ./helpers { SmallEdit, key, put }
-import ./leader { PauseLimits }
+import ./leader { PauseLimits, Tally }
 import ./model { Model }
 import ./network { MessageFaults }
 
@@ -33,6 +33,7 @@ fn expect_nothing_went_wrong(workload: Workload, result: Run) {
   var model = Model {}
   for entry in workload.rows.rows_after(none) { model.rows[entry.key] = entry.value }
   for request in workload.edits { model.apply(request) }
+  expect result.cluster.tally() == Tally { done: workload.edits.size, refused: model.refused }
   expect model.matches(result.cluster.old_home.rows) and model.matches(result.cluster.new_home.rows)
 }
 

@@ -1,0 +1,111 @@
+// Puts a run into words.
+import unicode
+import ./chunks { Difference }
+import ./events { Event }
+import ./referee { Ending, Violation }
+import ./scenario { Scenario }
+import ./simulation { Run }
+import ./tables { Row }
+
+pub fn of_run(scenario: Scenario, run: Run, shows_faults: Bool) -> Text {
+  workload = scenario.workload
+  heading = "Moving {count(workload.rows.size(), "row")} in "
+    + "{count(scenario.table_names.size, "table")}, during {count(workload.edits.size, "edit")}.\n"
+  [heading, timeline(scenario, run, shows_faults), summary(run), verdict(scenario, run)]
+    .filter(part => not part.is_empty())
+    .join("\n")
+}
+
+fn timeline(scenario: Scenario, run: Run, shows_faults: Bool) -> Text {
+  var lines = List<List<Text>>()
+  for happening in run.timeline {
+    if not shows_faults and happening.event is :crashed(_) | :cut_off(_, _) | :stray_write(_) {
+      continue
+    }
+
+    lines.push([ms(happening.at), "{happening.node.title} {describe(scenario, happening.event)}"])
+  }
+
+  unicode.format_table(lines, [:right])
+}
+
+fn describe(scenario: Scenario, event: Event) -> Text {
+  match event {
+    :copied(rows) => "finished copying, and has {count(rows, "row")}"
+    :found_difference(difference) => describe_repair(scenario, difference)
+    :compared(rows) => "finished comparing {count(rows, "row")}"
+    :checksums_differ => "found that the checksums differ, and is comparing again"
+    :paused(backlog) => "paused writes, with a backlog of {count(backlog, "change")}"
+    :resumed(reason) => "resumed writes, because {reason.message}"
+    :handed_over => "handed over, with matching checksums"
+    :took_over => "took over writes"
+    :retreat_ordered => "ordered a retreat"
+    :crashed(lasts) => "crashed, for {ms(lasts)}"
+    :cut_off(from, lasts) => "was cut off from {from.title}, for {ms(lasts)}"
+    :stray_write(key) => "was hit by a stray write to {scenario.name_of(key)}"
+  }
+}
+
+fn describe_repair(scenario: Scenario, difference: Difference) -> Text {
+  "repaired {scenario.name_of(difference.key)}: found {describe_row(scenario, difference.found)}, "
+    + "expected {describe_row(scenario, difference.expected)}"
+}
+
+fn describe_row(scenario: Scenario, row: Row?) -> Text {
+  some(present) = row else return "no row"
+  if present.links.is_empty() { return "\"{present.value}\"" }
+  "\"{present.value}\" -> {present.links.map(link => scenario.name_of(link)).join(" ")}"
+}
+
+fn summary(run: Run) -> Text {
+  pauses = run.pauses.map(pause => "{ms(pause.lasted)} ({describe_ending(pause.ending)})")
+  repairs = run.difference_count()
+  differences = if repairs == 0 { "none" } else { "{repairs.with_commas()} found and repaired" }
+  tally = run.cluster.tally()
+  traffic = run.traffic
+  crashes = run.timeline.count(happening => happening.event is :crashed(_))
+  cuts = run.timeline.count(happening => happening.event is :cut_off(_, _))
+  stray_writes = run.timeline.count(happening => happening.event is :stray_write(_))
+
+  "Pauses       {if pauses.is_empty() { "none" } else { pauses.join(", ") }}\n"
+    + "Differences  {differences}\n"
+    + "Edits        {(tally.done - tally.refused).with_commas()} applied, "
+    + "{tally.refused.with_commas()} refused, "
+    + "longest wait {ms(run.cluster.application.longest_wait)}\n"
+    + "Faults       {crashes.with_noun("crash", "crashes")}, {count(cuts, "cut link")}, "
+    + "{count(stray_writes, "stray write")}\n"
+    + "Messages     {traffic.sent.with_commas()} sent, {traffic.lost.with_commas()} lost, "
+    + "{traffic.repeated.with_commas()} repeated, {traffic.delayed.with_commas()} delayed\n"
+}
+
+table describe_ending(ending: Ending) -> Str {
+  :switched     => "switched"
+  :called_off   => "called off"
+  :still_paused => "still paused"
+}
+
+fn verdict(scenario: Scenario, run: Run) -> Text {
+  if not run.violations.is_empty() {
+    return run.violations
+      .map(broken => "BROKEN: {describe_violation(scenario, broken)}.\n")
+      .join("")
+  }
+
+  home = run.final_home else return "UNFINISHED: time ran out at {ms(run.ended_at)}.\n"
+  rows = run.cluster.database(home).rows.size()
+  "Done at {ms(run.ended_at)}: {home.title} serves, and both hold the same {count(rows, "row")}.\n"
+}
+
+fn describe_violation(scenario: Scenario, violation: Violation) -> Text {
+  match violation {
+    :unexplained_difference(key) => "the copy got {scenario.name_of(key)} wrong"
+    :two_writers => "both homes accepted writes at once"
+    :switched_with_differences(rows) => "{count(rows, "row")} differed at a switch"
+    :paused_early(backlog) => "writes paused with a backlog of {count(backlog, "change")}"
+    :wrong_final_rows(home, rows) => "{home.title} ended with {count(rows, "wrong row")}"
+  }
+}
+
+fn count(number: Int, noun: Str) -> Text { number.with_noun(noun, "{noun}s") }
+
+fn ms(time: Duration) -> Text { "{time.ms().with_commas()}ms" }

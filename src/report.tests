@@ -1,0 +1,58 @@
+import ./faults { Faults }
+import ./network { MessageFaults }
+import ./simulation { Happening, Plan }
+import ./tables { Key }
+
+fn tiny() -> Scenario {
+  scenario.parse("table a\nrow a/1 = x\nupdate a/1 = y\ndelete a/2") catch _ { panic("it parses") }
+}
+
+test "a calm move is reported in full" {
+  expect of_run(tiny(), simulation.run(tiny().workload, Plan {}, 1), false) == """
+    Moving 1 row in 1 table, during 2 edits.
+
+     7ms  the new home finished copying, and has 1 row
+    14ms  the new home finished comparing 1 row
+    21ms  the old home paused writes, with a backlog of 0 changes
+    21ms  the old home handed over, with matching checksums
+    23ms  the new home took over writes
+    35ms  the old home finished comparing 1 row
+
+    Pauses       2ms (switched)
+    Differences  none
+    Edits        1 applied, 1 refused, longest wait 14ms
+    Faults       0 crashes, 0 cut links, 0 stray writes
+    Messages     32 sent, 0 lost, 0 repeated, 0 delayed
+
+    Done at 36ms: the new home serves, and both hold the same 1 row.
+
+    """
+}
+
+test "differences are always listed, and faults only on request" {
+  key = Key { table: 0, id: 1 }
+  difference = Difference { key, expected: Row { links: [key], value: "x\u{1b}" }, found: none }
+  events = [Event.crashed(30ms), :stray_write(key), :found_difference(difference)]
+  run = Run {
+    ..simulation.run(tiny().workload, Plan {}, 1),
+    timeline: events.map(event => Happening { at: 1500ms, node: :new_home, event }),
+  }
+
+  repair = "1,500ms  the new home repaired a/1: found no row, expected \"x\u{fffd}\" -> a/1\n"
+  expect timeline(tiny(), run, false) == repair
+  expect timeline(tiny(), run, true)
+    == "1,500ms  the new home crashed, for 30ms\n"
+      + "1,500ms  the new home was hit by a stray write to a/1\n"
+      + repair
+  expect summary(run).contains("Differences  1 found and repaired\n")
+  expect summary(run).contains("1 crash, 0 cut links, 1 stray write\n")
+}
+
+test "a run that broke a rule or ran out of time isn't called done" {
+  plan = Plan { faults: Faults { messages: MessageFaults { lose: 100 } }, time_limit: 2s }
+  run = simulation.run(tiny().workload, plan, 1)
+  expect verdict(tiny(), run) == "UNFINISHED: time ran out at 2,000ms.\n"
+  expect verdict(tiny(), Run { ..run, violations: [:two_writers, :paused_early(21)] })
+    == "BROKEN: both homes accepted writes at once.\n"
+      + "BROKEN: writes paused with a backlog of 21 changes.\n"
+}
