@@ -52,7 +52,11 @@ test "a run that broke a rule or ran out of time isn't called done" {
   plan = Plan { faults: Faults { messages: MessageFaults { lose: 100 } }, time_limit: 2s }
   run = simulation.run(tiny().workload, plan, 1)
   expect verdict(tiny(), run) == "UNFINISHED: time ran out at 2,000ms.\n"
-  expect verdict(tiny(), Run { ..run, violations: [:two_writers, :paused_early(21)] })
+  expect run.outcome() == :unfinished
+
+  broken = Run { ..run, violations: [:two_writers, :paused_early(21)] }
+  expect broken.outcome() == :broken
+  expect verdict(tiny(), broken)
     == "BROKEN: both homes accepted writes at once.\n"
       + "BROKEN: writes paused with a backlog of 21 changes.\n"
 }

@@ -43,6 +43,13 @@ pub data Run {
   violations: List<Violation>,
 }
 
+pub type Outcome = done | unfinished | broken
+
+pub fn Run.outcome(self) -> Outcome {
+  if not @violations.is_empty() { return :broken }
+  if @final_home is none { :unfinished } else { :done }
+}
+
 pub fn Run.difference_count(self) -> Size {
   @timeline.count(happening => happening.event is :found_difference(_))
 }

@@ -1,0 +1,45 @@
+import server/scenarios { CommandResult, run_command }
+
+const bakery: [u8] = embed "../examples/bakery.txt"
+
+fn with_tool(scene: fn()) {
+  files: [(Str, [u8])] = [("bakery", bakery), ("bad", "table a\nrow b/1 = x\n")]
+  scenarios.run(main, autostart: false, files: files, scene)
+}
+
+test "the bakery moves, and can retreat" with scenarios {
+  with_tool(() => {
+    moved = run_command("bakery --rate 20 --chunk-size 2")
+    expect moved.exit_code == 0 and moved.stderr == ""
+    expect moved.stdout.contains("Edits        9 applied, 1 refused")
+    expect moved.stdout.ends_with("the new home serves, and both hold the same 7 rows.\n")
+
+    back = run_command("bakery --rate 20 --retreat-after 100ms --faults heavy")
+    expect back.exit_code == 0
+    expect back.stdout.ends_with("the old home serves, and both hold the same 7 rows.\n")
+  })
+}
+
+test "a fault's own option overrides the level" with scenarios {
+  with_tool(() => {
+    result = run_command("bakery --faults off --lose 100 --time-limit 1s")
+    expect result.exit_code == 3
+    expect result.stdout.contains("500 sent, 500 lost, 0 repeated, 0 delayed\n")
+    expect result.stdout.ends_with("UNFINISHED: time ran out at 1,000ms.\n")
+  })
+}
+
+test "bad input is refused" with scenarios {
+  with_tool(() => {
+    expect run_command("bad")
+      == CommandResult { exit_code: 2, stderr: "move-tenant: line 2: there's no table named b\n" }
+    expect run_command("x")
+      == CommandResult { exit_code: 2, stderr: "move-tenant: \"x\": no such file or folder\n" }
+    for option in [
+      "--rate 0", "--lose 101", "--chunk-size 0", "--max-backlog -1", "--max-pause -1s",
+    ] {
+      result = run_command("bakery {option}")
+      expect result.exit_code == 2 and result.stdout == ""
+    }
+  })
+}

@@ -1,0 +1,75 @@
+// The command line, and the plan that it asks for.
+import cli
+import ./application { EditsPerSecond }
+import ./chunks { BatchSize }
+import ./database { Settings }
+import ./faults { Faults, PerMinute }
+import ./leader { PauseLimits }
+import ./network { MessageFaults, Percent }
+import ./simulation { Plan }
+
+type Wait = Duration where it >= 0s, "can't be negative"
+
+// `percent` is for each kind of message fault, and `outages` for both crashes and cuts.
+pub table FaultLevel | percent: Percent | outages: PerMinute | stray_writes: PerMinute {
+  off                | 0                | 0                  | 0
+  light              | 5                | 60                 | 0
+  heavy              | 20               | 240                | 60
+}
+
+// Simulates moving one customer's linked tables to another database while they're being edited.
+pub data Options {
+  file: cli.File,  // the tables, rows and edits
+  rate: EditsPerSecond = 1000,  // edits a second
+  max_backlog: Size = 20,  // only pause writes once at most this many changes are left to replay
+  max_pause: Wait = 100ms,  // call off a pause that hasn't reached its handover by then
+  retreat_after: Wait?,  // move back this long after the switch
+  chunk_size: BatchSize = 100,  // rows to copy or compare at a time
+  replay_size: BatchSize = 50,  // changes to replay at a time
+  faults: FaultLevel = :light,  // sets the next six options, unless they're given
+  lose: Percent?,  // messages to lose
+  repeat: Percent?,  // messages to deliver twice
+  delay: Percent?,  // messages to hold up
+  crashes: PerMinute?,  // crashes a minute
+  cuts: PerMinute?,  // cut links a minute
+  stray_writes: PerMinute?,  // writes a minute that spoil the standby's copy
+  seed: Int = 1,  // the same seed repeats a run
+  time_limit: Wait = 1h,  // give up after this much simulated time
+  verbose: Bool,  // list each crash, cut link and stray write
+}
+
+pub Options is cli.Cli {
+  file as "FILE",
+  faults as "--faults",
+  lose as "--lose PERCENT",
+  repeat as "--repeat PERCENT",
+  delay as "--delay PERCENT",
+  verbose as "-v --verbose"
+}
+
+pub fn Options.plan(self) -> Plan {
+  limits = PauseLimits { max_backlog: @max_backlog, max_pause: @max_pause }
+  Plan {
+    settings: Settings { chunk_size: @chunk_size, replay_size: @replay_size, limits },
+    rate: @rate,
+    retreat_after: @retreat_after,
+    faults: @chosen_faults(),
+    time_limit: @time_limit,
+  }
+}
+
+fn Options.chosen_faults(self) -> Faults {
+  level = @faults
+  messages = MessageFaults {
+    lose: @lose else level.percent,
+    repeat: @repeat else level.percent,
+    delay: @delay else level.percent,
+  }
+
+  Faults {
+    messages,
+    crashes: @crashes else level.outages,
+    cuts: @cuts else level.outages,
+    stray_writes: @stray_writes else level.stray_writes,
+  }
+}
