@@ -12,7 +12,7 @@ pub type Application {
   rate: EditsPerSecond,
   term: Term = 0,
   pub readonly confirmed: Size = 0,
-  pub readonly longest_wait: Duration = 0s,  // From making an edit to hearing that it's saved.
+  longest_finished_wait: Duration = 0s,
 }
 
 pub fn Application.new(take stream: List<Edit>, rate: EditsPerSecond) -> Application {
@@ -22,6 +22,12 @@ pub fn Application.new(take stream: List<Edit>, rate: EditsPerSecond) -> Applica
 pub fn Application.is_finished(self) -> Bool { @confirmed == @stream.size }
 
 fn Application.made_at(self, index: Size) -> Duration { 1s * index / @rate }
+
+// The longest time from making an edit to hearing that it's saved, counting one that still waits.
+pub fn Application.longest_wait(self, now: Duration) -> Duration {
+  if @is_finished() { return @longest_finished_wait }
+  max(@longest_finished_wait, now - @made_at(@confirmed))
+}
 
 pub fn Application.tick(self, now: Duration) -> Output {
   var end = @confirmed
@@ -46,7 +52,7 @@ pub fn Application.receive(edit self, envelope: Envelope, now: Duration) -> Outp
       return @tick(now)
     }
     :edits_done(count) if count > @confirmed => {
-      @longest_wait = max(@longest_wait, now - @made_at(@confirmed))
+      @longest_finished_wait = @longest_wait(now)
       @confirmed = count
     }
     else => {}

@@ -20,10 +20,11 @@ test "edits are sent from when they're made until they're confirmed" {
   _ = application.receive(from_home(0, :edits_done(2)), 26ms)
   expect messages(application.tick(29ms)).is_empty()
   expect messages(application.tick(1h)) == [:edits(3, deletes(3, 4))]
-  expect not application.is_finished() and application.longest_wait == 25ms
+  expect not application.is_finished() and application.longest_wait(30ms) == 25ms
+  expect application.longest_wait(80ms) == 50ms
 
   _ = application.receive(from_home(0, :edits_done(4)), 90ms)
-  expect application.is_finished() and application.longest_wait == 60ms
+  expect application.is_finished() and application.longest_wait(1h) == 60ms
 }
 
 test "edits go to a new home at once, and an old announcement doesn't call them back" {

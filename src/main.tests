@@ -24,6 +24,7 @@ test "a fault's own option overrides the level" with scenarios {
   with_tool(() => {
     result = run_command("bakery --faults off --lose 100 --time-limit 1s")
     expect result.exit_code == 3
+    expect result.stdout.contains("longest wait 1,000ms\n")
     expect result.stdout.contains("500 sent, 500 lost, 0 repeated, 0 delayed\n")
     expect result.stdout.ends_with("UNFINISHED: time ran out at 1,000ms.\n")
   })

@@ -71,7 +71,7 @@ fn summary(run: Run) -> Text {
     + "Differences  {differences}\n"
     + "Edits        {(tally.done - tally.refused).with_commas()} applied, "
     + "{tally.refused.with_commas()} refused, "
-    + "longest wait {ms(run.cluster.application.longest_wait)}\n"
+    + "longest wait {ms(run.cluster.application.longest_wait(run.ended_at))}\n"
     + "Faults       {crashes.with_noun("crash", "crashes")}, {count(cuts, "cut link")}, "
     + "{count(stray_writes, "stray write")}\n"
     + "Messages     {traffic.sent.with_commas()} sent, {traffic.lost.with_commas()} lost, "
