@@ -3,6 +3,7 @@ import io
 import system
 import ./options { Options }
 import ./report
+import ./sample
 import ./scenario { BadLine, Scenario }
 import ./simulation
 
@@ -21,7 +22,10 @@ fn main() -> u8 {
   exit_code(run.outcome())
 }
 
-fn load(chosen: Options) -> Scenario { scenario.parse(io.read_text(chosen.file.path())) }
+fn load(chosen: Options) -> Scenario {
+  if chosen.file is some(file) { return scenario.parse(io.read_text(file.path())) }
+  sample.generate(chosen.rows else 2000, chosen.edits else 3000, chosen.seed)
+}
 
 table exit_code(outcome: simulation.Outcome) -> u8 {
   :done       => 0

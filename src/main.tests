@@ -20,6 +20,15 @@ test "the bakery moves, and can retreat" with scenarios {
   })
 }
 
+test "without a file, a shop is made up" with scenarios {
+  with_tool(() => {
+    result = run_command("--rows 50 --edits 70")
+    expect result.exit_code == 0
+    expect result.stdout.starts_with("Moving 50 rows in 4 tables, during 70 edits.\n")
+    expect result.stdout.contains("70 applied, 0 refused")
+  })
+}
+
 test "a fault's own option overrides the level" with scenarios {
   with_tool(() => {
     result = run_command("bakery --faults off --lose 100 --time-limit 1s")
@@ -37,7 +46,7 @@ test "bad input is refused" with scenarios {
     expect run_command("x")
       == CommandResult { exit_code: 2, stderr: "move-tenant: \"x\": no such file or folder\n" }
     for option in [
-      "--rate 0", "--lose 101", "--chunk-size 0", "--max-backlog -1", "--max-pause -1s",
+      "--rows 5", "--rate 0", "--lose 101", "--chunk-size 0", "--max-backlog -1", "--max-pause -1s",
     ] {
       result = run_command("bakery {option}")
       expect result.exit_code == 2 and result.stdout == ""

@@ -6,6 +6,7 @@ import ./database { Settings }
 import ./faults { Faults, PerMinute }
 import ./leader { PauseLimits }
 import ./network { MessageFaults, Percent }
+import ./sample { RowCount }
 import ./simulation { Plan }
 
 type Wait = Duration where it >= 0s, "can't be negative"
@@ -19,7 +20,9 @@ pub table FaultLevel | percent: Percent | outages: PerMinute | stray_writes: Per
 
 // Simulates moving one customer's linked tables to another database while they're being edited.
 pub data Options {
-  file: cli.File,  // the tables, rows and edits
+  file: cli.File?,  // the tables, rows and edits. Without it, a shop is made up
+  rows: RowCount?,  // rows in the made-up shop (2000 by default)
+  edits: Size?,  // edits to the made-up shop (3000 by default)
   rate: EditsPerSecond = 1000,  // edits a second
   max_backlog: Size = 20,  // only pause writes once at most this many changes are left to replay
   max_pause: Wait = 100ms,  // call off a pause that hasn't reached its handover by then
@@ -36,7 +39,7 @@ pub data Options {
   seed: Int = 1,  // the same seed repeats a run
   time_limit: Wait = 1h,  // give up after this much simulated time
   verbose: Bool,  // list each crash, cut link and stray write
-}
+} where file is none or (rows is none and edits is none), "--rows and --edits don't go with a FILE"
 
 pub Options is cli.Cli {
   file as "FILE",
