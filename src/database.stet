@@ -53,7 +53,7 @@ pub fn Database.tick(edit self, now: Duration) -> Output {
     :leading(_) => @announce(edit output)
     :handing_over(handover) => @tell_peer(edit output, :handover(handover))
     :following(follower) => {
-      @tell_peer(edit output, :progress(follower.progress(@rows)))
+      @tell_peer(edit output, :progress(follower.progress(@rows, now)))
       if follower.chunk_request() is some(request) {
         @tell_peer(edit output, :chunk_request(request))
       }

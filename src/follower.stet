@@ -7,7 +7,8 @@ import ./tables { Checksum, Key, Tables }
 
 pub type Stage = copying | comparing | in_step
 
-pub data Progress { position: Position, checksum: Checksum, stage: Stage }
+// `sent_at` is by the follower's clock, and is only compared with its other reports.
+pub data Progress { sent_at: Duration, position: Position, checksum: Checksum, stage: Stage }
 
 pub data ChunkRequest { after: Key? }
 
@@ -24,8 +25,8 @@ pub fn Follower.new(position: Position, stage: Stage) -> Follower {
 
 pub fn Follower.position(self) -> Position { @weaver.position }
 
-pub fn Follower.progress(self, rows: Tables) -> Progress {
-  Progress { position: @position(), checksum: rows.checksum, stage: @stage }
+pub fn Follower.progress(self, rows: Tables, now: Duration) -> Progress {
+  Progress { sent_at: now, position: @position(), checksum: rows.checksum, stage: @stage }
 }
 
 pub fn Follower.chunk_request(self) -> ChunkRequest? {

@@ -21,6 +21,7 @@ pub type Leader {
   pub readonly log: ChangeLog,
   pub readonly tally: Tally,
   pub readonly phase: Phase = :staying,
+  latest_report: Duration = 0s,
 }
 
 pub fn Leader.new(position: Position, tally: Tally) -> Leader {
@@ -74,6 +75,11 @@ pub fn Leader.hear_progress(
   }
 
   @log.confirm(progress.position)
+
+  // A report that was overtaken could start a pause that's doomed, or call off a good one.
+  if progress.sent_at < @latest_report { return false }
+  @latest_report = progress.sent_at
+
   is_caught_up = progress.position == @log.end()
   is_trusted = progress.stage is :in_step and (not is_caught_up or progress.checksum == checksum)
 
@@ -100,4 +106,5 @@ fn Leader.resume(edit self, reason: ResumeReason, now: Duration, edit events: Li
 pub fn Leader.restart(edit self, edit events: List<Event>) {
   if @is_paused() { events.push(:resumed(:crashed)) }
   @phase = :staying
+  @latest_report = 0s
 }

@@ -19,7 +19,7 @@ fn Rig.update(edit self) {
 }
 
 fn Rig.hear(edit self, position: Position, stage: Stage = :in_step, now: Duration = 0s) -> Bool {
-  progress = Progress { position, checksum: @rows.checksum, stage }
+  progress = Progress { sent_at: now, position, checksum: @rows.checksum, stage }
   @leader.hear_progress(progress, @rows.checksum, limits, now, edit @events)
 }
 
@@ -48,7 +48,7 @@ test "writes don't pause unless the leader was told to leave" {
 test "a pause is called off if the checksums differ" {
   var rig = Rig.new()
   _ = rig.hear(2)
-  progress = Progress { position: 5, checksum: rig.rows.checksum + 1, stage: :in_step }
+  progress = Progress { sent_at: 0s, position: 5, checksum: rig.rows.checksum + 1, stage: :in_step }
   expect not rig.leader.hear_progress(progress, rig.rows.checksum, limits, 0s, edit rig.events)
   expect rig.events == [:paused(3), :resumed(:rows_differ)]
 }
@@ -70,4 +70,15 @@ test "a restart ends a pause" {
   _ = rig.hear(2)
   rig.leader.restart(edit rig.events)
   expect rig.events == [:paused(3), :resumed(:crashed)] and not rig.leader.is_paused()
+}
+
+test "a report that was overtaken neither starts a pause nor ends one" {
+  var rig = Rig.new()
+  _ = rig.hear(2, :comparing, now: 20ms)
+  _ = rig.hear(2, :in_step, now: 10ms)
+  expect rig.events.is_empty()
+
+  _ = rig.hear(2, :in_step, now: 30ms)
+  _ = rig.hear(2, :comparing, now: 20ms)
+  expect rig.events == [:paused(3)]
 }
