@@ -54,13 +54,13 @@ pub fn Tables.write(edit self, change: Change) {
   claim every other: Key { other == change.key or @get(other) == (old self).get(other) }
 
   key = change.key
-  if @rows.remove(key) is some(replaced) {
+  before = if change.row is some(row) { @rows.put(key, row) } else { @rows.remove(key) }
+  if before is some(replaced) {
     @checksum -= hash(key, replaced)
     for parent in replaced.links { unlink(edit @children, parent, key) }
   }
 
   if change.row is some(row) {
-    _ = @rows.put(key, row)
     @checksum += hash(key, row)
     for parent in row.links { @children.get_or_insert(parent, Set()).add(key) }
   }
