@@ -5,29 +5,56 @@ import ./options { Options }
 import ./report
 import ./sample
 import ./scenario { BadLine, Scenario }
-import ./simulation
+import ./simulation { Outcome }
+import ./sweep { Sweep }
 
 fn main() -> u8 {
   chosen = cli.read<Options>("move-tenant") catch e { return cli.report(e) }
-  customer = load(chosen) catch e {
+  given = read_scenario(chosen) catch e {
     return match e {
       io.Error(reason) => io.report(2, "move-tenant: {reason}")
-      BadLine(bad) =>
+      BadLine(bad) => {
         io.report(2, "move-tenant: line {bad.number}: {system.unquoted_line(bad.problem)}")
+      }
     }
   }
 
+  (text, outcome) = if chosen.runs is some(runs) {
+    run_many(chosen, given, runs)
+  } else {
+    run_once(chosen, given)
+  }
+
+  Console.print(text.trim_end())
+  exit_code(outcome)
+}
+
+fn read_scenario(chosen: Options) -> Scenario? {
+  file = try chosen.file
+  scenario.parse(io.read_text(file.path()))
+}
+
+fn scenario_for(chosen: Options, given: Scenario?, seed: Int) -> Scenario {
+  given else sample.generate(chosen.rows else 2000, chosen.edits else 3000, seed)
+}
+
+fn run_once(chosen: Options, given: Scenario?) -> (Text, Outcome) {
+  customer = scenario_for(chosen, given, chosen.seed)
   run = simulation.run(customer.workload, chosen.plan(), chosen.seed)
-  Console.print(report.of_run(customer, run, chosen.verbose).trim_end())
-  exit_code(run.outcome())
+  (report.of_run(customer, run, chosen.verbose), run.outcome())
 }
 
-fn load(chosen: Options) -> Scenario {
-  if chosen.file is some(file) { return scenario.parse(io.read_text(file.path())) }
-  sample.generate(chosen.rows else 2000, chosen.edits else 3000, chosen.seed)
+fn run_many(chosen: Options, given: Scenario?, runs: Size) -> (Text, Outcome) {
+  var sweep = Sweep {}
+  for index in 0..runs {
+    seed = chosen.seed + index
+    sweep.add(seed, simulation.run(scenario_for(chosen, given, seed).workload, chosen.plan(), seed))
+  }
+
+  (report.of_sweep(sweep), sweep.outcome())
 }
 
-table exit_code(outcome: simulation.Outcome) -> u8 {
+table exit_code(outcome: Outcome) -> u8 {
   :done       => 0
   :broken     => 1
   :unfinished => 3

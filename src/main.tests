@@ -29,6 +29,21 @@ test "without a file, a shop is made up" with scenarios {
   })
 }
 
+test "--runs tries one seed after another" with scenarios {
+  with_tool(() => {
+    result = run_command("bakery --runs 5 --faults heavy --retreat-after 0s")
+    expect result.exit_code == 0
+    expect result.stdout.starts_with("Switches     10 pauses")
+    expect result.stdout.ends_with("Done: 5 runs kept every rule.\n")
+
+    late = run_command("--rows 5 --edits 5 --runs 2 --seed 8 --time-limit 5ms")
+    expect late.exit_code == 3
+    expect late.stdout.ends_with(
+      "--seed 8 ran out of time.\nUNFINISHED: --seed 9 ran out of time.\n"
+    )
+  })
+}
+
 test "a fault's own option overrides the level" with scenarios {
   with_tool(() => {
     result = run_command("bakery --faults off --lose 100 --time-limit 1s")
@@ -46,7 +61,13 @@ test "bad input is refused" with scenarios {
     expect run_command("x")
       == CommandResult { exit_code: 2, stderr: "move-tenant: \"x\": no such file or folder\n" }
     for option in [
-      "--rows 5", "--rate 0", "--lose 101", "--chunk-size 0", "--max-backlog -1", "--max-pause -1s",
+      "--rows 5",
+      "--rate 0",
+      "--runs 2 --seed 9223372036854775807",
+      "--lose 101",
+      "--chunk-size 0",
+      "--max-backlog -1",
+      "--max-pause -1s",
     ] {
       result = run_command("bakery {option}")
       expect result.exit_code == 2 and result.stdout == ""

@@ -9,6 +9,7 @@ import ./network { MessageFaults, Percent }
 import ./sample { RowCount }
 import ./simulation { Plan }
 
+type RunCount = u32 where it >= 1
 type Wait = Duration where it >= 0s, "can't be negative"
 
 // `percent` is for each kind of message fault, and `outages` for both crashes and cuts.
@@ -37,9 +38,12 @@ pub data Options {
   cuts: PerMinute?,  // cut links a minute
   stray_writes: PerMinute?,  // writes a minute that spoil the standby's copy
   seed: Int = 1,  // the same seed repeats a run
+  runs: RunCount?,  // try this many seeds, from --seed up, and print only a summary
   time_limit: Wait = 1h,  // give up after this much simulated time
   verbose: Bool,  // list each crash, cut link and stray write
-} where file is none or (rows is none and edits is none), "--rows and --edits don't go with a FILE"
+}
+  where file is none or (rows is none and edits is none), "--rows and --edits don't go with a FILE",
+    runs is not some(count) or seed <= Int.max_value() - count, "--seed is too large for --runs"
 
 pub Options is cli.Cli {
   file as "FILE",

@@ -1,10 +1,11 @@
-// Puts a run into words.
+// Puts a run, or a sweep of many, into words.
 import unicode
 import ./chunks { Difference }
 import ./events { Event }
 import ./referee { Ending, Violation }
 import ./scenario { Scenario }
 import ./simulation { Run }
+import ./sweep { Sweep }
 import ./tables { Row }
 
 pub fn of_run(scenario: Scenario, run: Run, shows_faults: Bool) -> Text {
@@ -59,8 +60,6 @@ fn describe_row(scenario: Scenario, row: Row?) -> Text {
 
 fn summary(run: Run) -> Text {
   pauses = run.pauses.map(pause => "{ms(pause.lasted)} ({describe_ending(pause.ending)})")
-  repairs = run.difference_count()
-  differences = if repairs == 0 { "none" } else { "{repairs.with_commas()} found and repaired" }
   tally = run.cluster.tally()
   traffic = run.traffic
   crashes = run.timeline.count(happening => happening.event is :crashed(_))
@@ -68,7 +67,7 @@ fn summary(run: Run) -> Text {
   stray_writes = run.timeline.count(happening => happening.event is :stray_write(_))
 
   "Pauses       {if pauses.is_empty() { "none" } else { pauses.join(", ") }}\n"
-    + "Differences  {differences}\n"
+    + "Differences  {describe_repairs(run.difference_count())}\n"
     + "Edits        {(tally.done - tally.refused).with_commas()} applied, "
     + "{tally.refused.with_commas()} refused, "
     + "longest wait {ms(run.cluster.application.longest_wait(run.ended_at))}\n"
@@ -104,6 +103,29 @@ fn describe_violation(scenario: Scenario, violation: Violation) -> Text {
     :paused_early(backlog) => "writes paused with a backlog of {count(backlog, "change")}"
     :wrong_final_rows(home, rows) => "{home.title} ended with {count(rows, "wrong row")}"
   }
+}
+
+pub fn of_sweep(sweep: Sweep) -> Text {
+  var text = "Switches     {describe_pauses(sweep.switches)}\n"
+    + "Called off   {describe_pauses(sweep.called_off)}\n"
+    + "Differences  {describe_repairs(sweep.differences)}\n\n"
+  for seed in sweep.broken_seeds { text.add("BROKEN: --seed {seed} broke a rule.\n") }
+  for seed in sweep.unfinished_seeds { text.add("UNFINISHED: --seed {seed} ran out of time.\n") }
+  if sweep.outcome() is :done {
+    text.add("Done: {count(sweep.runs, "run")} kept every rule.\n")
+  }
+
+  text
+}
+
+fn describe_pauses(lengths: [Duration]) -> Text {
+  in_order = lengths.sorted()
+  longest = in_order.last() else return "none"
+  "{count(in_order.size, "pause")}, median {ms(in_order[in_order.size / 2])}, longest {ms(longest)}"
+}
+
+fn describe_repairs(repairs: Size) -> Text {
+  if repairs == 0 { "none" } else { "{repairs.with_commas()} found and repaired" }
 }
 
 fn count(number: Int, noun: Str) -> Text { number.with_noun(noun, "{noun}s") }

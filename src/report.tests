@@ -1,5 +1,6 @@
 import ./faults { Faults }
 import ./network { MessageFaults }
+import ./referee { Pause }
 import ./simulation { Happening, Plan }
 import ./tables { Key }
 
@@ -59,4 +60,27 @@ test "a run that broke a rule or ran out of time isn't called done" {
   expect verdict(tiny(), broken)
     == "BROKEN: both homes accepted writes at once.\n"
       + "BROKEN: writes paused with a backlog of 21 changes.\n"
+}
+
+fn pause(lasted: Duration, ending: Ending) -> Pause {
+  Pause { started_at: 0s, lasted, backlog: 0, ending }
+}
+
+test "a sweep sums up its pauses, and names the seeds that went wrong" {
+  good = simulation.run(tiny().workload, Plan {}, 1)
+  var sweep = Sweep {}
+  sweep.add(1, Run { ..good, pauses: [pause(100ms, :called_off), pause(9ms, :switched)] })
+  sweep.add(2, Run { ..good, pauses: [pause(30ms, :switched), pause(4ms, :switched)] })
+  totals = "Switches     3 pauses, median 9ms, longest 30ms\n"
+    + "Called off   1 pause, median 100ms, longest 100ms\n"
+    + "Differences  none\n\n"
+  expect of_sweep(sweep) == totals + "Done: 2 runs kept every rule.\n"
+
+  sweep.add(3, Run { ..good, pauses: [], final_home: none })
+  expect sweep.outcome() == :unfinished
+
+  sweep.add(4, Run { ..good, pauses: [], violations: [:two_writers] })
+  expect sweep.outcome() == :broken
+  expect of_sweep(sweep)
+    == totals + "BROKEN: --seed 4 broke a rule.\nUNFINISHED: --seed 3 ran out of time.\n"
 }

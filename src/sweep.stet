@@ -1,0 +1,35 @@
+// Sums up many runs, each with its own seed.
+import ./simulation { Outcome, Run }
+
+pub data Sweep {
+  runs: Size = 0,
+  switches: List<Duration> = [],  // The length of each pause that ended in a switch.
+  called_off: List<Duration> = [],
+  differences: Size = 0,
+  broken_seeds: List<Int> = [],
+  unfinished_seeds: List<Int> = [],
+}
+
+pub fn Sweep.add(edit self, seed: Int, run: Run) {
+  @runs += 1
+  @differences += run.difference_count()
+  for pause in run.pauses {
+    match pause.ending {
+      :switched => @switches.push(pause.lasted)
+      :called_off => @called_off.push(pause.lasted)
+      :still_paused => {}  // Its length isn't known, and its run is listed as unfinished.
+    }
+  }
+
+  match run.outcome() {
+    :done => {}
+    :broken => @broken_seeds.push(seed)
+    :unfinished => @unfinished_seeds.push(seed)
+  }
+}
+
+// The worst of the runs' outcomes.
+pub fn Sweep.outcome(self) -> Outcome {
+  if not @broken_seeds.is_empty() { return :broken }
+  if @unfinished_seeds.is_empty() { :done } else { :unfinished }
+}
