@@ -10,7 +10,6 @@ import ./sample { RowCount }
 import ./simulation { Plan }
 
 type RunCount = u32 where it >= 1
-type Wait = Duration where it >= 0s, "can't be negative"
 
 // `percent` is for each kind of message fault, and `outages` for both crashes and cuts.
 pub table FaultLevel | percent: Percent | outages: PerMinute | stray_writes: PerMinute {
@@ -26,8 +25,8 @@ pub data Options {
   edits: Size?,  // edits to the made-up shop (3000 by default)
   rate: EditsPerSecond = 1000,  // edits a second
   max_backlog: Size = 20,  // only pause writes once at most this many changes are left to replay
-  max_pause: Wait = 100ms,  // call off a pause that hasn't reached its handover by then
-  retreat_after: Wait?,  // move back this long after the switch
+  max_pause: Duration = 100ms,  // call off a pause that hasn't reached its handover by then
+  retreat_after: Duration?,  // move back this long after the switch
   chunk_size: BatchSize = 100,  // rows to copy or compare at a time
   replay_size: BatchSize = 50,  // changes to replay at a time
   faults: FaultLevel = :light,  // sets the next six options, unless they're given
@@ -39,7 +38,7 @@ pub data Options {
   stray_writes: PerMinute?,  // writes a minute that spoil the standby's copy
   seed: Int = 1,  // the same seed repeats a run
   runs: RunCount?,  // try this many seeds, from --seed up, and print only a summary
-  time_limit: Wait = 1h,  // give up after this much simulated time
+  time_limit: Duration = 1h,  // give up after this much simulated time
   verbose: Bool,  // list each crash, cut link and stray write
 }
   where file is none or (rows is none and edits is none), "--rows and --edits don't go with a FILE",
