@@ -47,6 +47,9 @@ pub fn Database.position(self) -> Position {
 }
 
 pub fn Database.tick(edit self, now: Duration) -> Output {
+  claim if (old self).accepts_writes() { @accepts_writes() }
+  claim identical(@rows, old @rows)
+
   var output = Output {}
   if edit @role is :leading(leader) { leader.tick(now, edit output.events) }
   match @role {
@@ -207,6 +210,9 @@ fn Database.start_serving(
 
 // Starts again after a crash, without what the node only held in memory.
 pub fn Database.restart(edit self) -> Output {
+  claim if (old self).accepts_writes() { @accepts_writes() }
+  claim identical(@rows, old @rows)
+
   var output = Output {}
   match edit @role {
     :leading(leader) => leader.restart(edit output.events)
