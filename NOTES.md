@@ -12,3 +12,18 @@
 4. My writes are only paused once the remaining backlog fits my limit.
 5. Each of my edits takes effect once and in order, whatever crashes or gets lost.
 6. After the switch my old home is kept current, so I can go back without losing an edit.
+
+## Other rules
+- An insert is refused if its row exists or a row that it links to doesn't, and an update or a delete if its row is missing. A refused edit is counted, and the stream goes on.
+- A delete also deletes every row that links to it, directly or not. An update changes a row's value, and never its links.
+- In a file, a table or a row has to come after those that it links to, and all rows before the first edit. A table may link to itself. A value is all that follows the first `=`, trimmed, so a comment needs a line of its own.
+- Nodes act every 10ms, and a message takes 1 to 4ms, or up to 200ms more if it's delayed. On each tick a follower asks for one chunk and one batch of changes, and the application sends up to 500 edits.
+- A crash or a cut link lasts 20 to 200ms. A cut is in one direction. The application never crashes.
+- A crash never loses what a node has saved, and a node saves each step whole before it sends anything.
+- A stray write only hits the follower's copy, and goes through its database, so its checksum changes. Stray writes stop once the last edit is saved. One that a later edit or the first copy overwrites isn't reported as a difference.
+- `--faults light` is 5% of each message fault, and 60 crashes and 60 cuts a minute. `heavy` is 20%, 240 of each, and 60 stray writes a minute.
+- A pause lasts from when one home stops accepting writes until either accepts them. The time that a crashed leader is down outside a pause only shows in the longest wait.
+- `--max-pause` is looked at on each tick, and only until the handover. A crash or a cut can make a pause longer than that, since resuming after a handover could make two writers.
+- After a pause is called off for being slow or for differing rows, the next one waits 200ms.
+- After a switch, the old home compares every row once, and a retreat waits for that. Later it's the checksum that vouches for the rows.
+- A run ends when the plan and the edits are done, and the follower has compared its rows and caught up.
