@@ -65,6 +65,10 @@ type World {
 }
 
 pub fn run(workload: Workload, plan: Plan, seed: Int) -> Run {
+  World.new(workload, plan, seed).finish(workload, plan.time_limit)
+}
+
+fn World.new(workload: Workload, plan: Plan, seed: Int) -> World {
   cluster = Cluster {
     old_home: Database.old_home(workload.rows, plan.settings),
     new_home: Database.new_home(plan.settings),
@@ -72,27 +76,30 @@ pub fn run(workload: Workload, plan: Plan, seed: Int) -> Run {
     application: Application.new(workload.edits, plan.rate),
   }
 
-  var world = World {
+  World {
     cluster,
     network: Network.new(plan.faults.messages, random.stream(seed, 0)),
     injector: Injector.new(plan.faults, workload.keys(), random.stream(seed, 1)),
     referee: Referee.new(plan.settings.limits.max_backlog),
   }
+}
 
-  while world.cluster.final_home() is none and world.now < plan.time_limit { world.advance() }
-  final_home = world.cluster.final_home()
+// Runs until the move is done or time is up. The final rows are judged against `workload`.
+fn World.finish(take self, workload: Workload, time_limit: Duration) -> Run {
+  while @cluster.final_home() is none and @now < time_limit { @advance() }
+  final_home = @cluster.final_home()
   if final_home is not none {
-    world.referee.check_final_rows(world.cluster, workload.rows, workload.edits)
+    @referee.check_final_rows(@cluster, workload.rows, workload.edits)
   }
 
   Run {
     final_home,
-    ended_at: world.now,
-    cluster: world.cluster,
-    timeline: world.timeline,
-    traffic: world.network.traffic,
-    pauses: world.referee.pauses,
-    violations: world.referee.violations,
+    ended_at: @now,
+    cluster: @cluster,
+    timeline: @timeline,
+    traffic: @network.traffic,
+    pauses: @referee.pauses,
+    violations: @referee.violations,
   }
 }
 

@@ -1,5 +1,6 @@
 import ./helpers { SmallEdit, key, put }
 import ./leader { PauseLimits, Tally }
+import ./messages { Envelope }
 import ./model { Model }
 import ./network { MessageFaults }
 
@@ -116,4 +117,120 @@ test "without faults, the pause doesn't grow with the customer" {
     and pause.ending is :switched
     and pause.backlog > 0
     and pause.lasted <= 20ms
+}
+
+// The tests below take a run a millisecond at a time, and hold the timeline to what really happens.
+
+// The replay is too slow for this copy to end, so neither home changes its role. No message is
+// held up, so each one arrives within 4ms.
+fn endless_copy(faults: Faults, seed: Int) -> World {
+  plan = Plan { settings: Settings { chunk_size: 1, replay_size: 1 }, rate: 200, faults }
+  World.new(busy_workload(1000), plan, seed)
+}
+
+// Simulates one millisecond, and returns the messages that arrived in it.
+fn World.advance_and_listen(edit self) -> List<Envelope> {
+  var network = copy @network, arrivals = List<Envelope>()
+  while network.next_arrival(@now) is some(envelope) { arrivals.push(envelope) }
+  @advance()
+  arrivals
+}
+
+fn World.reports_down(self, node: Node, at: Duration) -> Bool {
+  @timeline.any(fault => {
+    fault.node == node and fault.event is :crashed(lasts) and fault.at <= at < fault.at + lasts
+  })
+}
+
+fn World.reports_cut(self, from: Node, to: Node, at: Duration) -> Bool {
+  @timeline.any(fault => {
+    fault.node == to
+      and fault.event is :cut_off(sender, lasts)
+      and sender == from
+      and fault.at <= at < fault.at + lasts
+  })
+}
+
+test "a node is heard at every tick, except during the crashes and cuts that are reported" (
+  seed: Int,
+) {
+  var world = endless_copy(Faults { crashes: 600, cuts: 1800 }, seed)
+  links = [(Node.old_home, Node.coordinator), (:old_home, :application), (:new_home, :old_home)]
+  for _ in 0..300 {
+    tick = world.now
+    var heard = Set<(Node, Node)>()
+    for _ in 0..tick_ms {
+      for envelope in world.advance_and_listen() {
+        if envelope.message is :serving | :progress(_) { heard.add((envelope.from, envelope.to)) }
+      }
+    }
+
+    for (from, to) in links {
+      is_silenced = world.reports_down(from, tick) or world.reports_cut(from, to, tick)
+      expect heard.has((from, to)) == not is_silenced
+    }
+  }
+
+  expect world.network.traffic.lost > 0
+}
+
+test "a crashed node neither answers its messages nor changes its rows" (seed: Int) {
+  var world = endless_copy(Faults { crashes: 1200 }, seed), ignored = 0
+  for _ in 0..3000 {
+    now = world.now
+    before = homes.map(home => world.cluster.database(home).rows.checksum)
+    for envelope in world.advance_and_listen() {
+      expect [1, 2, 3, 4].any(ms => not world.reports_down(envelope.from, now - ms * 1ms))
+      if world.reports_down(envelope.to, now) { ignored += 1 }
+    }
+
+    for index, home in homes {
+      if world.reports_down(home, now) {
+        expect world.cluster.database(home).rows.checksum == before[index]
+      }
+    }
+  }
+
+  expect ignored > 0
+}
+
+// Whether the home holds something that a crash loses: an order to leave, or a chunk that waits.
+fn World.has_unsaved_state(self, home: Home) -> Bool {
+  match @cluster.database(home).role {
+    :leading(leader) => leader.phase is not :staying
+    :handing_over(_) => false
+    :following(follower) => follower.chunk_request() is none
+  }
+}
+
+test "a home comes back from a crash without what it only held in memory" {
+  home = each(homes)
+  var world = endless_copy(Faults { crashes: 300 }, 1), losses = 0
+  for _ in 0..4000 {
+    now = world.now
+    had_unsaved_state = world.has_unsaved_state(home)
+    world.advance()
+    if world.reports_down(home, now - 1ms) and not world.reports_down(home, now) {
+      expect not world.has_unsaved_state(home)
+      if had_unsaved_state { losses += 1 }
+    }
+  }
+
+  expect losses > 0
+}
+
+test "stray writes change the follower's rows, and each change is reported" (seed: Int) {
+  var world =
+    endless_copy(Faults { messages: MessageFaults { lose: 100 }, stray_writes: 6000 }, seed)
+  for _ in 0..500 {
+    (before, reported) = (copy world.cluster.new_home.rows, world.timeline.size)
+    world.advance()
+    for changed in world.cluster.new_home.rows.differences(before) {
+      expect world.timeline[reported..].map(fault => (fault.node, fault.event))
+        == [(:new_home, :stray_write(changed))]
+    }
+  }
+
+  expect world.cluster.new_home.rows.size() > 0
+  expect world.cluster.old_home.rows.differences(busy_workload(0).rows).is_empty()
 }
