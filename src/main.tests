@@ -74,3 +74,6 @@ test "bad input is refused" with scenarios {
     }
   })
 }
+
+// No command line breaks a rule, so the tests above never see this code.
+expect exit_code(:broken) == 1

@@ -234,3 +234,47 @@ test "stray writes change the follower's rows, and each change is reported" (see
   expect world.cluster.new_home.rows.size() > 0
   expect world.cluster.old_home.rows.differences(busy_workload(0).rows).is_empty()
 }
+
+// Correct nodes never break a rule, so these tests sabotage a run, and expect its result to say so.
+
+fn World.violations_by(take self, workload: Workload) -> List<Violation> {
+  result = @finish(workload, 5s)
+  expect result.outcome() == :broken
+  result.violations
+}
+
+test "a run in which the copy goes wrong by itself is broken" {
+  workload = busy_workload(0)
+  var world = World.new(workload, Plan { settings: small_batches }, 1)
+  while world.timeline.is_empty() { world.advance() }
+  expect world.timeline[0].event == :copied(30)
+  expect world.cluster.new_home.stray_write(put(17, "never reported"))
+  expect world.violations_by(workload) == [:unexplained_difference(key(17))]
+}
+
+test "a run that loses an edit is broken" {
+  var world = World.new(busy_workload(10), Plan {}, 1)
+  world.cluster.application = Application.new(busy_workload(9).edits, 1000)
+  expect world.violations_by(busy_workload(10))
+    == [:wrong_final_rows(:old_home, 1), :wrong_final_rows(:new_home, 1)]
+}
+
+test "a run is broken just when it pauses with more backlog than its plan allows" {
+  workload = busy_workload(500)
+  lax = Settings { replay_size: 5, limits: PauseLimits { max_backlog: 1000, max_pause: 1h } }
+  backlog = run(workload, Plan { settings: lax }, 1).pauses[0].backlog
+  limit = each(backlog - 1, backlog)
+
+  settings = Settings { ..lax, limits: PauseLimits { max_backlog: limit } }
+  var world = World.new(workload, Plan { settings }, 1)
+  world.cluster.old_home = Database.old_home(workload.rows, lax)
+  expect world.finish(workload, 5s).violations
+    == if limit < backlog { [:paused_early(backlog)] } else { [] }
+}
+
+test "a run with two writers is broken, even if it never finishes" {
+  workload = busy_workload(0)
+  var world = World.new(workload, Plan {}, 1)
+  world.cluster.new_home = world.cluster.old_home
+  expect world.violations_by(workload) == [:two_writers]
+}
