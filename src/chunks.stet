@@ -2,39 +2,82 @@
 //
 // A chunk says what a range of keys held at one position of the change log. By the time it arrives,
 // later changes may have been replayed. Those keys are newer than the chunk, so it skips them.
-import ./tables { Change, Key, Row, Tables }
+import ./tables { Change, Key, Row, Tables, is_past }
 
 // A place in the change log: the number of changes that come before it.
 pub type Position = Size
 
 pub type BatchSize = Int where it >= 1
 
-pub data Chunk {
-  position: Position,
-  after: Key?,          // The range starts past this key. It's none in the first chunk.
-  through: Key?,        // The range ends with this key. It's none in the last chunk.
-  rows: Map<Key, Row>,  // A key in the range that isn't here had no row.
+pub type Chunk {
+  pub readonly position: Position,
+  pub readonly after: Key?,  // The range starts past this key. It's none in the first chunk.
+  pub readonly through: Key?,  // The range ends with this key. It's none in the last chunk.
+  pub readonly rows: Map<Key, Row>,  // A key in the range that isn't here had no row.
 }
+  claim every key, _ in @rows { is_in_range(key, @after, @through) }
+
+pub spec fn is_in_range(key: Key, after: Key?, through: Key?) -> Bool {
+  is_past(key, after) and (through is none or not is_past(key, through))
+}
+
+pub spec fn Chunk.covers(self, key: Key) -> Bool { is_in_range(key, @after, @through) }
 
 // A row that a chunk corrected.
 pub data Difference { key: Key, expected: Row?, found: Row? }
 
 pub fn Chunk.read(rows: Tables, position: Position, after: Key?, size: BatchSize) -> Chunk {
-  var chunk = Chunk { position, after, through: none, rows: Map() }
-  for entry in rows.rows_after(after) {
-    chunk.rows[entry.key] = entry.value
-    if chunk.rows.size == size { return Chunk { ..chunk, through: entry.key } }
+  // It holds just the rows that are in its range, and only the last chunk isn't full.
+  claim result.position == position and result.after == after
+  claim every key: Key {
+    if result.covers(key) { result.rows.get(key) == rows.get(key) }
   }
 
-  chunk
+  claim if result.through is none { result.rows.size < size } else { result.rows.size == size }
+
+  var found = Map<Key, Row>()
+  for entry in rows.rows_after(after) {
+    invariant found.size < size
+    invariant every key, row in found { rows.get(key) == row and is_past(key, after) }
+    invariant rows.is_rest(_rest, after)
+    invariant every key, _ in found {
+      every later in _rest.entries() { key < later.key }
+    }
+
+    invariant every key: Key {
+      if is_past(key, after) and rows.get(key) is not none {
+        found.has(key) or any later in _rest.entries() { later.key == key }
+      }
+    }
+
+    found[entry.key] = entry.value
+    if found.size == size {
+      return Chunk { position, after, through: entry.key, rows: found }
+    }
+  }
+
+  Chunk { position, after, through: none, rows: found }
 }
 
 // Returns the keys in the range that have a row in the chunk, in `rows` or in both.
 fn Chunk.keys_with(self, rows: Tables) -> List<Key> {
+  claim every key in result { @covers(key) }
   claim every key, _ in @rows { result.has(key) }
+  claim every key: Key {
+    if @covers(key) and rows.get(key) is not none { result.has(key) }
+  }
 
   var keys = @rows.keys()
   for entry in rows.rows_after(@after) {
+    invariant every key in keys { @covers(key) }
+    invariant every key, _ in @rows { keys.has(key) }
+    invariant rows.is_rest(_rest, @after)
+    invariant every key: Key {
+      if @covers(key) and rows.get(key) is not none {
+        keys.has(key) or any later in _rest.entries() { later.key == key }
+      }
+    }
+
     if @through is some(last) and entry.key > last { break }
     if not @rows.has(entry.key) { keys.push(entry.key) }
   }
@@ -58,6 +101,10 @@ pub type Weaver {
   }
 
 pub fn Weaver.new(position: Position) -> Weaver { Weaver { position, remembers_from: position } }
+
+pub spec fn Weaver.has_replayed(self, key: Key, since: Int) -> Bool {
+  any replayed in @history { replayed.0 == key and replayed.1 >= since }
+}
 
 pub fn Weaver.replay(edit self, edit rows: Tables, change: Change) {
   claim rows.get(change.key) == change.row
@@ -102,11 +149,46 @@ pub fn Weaver.weave(self, edit rows: Tables, chunk: Chunk) -> List<Difference> {
       or any replayed in @history { replayed.0 == key and replayed.1 >= chunk.position }
   }
 
+  // Any other row in the range is removed, and the rows outside the range are left alone.
+  claim every key: Key {
+    if chunk.covers(key) and not @has_replayed(key, since: chunk.position) {
+      rows.get(key) == chunk.rows.get(key)
+    } else {
+      rows.get(key) == (old rows).get(key)
+    }
+  }
+
+  // It reports just the rows that it changed.
+  claim every difference in result {
+    difference.found == (old rows).get(difference.key)
+      and difference.expected == rows.get(difference.key)
+      and difference.found != difference.expected
+  }
+
+  claim every key: Key {
+    rows.get(key) == (old rows).get(key) or any difference in result { difference.key == key }
+  }
+
   var differences = List<Difference>()
   keys = chunk.keys_with(rows)
   for index, key in keys {
     invariant every done in keys[..index] {
       @is_newer(done, chunk) or rows.get(done) == chunk.rows.get(done)
+    }
+
+    invariant every other: Key {
+      rows.get(other) == (old rows).get(other)
+        or (chunk.covers(other)
+          and not @is_newer(other, chunk)
+          and rows.get(other) == chunk.rows.get(other)
+          and any difference in differences { difference.key == other })
+    }
+
+    invariant every difference in differences {
+      difference.found == (old rows).get(difference.key)
+        and difference.expected == rows.get(difference.key)
+        and difference.expected == chunk.rows.get(difference.key)
+        and difference.found != difference.expected
     }
 
     if @is_newer(key, chunk) { continue }

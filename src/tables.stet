@@ -39,8 +39,25 @@ pub fn Tables.has(self, key: Key) -> Bool { @rows.has(key) }
 
 pub fn Tables.get(self, key: Key) -> Row? { @rows.get(key) }
 
+// Every key is past none.
+pub spec fn is_past(key: Key, bound: Key?) -> Bool { bound is not some(last) or key > last }
+
+// What's left to visit is in key order, and has only rows of these tables that are past `after`.
+pub spec fn Tables.is_rest(self, rest: sorted.Iter<Key, Row>, after: Key?) -> Bool {
+  rest.is_valid() and not rest.is_reversed() and every entry in rest.entries() {
+    is_past(entry.key, after) and @get(entry.key) == entry.value
+  }
+}
+
 // Returns the rows in key order, starting past `after`, or at the first if that's none.
 pub fn Tables.rows_after(self, after: Key?) -> sorted.Iter<Key, Row> {
+  claim @is_rest(result, after)
+  claim every key: Key {
+    if is_past(key, after) and @get(key) is not none {
+      any entry in result.entries() { entry.key == key }
+    }
+  }
+
   if after is some(key) { @rows.iter().greater_than(key) } else { @rows.iter() }
 }
 
