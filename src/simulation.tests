@@ -3,6 +3,7 @@ import ./leader { PauseLimits, Tally }
 import ./messages { Envelope }
 import ./model { Model }
 import ./network { MessageFaults }
+import ./tables { Row }
 
 // A customer with 30 rows, and a stream that keeps changing them.
 fn busy_workload(edit_count: Size) -> Workload {
@@ -233,6 +234,20 @@ test "stray writes change the follower's rows, and each change is reported" (see
 
   expect world.cluster.new_home.rows.size() > 0
   expect world.cluster.old_home.rows.differences(busy_workload(0).rows).is_empty()
+}
+
+test "a stray write may hit a row that an edit inserts" {
+  workload = Workload {
+    rows: Tables.of([put(1, "a")]),
+    edits: [:insert(key(2), Row { value: "b" })],
+  }
+
+  expect workload.keys() == [key(1), key(2)]
+}
+
+test "each kind of message fault in the plan reaches the network" {
+  traffic = run(busy_workload(50), Plan { faults: Faults { messages: storm.messages } }, 1).traffic
+  expect traffic.lost > 0 and traffic.repeated > 0 and traffic.delayed > 0
 }
 
 // Correct nodes never break a rule, so these tests sabotage a run, and expect its result to say so.
