@@ -25,6 +25,48 @@ pub type Pair {
       and (envelope.to is not :old_home or is_true_of(envelope, @new_home, @old_home.term))
   }
 
+  // A pause only begins when what the other home really lacks fits the limit.
+  claim every method {
+    pauses_within_limit(old @old_home, @old_home, @new_home)
+      and pauses_within_limit(old @new_home, @new_home, @old_home)
+  }
+
+  // That's because the follower really has all that the leader takes it to have.
+  claim leads(@old_home, @new_home) or leads(@new_home, @old_home)
+  claim every envelope in @sent {
+    (envelope.to is not :new_home or is_honest(envelope, @old_home, @new_home))
+      and (envelope.to is not :old_home or is_honest(envelope, @new_home, @old_home))
+  }
+
+// True if `first` serves, or was the last to.
+spec fn leads(first: Database, second: Database) -> Bool {
+  match first.role {
+    :leading(leader) => {
+      second.term == first.term and leader.log.confirmed <= second.position() <= first.position()
+    }
+    :handing_over(_) => {
+      second.role is :following(_)
+        and (second.term == first.term - 1 or second.term == first.term + 1)
+        and second.position() == first.position()
+    }
+    :following(_) => false
+  }
+}
+
+// A report never overstates, and a batch never goes past the log. Nor can a late report or a late
+// acceptance leave both homes waiting for each other.
+spec fn is_honest(envelope: Envelope, sender: Database, receiver: Database) -> Bool {
+  sender.stands_by(envelope.message) and match envelope.message {
+    :progress(_) => not (sender.role is :handing_over(_) and envelope.term == sender.term)
+    :accepted => {
+      envelope.term != receiver.term
+        or receiver.role is not :handing_over(_)
+        or sender.role is :leading(_)
+    }
+    else => true
+  }
+}
+
 // No message is from a term that its sender hasn't reached, and the sender of a handover stands by
 // it until the receiver has moved on.
 spec fn is_true_of(envelope: Envelope, sender: Database, receivers_term: Term) -> Bool {
@@ -53,6 +95,12 @@ pub fn Pair.deliver(edit self, index: Size, now: Duration) {
     :new_home => @sent.append(@new_home.receive(envelope, now).sent)
     :coordinator | :application => {}
   }
+}
+
+pub spec fn pauses_within_limit(before: Database, after: Database, other: Database) -> Bool {
+  not before.accepts_writes()
+    or after.accepts_writes()
+    or after.position() - other.position() <= before.settings.limits.max_backlog
 }
 
 pub spec fn took_over(before: Database, after: Database) -> Bool {

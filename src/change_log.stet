@@ -11,26 +11,27 @@ pub data Batch {
 
 pub type ChangeLog {
   pub readonly confirmed: Position,  // The follower has saved every change before this.
+  pub readonly end: Position,
   pending: Deque<Change> = Deque(),
 }
+  claim @end == @confirmed + @pending.size
 
-pub fn ChangeLog.new(start: Position) -> ChangeLog { ChangeLog { confirmed: start } }
+pub fn ChangeLog.new(start: Position) -> ChangeLog { ChangeLog { confirmed: start, end: start } }
 
 // Confirmations arrive late, so this may be more than the follower really lacks, but never less.
 pub fn ChangeLog.backlog(self) -> Size { @pending.size }
-
-pub fn ChangeLog.end(self) -> Position { @confirmed + @pending.size }
 
 pub fn ChangeLog.append(edit self, take change: Change) {
   claim @confirmed == old @confirmed and @backlog() == (old self).backlog() + 1
 
   @pending.push_back(change)
+  @end += 1
 }
 
 // Drops the changes that the follower has saved. An overtaken confirmation does nothing.
 pub fn ChangeLog.confirm(edit self, position: Position) {
-  require position <= @end()
-  claim @confirmed == max(old @confirmed, position) and @end() == (old self).end()
+  require position <= @end
+  claim @confirmed == max(old @confirmed, position) and @end == old @end
 
   while @confirmed < position {
     @pending.pop_front()
@@ -39,6 +40,8 @@ pub fn ChangeLog.confirm(edit self, position: Position) {
 }
 
 pub fn ChangeLog.next_batch(self, size: BatchSize, checksum: Checksum) -> Batch {
+  claim result.start == @confirmed and result.changes.size == min(size, @backlog())
+
   changes = List.filled_by(min(size, @pending.size), index => @pending[index])
-  Batch { start: @confirmed, changes, log_end: @end(), checksum }
+  Batch { start: @confirmed, changes, log_end: @end, checksum }
 }

@@ -23,12 +23,17 @@ pub type Database {
 }
   claim (@role is :leading(_)) == (home_for(@term) == @home)
   claim if @role is :handing_over(handover) { @rows.checksum == handover.checksum }
+  claim every method { @settings == old @settings }
 
 pub fn Database.old_home(take rows: Tables, settings: Settings) -> Database {
+  claim result.settings == settings
+
   Database { home: :old_home, settings, rows, role: :leading(Leader.new(0, Tally {})) }
 }
 
 pub fn Database.new_home(settings: Settings) -> Database {
+  claim result.settings == settings
+
   role = Role.following(Follower.new(0, :copying))
   Database { home: :new_home, settings, rows: Tables.new(), role }
 }
@@ -40,13 +45,24 @@ pub fn Database.accepts_writes(self) -> Bool {
 // How many changes this home's rows have had.
 pub fn Database.position(self) -> Position {
   match @role {
-    :leading(leader) => leader.log.end()
+    :leading(leader) => leader.log.end
     :handing_over(handover) => handover.position
     :following(follower) => follower.position()
   }
 }
 
+// True of every message that this home sends, from then on.
+pub spec fn Database.stands_by(self, message: Message) -> Bool {
+  match message {
+    :progress(progress) => progress.position <= @position()
+    :batch(batch) => batch.start + batch.changes.size <= @position()
+    :edits(_, _) | :leave => false
+    else => true
+  }
+}
+
 pub fn Database.tick(edit self, now: Duration) -> Output {
+  claim every envelope in result.sent { @stands_by(envelope.message) }
   claim if (old self).accepts_writes() { @accepts_writes() }
   claim identical(@rows, old @rows)
 
@@ -67,6 +83,8 @@ pub fn Database.tick(edit self, now: Duration) -> Output {
 }
 
 pub fn Database.receive(edit self, envelope: Envelope, now: Duration) -> Output {
+  claim every sent in result.sent { @stands_by(sent.message) }
+
   // Edits change nothing in a home that isn't accepting writes.
   claim if envelope.message is :edits(_, _) and not (old self).accepts_writes() {
     identical(@rows, old @rows)
@@ -78,7 +96,7 @@ pub fn Database.receive(edit self, envelope: Envelope, now: Duration) -> Output 
     old @role is :leading(leader)
       and envelope.message is :progress(progress)
       and progress.stage is :in_step
-      and leader.log.end() - max(leader.log.confirmed, progress.position)
+      and leader.log.end - max(leader.log.confirmed, progress.position)
         <= @settings.limits.max_backlog
   }
 
@@ -86,7 +104,7 @@ pub fn Database.receive(edit self, envelope: Envelope, now: Duration) -> Output 
   claim if old @role is :leading(leader) and @role is not :leading(_) {
     envelope.message is :progress(progress)
       and progress.stage is :in_step
-      and progress.position == leader.log.end()
+      and progress.position == leader.log.end
       and progress.checksum == @rows.checksum
   }
 
@@ -124,13 +142,13 @@ fn Database.lead(edit self, message: Message, now: Duration, edit output: Output
     }
     :leave => leader.start_leaving(now)
     :chunk_request(request) => {
-      chunk = Chunk.read(@rows, leader.log.end(), request.after, @settings.chunk_size)
+      chunk = Chunk.read(@rows, leader.log.end, request.after, @settings.chunk_size)
       @tell_peer(edit output, :chunk(chunk))
     }
     :progress(progress) => {
       checksum = @rows.checksum
       if leader.hear_progress(progress, checksum, @settings.limits, now, edit output.events) {
-        handover = Handover { position: leader.log.end(), checksum, tally: leader.tally }
+        handover = Handover { position: leader.log.end, checksum, tally: leader.tally }
         @hand_over(handover, edit output)
       } else {
         batch = leader.log.next_batch(@settings.replay_size, checksum)

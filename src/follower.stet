@@ -34,14 +34,25 @@ pub fn Follower.chunk_request(self) -> ChunkRequest? {
   ChunkRequest { after: @cursor }
 }
 
+// How far a reader has got in a stream, once it's been given `count` items from `start` on.
+pub spec fn position_after(position: Int, start: Int, count: Int) -> Int {
+  if start <= position { max(position, start + count) } else { position }
+}
+
 pub fn Follower.receive_batch(
   edit self,
   edit rows: Tables,
   batch: Batch,
   edit events: List<Event>,
 ) {
+  // It replays the rest of a batch that reaches its position, and none of any other.
+  claim @position() == position_after(old @weaver.position, batch.start, batch.changes.size)
+  claim if @stage is :copying { old @stage is :copying }
+
   // This skips the changes that are repeats, and any that would leave a gap.
   for index, change in batch.changes {
+    invariant @position() == position_after(old @weaver.position, batch.start, index)
+
     if batch.start + index == @position() { @weaver.replay(edit rows, change) }
   }
 
@@ -60,6 +71,9 @@ pub fn Follower.receive_chunk(
   chunk: Chunk,
   edit events: List<Event>,
 ) {
+  claim @position() == old @weaver.position
+  claim if @stage is :copying { old @stage is :copying }
+
   // A later answer mustn't replace the chunk that's waiting, or a slow replay might never reach
   // one.
   if @chunk_request() != ChunkRequest { after: chunk.after } { return }

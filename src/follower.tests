@@ -26,7 +26,7 @@ fn Rig.read_batch(edit self) -> Batch {
   @log.next_batch(2, @source.checksum)
 }
 
-fn Rig.read_chunk(self) -> Chunk { Chunk.read(@source, @log.end(), @follower.cursor, 2) }
+fn Rig.read_chunk(self) -> Chunk { Chunk.read(@source, @log.end, @follower.cursor, 2) }
 
 fn Rig.deliver_batch(edit self, batch: Batch) {
   @follower.receive_batch(edit @rows, batch, edit @events)
@@ -39,7 +39,7 @@ fn Rig.deliver_chunk(edit self, chunk: Chunk) {
 fn Rig.settle(edit self) {
   loop {
     @deliver_batch(@read_batch())
-    if @follower.stage is :in_step and @follower.position() == @log.end() { return }
+    if @follower.stage is :in_step and @follower.position() == @log.end { return }
     @deliver_chunk(@read_chunk())
   }
 }

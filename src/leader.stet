@@ -32,6 +32,7 @@ pub fn Leader.is_paused(self) -> Bool { @phase is :paused(_) }
 
 pub fn Leader.apply_edits(edit self, edit rows: Tables, start: Size, requests: [Edit]) {
   claim @phase == old @phase
+  claim @log.confirmed == old @log.confirmed and @log.end >= old @log.end
   claim if @is_paused() { identical(self, old self) and identical(rows, old rows) }
 
   if @is_paused() { return }
@@ -64,9 +65,9 @@ pub fn Leader.hear_progress(
   edit events: List<Event>,
 ) -> Bool {
   claim @log.confirmed == max(old @log.confirmed, progress.position)
-  claim @log.end() == (old @log).end() and @tally == old @tally
+  claim @log.end == old @log.end and @tally == old @tally
   claim if result {
-    progress.position == @log.end() and progress.checksum == checksum
+    progress.position == @log.end and progress.checksum == checksum
   }
 
   claim if result { progress.stage is :in_step and @is_paused() }
@@ -80,7 +81,7 @@ pub fn Leader.hear_progress(
   if progress.sent_at < @latest_report { return false }
   @latest_report = progress.sent_at
 
-  is_caught_up = progress.position == @log.end()
+  is_caught_up = progress.position == @log.end
   is_trusted = progress.stage is :in_step and (not is_caught_up or progress.checksum == checksum)
 
   if @phase is :leaving(pause_from) and now >= pause_from {
