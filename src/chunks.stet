@@ -2,6 +2,7 @@
 //
 // A chunk says what a range of keys held at one position of the change log. By the time it arrives,
 // later changes may have been replayed. Those keys are newer than the chunk, so it skips them.
+import ./history { History }
 import ./tables { Change, Key, Row, Tables, is_past }
 
 // A place in the change log: the number of changes that come before it.
@@ -22,6 +23,12 @@ pub spec fn is_in_range(key: Key, after: Key?, through: Key?) -> Bool {
 }
 
 pub spec fn Chunk.covers(self, key: Key) -> Bool { is_in_range(key, @after, @through) }
+
+// True if what the chunk says of this key, if anything, is what the key held at its position.
+pub spec fn Chunk.agrees(self, history: History, key: Key) -> Bool {
+  @position <= history.changes.size
+    and (not @covers(key) or @rows.get(key) == history.row_at(@position, key))
+}
 
 // A row that a chunk corrected.
 pub data Difference { key: Key, expected: Row?, found: Row? }
@@ -106,9 +113,21 @@ pub spec fn Weaver.has_replayed(self, key: Key, since: Int) -> Bool {
   any replayed in @history { replayed.0 == key and replayed.1 >= since }
 }
 
+// True if the weaver has replayed this key since each position at which it held something else, as
+// far back as it remembers.
+pub spec fn Weaver.agrees(self, history: History, key: Key) -> Bool {
+  every at in @remembers_from..@position {
+    @has_replayed(key, since: at) or history.row_at(at, key) == history.row_at(@position, key)
+  }
+}
+
 pub fn Weaver.replay(edit self, edit rows: Tables, change: Change) {
   claim rows.get(change.key) == change.row
-  claim @position == old @position + 1
+  claim every other: Key {
+    other == change.key or rows.get(other) == (old rows).get(other)
+  }
+
+  claim @position == old @position + 1 and @remembers_from == old @remembers_from
   claim @history == old @history + [(change.key, old @position)]
 
   rows.write(change)
@@ -119,7 +138,7 @@ pub fn Weaver.replay(edit self, edit rows: Tables, change: Change) {
 
 // Frees what's remembered. Chunks that were read before this point can no longer be woven in.
 pub fn Weaver.forget(edit self) {
-  claim @position == old @position and @history == old @history
+  claim @position == old @position and @history == old @history and @remembers_from == @position
 
   @changed_at.clear()
   @remembers_from = @position

@@ -3,7 +3,8 @@
 import ./change_log { Batch }
 import ./chunks { Chunk, Position, Weaver }
 import ./events { Event }
-import ./tables { Checksum, Key, Tables }
+import ./history { History, row_at_next }
+import ./tables { Change, Checksum, Key, Tables, is_past }
 
 pub type Stage = copying | comparing | in_step
 
@@ -17,6 +18,17 @@ pub type Follower {
   cursor: Key? = none,     // The last key that this stage has covered.
   weaver: Weaver,          // A crash loses all of it but its position.
   waiting: Chunk? = none,  // A chunk that's ahead of the replay. A crash loses it.
+}
+  claim if @waiting is some(chunk) { chunk.after == @cursor and @stage is not :in_step }
+
+// True if this key holds what it did in the leader, at the position that the replay has reached.
+// It may also be missing, if neither the first copy nor the replay has come to it.
+pub spec fn Follower.agrees(self, rows: Tables, history: History, key: Key) -> Bool {
+  is_unseen =
+    @stage is :copying and is_past(key, @cursor) and not @weaver.has_replayed(key, since: 0)
+  (rows.get(key) == history.row_at(@position(), key) or (is_unseen and rows.get(key) is none))
+    and @weaver.agrees(history, key)
+    and (@waiting is not some(chunk) or chunk.agrees(history, key))
 }
 
 pub fn Follower.new(position: Position, stage: Stage) -> Follower {
@@ -49,11 +61,28 @@ pub fn Follower.receive_batch(
   claim @position() == position_after(old @weaver.position, batch.start, batch.changes.size)
   claim if @stage is :copying { old @stage is :copying }
 
+  // So each change of the log is applied once and in order, whichever part of it a batch has.
+  claim every history: History {
+    every key: Key {
+      if (old self).agrees(old rows, history, key) and history.has_run(batch.start, batch.changes) {
+        @agrees(rows, history, key)
+      }
+    }
+  }
+
   // This skips the changes that are repeats, and any that would leave a gap.
   for index, change in batch.changes {
     invariant @position() == position_after(old @weaver.position, batch.start, index)
+    invariant every history: History {
+      every key: Key {
+        if (old self).agrees(old rows, history, key)
+            and history.has_run(batch.start, batch.changes) {
+          @agrees(rows, history, key)
+        }
+      }
+    }
 
-    if batch.start + index == @position() { @weaver.replay(edit rows, change) }
+    if batch.start + index == @position() { @replay(edit rows, change) }
   }
 
   @weave_waiting_chunk(edit rows, edit events)
@@ -65,6 +94,21 @@ pub fn Follower.receive_batch(
   }
 }
 
+fn Follower.replay(edit self, edit rows: Tables, change: Change) {
+  claim every history: History {
+    every key: Key {
+      if (old self).agrees(old rows, history, key)
+          and history.changes.get(old @weaver.position) == change {
+        @agrees(rows, history, key)
+      }
+    }
+  } by {
+    row_at_next(history, old @weaver.position, key)
+  }
+
+  @weaver.replay(edit rows, change)
+}
+
 pub fn Follower.receive_chunk(
   edit self,
   edit rows: Tables,
@@ -73,6 +117,15 @@ pub fn Follower.receive_chunk(
 ) {
   claim @position() == old @weaver.position
   claim if @stage is :copying { old @stage is :copying }
+
+  // However late a chunk is, it never takes a row back in time or ahead of the replay.
+  claim every history: History {
+    every key: Key {
+      if (old self).agrees(old rows, history, key) and chunk.agrees(history, key) {
+        @agrees(rows, history, key)
+      }
+    }
+  }
 
   // A later answer mustn't replace the chunk that's waiting, or a slow replay might never reach
   // one.
@@ -83,6 +136,12 @@ pub fn Follower.receive_chunk(
 }
 
 fn Follower.weave_waiting_chunk(edit self, edit rows: Tables, edit events: List<Event>) {
+  claim every history: History {
+    every key: Key {
+      if (old self).agrees(old rows, history, key) { @agrees(rows, history, key) }
+    }
+  }
+
   chunk = @waiting else return
   if not @weaver.can_weave(chunk) { return }
   differences = @weaver.weave(edit rows, chunk)
@@ -108,6 +167,8 @@ fn Follower.weave_waiting_chunk(edit self, edit rows: Tables, edit events: List<
 
 // Starts the comparison over, which finds and repairs the rows that made the checksums differ.
 fn Follower.compare_again(edit self, edit events: List<Event>) {
+  proved require @stage is :in_step
+
   events.push(:checksums_differ)
   @stage = :comparing
   @cursor = none
