@@ -21,8 +21,12 @@ pub fn ChangeLog.new(start: Position) -> ChangeLog { ChangeLog { confirmed: star
 // Confirmations arrive late, so this may be more than the follower really lacks, but never less.
 pub fn ChangeLog.backlog(self) -> Size { @pending.size }
 
+// The changes from `confirmed` to `end`.
+pub spec fn ChangeLog.changes(self) -> [Change] { @pending.items() }
+
 pub fn ChangeLog.append(edit self, take change: Change) {
   claim @confirmed == old @confirmed and @backlog() == (old self).backlog() + 1
+  claim @changes() == (old self).changes() + [change]
 
   @pending.push_back(change)
   @end += 1
@@ -32,6 +36,7 @@ pub fn ChangeLog.append(edit self, take change: Change) {
 pub fn ChangeLog.confirm(edit self, position: Position) {
   require position <= @end
   claim @confirmed == max(old @confirmed, position) and @end == old @end
+  claim @changes() == (old self).changes()[@confirmed - old @confirmed..]
 
   while @confirmed < position {
     @pending.pop_front()
@@ -40,7 +45,8 @@ pub fn ChangeLog.confirm(edit self, position: Position) {
 }
 
 pub fn ChangeLog.next_batch(self, size: BatchSize, checksum: Checksum) -> Batch {
-  claim result.start == @confirmed and result.changes.size == min(size, @backlog())
+  claim result.start == @confirmed and result.changes == @changes()[..min(size, @backlog())]
+  claim result.log_end == @end and result.checksum == checksum
 
   changes = List.filled_by(min(size, @pending.size), index => @pending[index])
   Batch { start: @confirmed, changes, log_end: @end, checksum }

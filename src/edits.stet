@@ -1,4 +1,5 @@
 // What the customer's edits mean. They keep every link pointing at a row that exists.
+import ./history { row_after }
 import ./tables { Change, Key, Row, Tables }
 
 pub type Edit =
@@ -15,9 +16,19 @@ pub table Refusal | message: Str {
 // Makes the edit, and returns the rows that it changed. A refused edit changes nothing.
 pub fn apply(edit rows: Tables, request: Edit) -> List<Change> {
   claim if fails { identical(rows, old rows) }
+  claim if succeeds {
+    every key: Key { rows.get(key) == row_after((old rows).get(key), key, result) }
+  }
 
   changes = changes_for(rows, request)
-  for change in changes { rows.write(change) }
+  for index, change in changes {
+    invariant every key: Key {
+      rows.get(key) == row_after((old rows).get(key), key, changes[..index])
+    }
+
+    rows.write(change)
+  }
+
   changes
 }
 

@@ -4,7 +4,8 @@ import ./chunks { Position }
 import ./edits { Edit }
 import ./events { Event, ResumeReason }
 import ./follower { Progress }
-import ./tables { Checksum, Tables }
+import ./history { row_after, row_after_both }
+import ./tables { Checksum, Key, Tables }
 
 // After a pause is called off, the application gets this long to catch up before the next one.
 const rest_between_pauses = 200ms
@@ -30,23 +31,50 @@ pub fn Leader.new(position: Position, tally: Tally) -> Leader {
 
 pub fn Leader.is_paused(self) -> Bool { @phase is :paused(_) }
 
+// True if the changes that have been added to the log since `before` turn `rows_before` into
+// `rows`.
+pub spec fn Leader.has_logged(self, before: Leader, rows_before: Tables, rows: Tables) -> Bool {
+  before.log.changes().is_prefix_of(@log.changes()) and every key: Key {
+    rows.get(key) == row_after(rows_before.get(key), key, @log.changes()[before.log.backlog()..])
+  }
+}
+
 pub fn Leader.apply_edits(edit self, edit rows: Tables, start: Size, requests: [Edit]) {
   claim @phase == old @phase
   claim @log.confirmed == old @log.confirmed and @log.end >= old @log.end
   claim if @is_paused() { identical(self, old self) and identical(rows, old rows) }
 
+  // The log gains just the changes that were made to the rows.
+  claim @has_logged(old self, old rows, rows)
+
   if @is_paused() { return }
 
   // This skips the edits that are repeats, and any that would leave a gap.
   for index, request in requests {
+    invariant @has_logged(old self, old rows, rows)
+
     if start + index != @tally.done { continue }
+    spec logged = @log.changes()[(old @log).backlog()..]
     @tally.done += 1
     changes = edits.apply(edit rows, request) catch _ {
       @tally.refused += 1
       continue
     }
 
-    for change in take changes { @log.append(change) }
+    spec made = changes
+    spec before = @log.changes()
+    for count, change in take changes {
+      invariant @log.changes() == before + made[..count]
+
+      @log.append(change)
+    }
+
+    prove @log.changes()[(old @log).backlog()..] == logged + made
+    prove every key: Key {
+      rows.get(key) == row_after((old rows).get(key), key, logged + made)
+    } by {
+      row_after_both((old rows).get(key), key, logged, made)
+    }
   }
 }
 
@@ -66,6 +94,7 @@ pub fn Leader.hear_progress(
 ) -> Bool {
   claim @log.confirmed == max(old @log.confirmed, progress.position)
   claim @log.end == old @log.end and @tally == old @tally
+  claim @log.changes() == (old @log).changes()[@log.confirmed - old @log.confirmed..]
   claim if result {
     progress.position == @log.end and progress.checksum == checksum
   }
