@@ -2,9 +2,10 @@
 import ./chunks { BatchSize, Chunk, Position }
 import ./events { Event }
 import ./follower { Follower }
+import ./history { History }
 import ./leader { Leader, PauseLimits, Tally }
 import ./messages { Envelope, Handover, Home, Message, Node, Output, Term, home_for, other_home }
-import ./tables { Change, Tables }
+import ./tables { Change, Key, Tables }
 
 pub data Settings {
   chunk_size: BatchSize = 100,
@@ -51,10 +52,42 @@ pub fn Database.position(self) -> Position {
   }
 }
 
+pub spec fn Database.is_copying(self) -> Bool {
+  @role is :following(follower) and follower.stage is :copying
+}
+
+// True if this key holds what it did at this home's position, as far as it has been copied.
+pub spec fn Database.agrees(self, history: History, key: Key) -> Bool {
+  if @role is :following(follower) {
+    follower.agrees(@rows, history, key)
+  } else {
+    @rows.get(key) == history.row_at(@position(), key)
+  }
+}
+
+// True if a chunk holds this home's rows at the position that it names, or a batch a part of its
+// log.
+pub spec fn Database.is_source_of(self, message: Message) -> Bool {
+  match message {
+    :chunk(chunk) => {
+      @role is :leading(_) and chunk.position == @position() and every key: Key {
+        not chunk.covers(key) or chunk.rows.get(key) == @rows.get(key)
+      }
+    }
+    :batch(batch) => {
+      @role is :leading(leader)
+        and batch.start == leader.log.confirmed
+        and batch.changes.is_prefix_of(leader.log.changes())
+    }
+    else => true
+  }
+}
+
 // True of every message that this home sends, from then on.
 pub spec fn Database.stands_by(self, message: Message) -> Bool {
   match message {
-    :progress(progress) => progress.position <= @position()
+    :progress(progress) =>
+      progress.position <= @position() and (progress.stage is :copying or not @is_copying())
     :batch(batch) => batch.start + batch.changes.size <= @position()
     :edits(_, _) | :leave => false
     else => true
@@ -62,7 +95,7 @@ pub spec fn Database.stands_by(self, message: Message) -> Bool {
 }
 
 pub fn Database.tick(edit self, now: Duration) -> Output {
-  claim every envelope in result.sent { @stands_by(envelope.message) }
+  claim every sent in result.sent { @is_source_of(sent.message) and @stands_by(sent.message) }
   claim if (old self).accepts_writes() { @accepts_writes() }
   claim identical(@rows, old @rows)
 
@@ -83,7 +116,21 @@ pub fn Database.tick(edit self, now: Duration) -> Output {
 }
 
 pub fn Database.receive(edit self, envelope: Envelope, now: Duration) -> Output {
-  claim every sent in result.sent { @stands_by(sent.message) }
+  claim every sent in result.sent { @is_source_of(sent.message) and @stands_by(sent.message) }
+
+  // Only edits make a row differ from what it was at this home's position.
+  claim every history: History {
+    every key: Key {
+      if (old self).agrees(history, key)
+          and envelope.message.agrees(history, key)
+          and envelope.message is not :edits(_, _)
+          and not (envelope.message is :handover(_)
+            and envelope.term == old @term + 1
+            and (old self).is_copying()) {
+        @agrees(history, key)
+      }
+    }
+  }
 
   // Edits change nothing in a home that isn't accepting writes.
   claim if envelope.message is :edits(_, _) and not (old self).accepts_writes() {

@@ -29,6 +29,20 @@ pub proof fn row_at_next(history: History, position: Int, key: Key) {
     == if change.key == key { change.row } else { history.row_at(position, key) }
 }
 
+pub spec fn History.with_changes(self, more: [Change]) -> History {
+  History { initial: @initial, changes: @changes + more }
+}
+
+// More changes leave the past as it was.
+pub proof fn row_at_later(history: History, more: [Change], key: Key) {
+  longer = history.with_changes(more)
+  claim every at in 0..=history.changes.size { longer.row_at(at, key) == history.row_at(at, key) }
+  claim longer.row_at(longer.changes.size, key)
+    == row_after(history.row_at(history.changes.size, key), key, more)
+
+  row_after_both(history.initial.get(key), key, history.changes, more)
+}
+
 pub proof fn row_after_both(row: Row?, key: Key, first: [Change], second: [Change]) {
   claim row_after(row_after(row, key, first), key, second) == row_after(row, key, first + second)
 }

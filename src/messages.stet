@@ -5,8 +5,9 @@ import ./chunks { Chunk, Position }
 import ./edits { Edit }
 import ./events { Event }
 import ./follower { ChunkRequest, Progress }
+import ./history { History }
 import ./leader { Tally }
-import ./tables { Checksum }
+import ./tables { Checksum, Key }
 
 pub table Node | title: Str {
   old_home     | "the old home"
@@ -45,6 +46,15 @@ pub type Message =
   | handover(Handover)
   | accepted  // The sender has taken the term that it was offered.
   | declined  // The sender has passed up that term, and gives the next one back.
+
+// True if what a batch or a chunk says of this key is so.
+pub spec fn Message.agrees(self, history: History, key: Key) -> Bool {
+  match self {
+    :batch(batch) => history.has_run(batch.start, batch.changes)
+    :chunk(chunk) => chunk.agrees(history, key)
+    else => true
+  }
+}
 
 pub data Envelope { from: Node, to: Node, term: Term, message: Message }
 

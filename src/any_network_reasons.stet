@@ -1,0 +1,33 @@
+// The terms that only the proofs of a Pair's claims need.
+part of any_network
+
+// No message is from a term that its sender hasn't reached, and the sender of a handover stands by
+// it until the receiver has moved on.
+spec fn is_true_of(envelope: Envelope, sender: Database, receivers_term: Term) -> Bool {
+  if envelope.message is :handover(handover) and receivers_term < envelope.term {
+    sender.term == envelope.term and sender.role is :handing_over(offered) and offered == handover
+  } else {
+    envelope.term <= sender.term
+  }
+}
+
+// A report never overstates, and a batch never goes past the log. Nor can a late report or a late
+// acceptance leave both homes waiting for each other.
+spec fn is_honest(envelope: Envelope, sender: Database, receiver: Database) -> Bool {
+  sender.stands_by(envelope.message) and match envelope.message {
+    :progress(_) => not (sender.role is :handing_over(_) and envelope.term == sender.term)
+    :accepted => {
+      envelope.term != receiver.term
+        or receiver.role is not :handing_over(_)
+        or sender.role is :leading(_)
+    }
+    else => true
+  }
+}
+
+// The changes from this position on, in the log of a home that serves.
+spec fn logged_since(database: Database, position: Int) -> [Change] {
+  :leading(leader) = database.role else return []
+  changes = leader.log.changes()
+  changes[max(0, min(changes.size, position - leader.log.confirmed))..]
+}
