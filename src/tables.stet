@@ -24,6 +24,16 @@ pub type Tables {
 }
   claim @rows.is_valid()
   claim @checksum == @rows.entries().sum(entry => hash(entry.key, entry.value))
+  claim every parent: Key {
+    every child: Key {
+      is_listed(@children, parent, child)
+        == (@rows.get(child) is some(row) and row.links.has(parent))
+    }
+  }
+
+spec fn is_listed(children: Map<Key, Set<Key>>, parent: Key, child: Key) -> Bool {
+  children.get(parent) is some(keys) and keys.has(child)
+}
 
 pub fn Tables.new() -> Tables { Tables {} }
 
@@ -62,6 +72,10 @@ pub fn Tables.rows_after(self, after: Key?) -> sorted.Iter<Key, Row> {
 }
 
 pub fn Tables.children_of(self, key: Key) -> List<Key> {
+  claim every child: Key {
+    result.has(child) == (@get(child) is some(row) and row.links.has(key))
+  }
+
   if @children.get(key) is some(keys) { keys.keys() } else { [] }
 }
 
@@ -74,26 +88,64 @@ pub fn Tables.write(edit self, change: Change) {
   before = if change.row is some(row) { @rows.put(key, row) } else { @rows.remove(key) }
   if before is some(replaced) {
     @checksum -= hash(key, replaced)
-    for parent in replaced.links { unlink(edit @children, parent, key) }
+    unlink(edit @children, replaced.links, key)
   }
 
   if change.row is some(row) {
     @checksum += hash(key, row)
-    for parent in row.links { @children.get_or_insert(parent, Set()).add(key) }
+    link(edit @children, row.links, key)
   }
 }
 
-fn unlink(edit children: Map<Key, Set<Key>>, parent: Key, child: Key) {
-  edit siblings = children.get(parent) else return  // The row linked to this parent twice.
-  siblings.swap_remove(child)
-  if siblings.is_empty() { children.swap_remove(parent) }
+fn link(edit children: Map<Key, Set<Key>>, parents: [Key], child: Key) {
+  claim every above: Key {
+    every below: Key {
+      is_listed(children, above, below)
+        == (is_listed(old children, above, below) or (below == child and parents.has(above)))
+    }
+  }
+
+  for index, parent in parents {
+    invariant every above: Key {
+      every below: Key {
+        is_listed(children, above, below)
+          == (is_listed(old children, above, below)
+            or (below == child and parents[..index].has(above)))
+      }
+    }
+
+    children.get_or_insert(parent, Set()).add(child)
+  }
+}
+
+fn unlink(edit children: Map<Key, Set<Key>>, parents: [Key], child: Key) {
+  claim every above: Key {
+    every below: Key {
+      is_listed(children, above, below)
+        == (is_listed(old children, above, below) and not (below == child and parents.has(above)))
+    }
+  }
+
+  for index, parent in parents {
+    invariant every above: Key {
+      every below: Key {
+        is_listed(children, above, below)
+          == (is_listed(old children, above, below)
+            and not (below == child and parents[..index].has(above)))
+      }
+    }
+
+    edit siblings = children.get(parent) else continue  // The row linked to this parent twice.
+    siblings.swap_remove(child)
+    if siblings.is_empty() { children.swap_remove(parent) }
+  }
 }
 
 fn hash(key: Key, row: Row) -> u64 {
   var hasher = xxh.Xxh64.new()
   add_key(edit hasher, key)
   hasher.add(u64(row.links.size).le_bytes())
-  for link in row.links { add_key(edit hasher, link) }
+  for parent in row.links { add_key(edit hasher, parent) }
   hasher.add(row.value)
   hasher.digest()
 }
