@@ -71,10 +71,12 @@ pub fn Tables.rows_after(self, after: Key?) -> sorted.Iter<Key, Row> {
   if after is some(key) { @rows.iter().greater_than(key) } else { @rows.iter() }
 }
 
+pub spec fn Tables.links(self, child: Key, parent: Key) -> Bool {
+  @get(child) is some(row) and row.links.has(parent)
+}
+
 pub fn Tables.children_of(self, key: Key) -> List<Key> {
-  claim every child: Key {
-    result.has(child) == (@get(child) is some(row) and row.links.has(key))
-  }
+  claim every child: Key { result.has(child) == @links(child, key) }
 
   if @children.get(key) is some(keys) { keys.keys() } else { [] }
 }
