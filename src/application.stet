@@ -1,14 +1,14 @@
 // The customer's application. It makes edits at a steady rate, and sends each one to the home that
 // it last heard from, until that's confirmed.
 import ./edits { Edit }
-import ./messages { Envelope, Output, Term, home_for }
+import ./messages { Envelope, Message, Output, Term, home_for }
 
 pub type EditsPerSecond = u32 where it >= 1
 
 const max_edits_per_message = 500
 
 pub type Application {
-  stream: List<Edit>,
+  pub readonly stream: List<Edit>,
   rate: EditsPerSecond,
   term: Term = 0,
   pub readonly confirmed: Size = 0,
@@ -29,7 +29,16 @@ pub fn Application.longest_wait(self, now: Duration) -> Duration {
   max(@longest_finished_wait, now - @made_at(@confirmed))
 }
 
+// True if the message has a part of the stream, and says where that starts.
+pub spec fn Application.could_send(self, message: Message) -> Bool {
+  message is :edits(start, requests)
+    and start + requests.size <= @stream.size
+    and requests == @stream[start..start + requests.size]
+}
+
 pub fn Application.tick(self, now: Duration) -> Output {
+  claim every sent in result.sent { @could_send(sent.message) }
+
   var end = @confirmed
   last = min(@stream.size, @confirmed + max_edits_per_message)
   while end < last and @made_at(end) <= now { end += 1 }
@@ -46,6 +55,14 @@ pub fn Application.tick(self, now: Duration) -> Output {
 }
 
 pub fn Application.receive(edit self, envelope: Envelope, now: Duration) -> Output {
+  claim @stream == old @stream and every sent in result.sent { @could_send(sent.message) }
+  claim @confirmed
+    == if envelope.message is :edits_done(count) {
+      max(count, old @confirmed)
+    } else {
+      old @confirmed
+    }
+
   match envelope.message {
     :serving if envelope.term > @term => {
       @term = envelope.term

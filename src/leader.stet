@@ -5,6 +5,7 @@ import ./edits { Edit }
 import ./events { Event, ResumeReason }
 import ./follower { Progress }
 import ./history { row_after, row_after_both }
+import ./one_database { Rows, after_edits, holds, refusals }
 import ./tables { Checksum, Key, Tables }
 
 // After a pause is called off, the application gets this long to catch up before the next one.
@@ -39,10 +40,34 @@ pub spec fn Leader.has_logged(self, before: Leader, rows_before: Tables, rows: T
   }
 }
 
+// The edits that come next in the stream, after `done`, among some that start at `start`.
+pub spec fn next_edits(done: Int, start: Int, requests: [Edit]) -> [Edit] {
+  if start <= done <= start + requests.size { requests[done - start..] } else { [] }
+}
+
+// True if just these edits have been made since `before`, in order, and the tally counts them.
+pub spec fn has_made(
+  requests: [Edit],
+  before: Tally,
+  rows_before: Tables,
+  tally: Tally,
+  rows: Tables,
+) -> Bool {
+  tally.done == before.done + requests.size and every model: Rows {
+    not holds(rows_before, model)
+      or (holds(rows, after_edits(model, requests))
+        and tally.refused == before.refused + refusals(model, requests))
+  }
+}
+
 pub fn Leader.apply_edits(edit self, edit rows: Tables, start: Size, requests: [Edit]) {
   claim @phase == old @phase
   claim @log.confirmed == old @log.confirmed and @log.end >= old @log.end
   claim if @is_paused() { identical(self, old self) and identical(rows, old rows) }
+
+  // Each edit that's next in the stream is made, and no other.
+  claim @is_paused()
+    or has_made(next_edits(old @tally.done, start, requests), old @tally, old rows, @tally, rows)
 
   // The log gains just the changes that were made to the rows.
   claim @has_logged(old self, old rows, rows)
@@ -51,9 +76,18 @@ pub fn Leader.apply_edits(edit self, edit rows: Tables, start: Size, requests: [
 
   // This skips the edits that are repeats, and any that would leave a gap.
   for index, request in requests {
+    invariant has_made(
+      next_edits(old @tally.done, start, requests[..index]),
+      old @tally,
+      old rows,
+      @tally,
+      rows,
+    )
     invariant @has_logged(old self, old rows, rows)
 
     if start + index != @tally.done { continue }
+    prove next_edits(old @tally.done, start, requests[..index + 1])
+      == next_edits(old @tally.done, start, requests[..index]) + [request]
     spec logged = @log.changes()[(old @log).backlog()..]
     @tally.done += 1
     changes = edits.apply(edit rows, request) catch _ {

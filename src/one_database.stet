@@ -26,6 +26,18 @@ pub spec fn after_edit(rows: Rows, request: Edit) -> Rows {
   }
 }
 
+// Each edit is made once, and in order.
+pub spec fn after_edits(rows: Rows, requests: [Edit]) -> Rows {
+  last = requests.last() else return rows
+  after_edit(after_edits(rows, requests[..requests.size - 1]), last)
+}
+
+pub spec fn refusals(rows: Rows, requests: [Edit]) -> Int {
+  last = requests.last() else return 0
+  earlier = requests[..requests.size - 1]
+  refusals(rows, earlier) + if is_refused(after_edits(rows, earlier), last) { 1 } else { 0 }
+}
+
 // True if `key` is `root`, or links to it, directly or not.
 pub spec fn belongs_to(rows: Rows, key: Key, root: Key) -> Bool {
   opaque
