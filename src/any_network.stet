@@ -7,16 +7,22 @@ part any_network_reasons
 
 import ./database { Database, Settings }
 import ./edits { Edit }
-import ./history { History, row_after, row_at_later }
-import ./messages { Envelope, Home, Term }
-import ./tables { Change, Key, Tables }
+import ./history { History, row_at_later }
+import ./leader { next_edits }
+import ./messages { Envelope, Home, Message, Term }
+import ./one_database { after_edits, edits_add_up, holds, refusals }
+import ./tables { Change, Key, Rows, Tables }
 
 pub type Pair {
   pub readonly old_home: Database,
   pub readonly new_home: Database,
   pub readonly sent: List<Envelope> = [],
   pub readonly history: ProofOnly<History>,
-  pub readonly spoiled: ProofOnly<List<Key>> = proof_only([]),  // The keys that stray writes hit.
+  pub readonly spoiled: ProofOnly<List<Key>> = proof_only([]),    // The keys that stray writes hit.
+  pub readonly accepted: ProofOnly<List<Edit>> = proof_only([]),  // Even those that were refused.
+
+  // Whether different rows have had the same checksum at a switch.
+  pub readonly had_collision: ProofOnly<Bool> = proof_only(false),
 }
   // No home ever has a stale row or a deleted one, and only the first copy lacks any.
   claim every key: Key {
@@ -41,6 +47,22 @@ pub type Pair {
   claim every method {
     pauses_within_limit(old @old_home, @old_home, @new_home)
       and pauses_within_limit(old @new_home, @new_home, @old_home)
+  }
+
+  // Each accepted edit has taken effect once and in order, in whichever home serves. No other edit
+  // has been confirmed.
+  claim has_each_edit(owner(@old_home, @new_home), @history, @accepted, @had_collision)
+  claim every envelope in @sent {
+    envelope.message is not :edits_done(count) or count <= @accepted.size
+  }
+  claim every method except [ask] { @accepted == old @accepted }
+
+  // It takes a stray write to cause a collision.
+  claim if @had_collision { not @spoiled.is_empty() }
+  claim every method {
+    @had_collision
+      == (old @had_collision
+        or switched_to_other_rows(old @old_home, old @new_home, @old_home, @new_home))
   }
 
   // The old home never needs a new copy, and a leader keeps each change that its follower lacks.
@@ -89,6 +111,34 @@ pub spec fn took_over(before: Database, after: Database) -> Bool {
   before.role is :following(_) and after.role is :leading(_)
 }
 
+pub spec fn switched_to_other_rows(
+  old_before: Database,
+  new_before: Database,
+  old_home: Database,
+  new_home: Database,
+) -> Bool {
+  (took_over(old_before, old_home) or took_over(new_before, new_home))
+    and not every key: Key { old_home.rows.get(key) == new_home.rows.get(key) }
+}
+
+// The home that serves, or else the one that's handing over.
+pub spec fn owner(old_home: Database, new_home: Database) -> Database {
+  if old_home.role is :leading(_) or new_home.role is :following(_) { old_home } else { new_home }
+}
+
+pub spec fn has_each_edit(
+  database: Database,
+  history: History,
+  accepted: [Edit],
+  had_collision: Bool,
+) -> Bool {
+  initial = history.initial.contents()
+  database.tally().done == accepted.size
+    and (had_collision
+      or (holds(database.rows, after_edits(initial, accepted))
+        and database.tally().refused == refusals(initial, accepted)))
+}
+
 pub spec fn pauses_within_limit(before: Database, after: Database, other: Database) -> Bool {
   not before.accepts_writes()
     or after.accepts_writes()
@@ -116,7 +166,7 @@ pub spec fn leads(first: Database, second: Database, history: History) -> Bool {
 
 pub fn Pair.new(take rows: Tables, settings: Settings) -> Pair {
   claim identical(result.history.initial, old rows) and result.history.changes.is_empty()
-  claim result.spoiled.is_empty()
+  claim result.spoiled.is_empty() and result.accepted.is_empty() and not result.had_collision
 
   history: ProofOnly<History> = proof_only(History { initial: rows, changes: [] })
   Pair {
@@ -135,12 +185,27 @@ pub fn Pair.deliver(edit self, index: Size, now: Duration) {
     :new_home => @sent.append(@new_home.receive(envelope, now).sent)
     :coordinator | :application => {}
   }
+
+  @had_collision = proof_only(
+    @had_collision or switched_to_other_rows(old @old_home, old @new_home, @old_home, @new_home)
+  )
 }
 
 // The application and the coordinator aren't trusted: they may ask anything of either home.
 pub type Request = edits(start: Size, List<Edit>) | leave
 
 pub fn Pair.ask(edit self, home: Home, term: Term, request: Request, now: Duration) {
+  spec asked = if home is :old_home { old @old_home } else { old @new_home }
+  spec fresh = if request is :edits(start, edits)
+      and asked.accepts_writes()
+      and term == asked.term {
+    next_edits(old @accepted.size, start, edits)
+  } else {
+    []
+  }
+
+  claim @accepted == old @accepted + fresh
+
   envelope = match request {
     :edits(start, edits) => {
       Envelope { from: :application, to: home, term, message: :edits(start, edits) }
@@ -149,23 +214,33 @@ pub fn Pair.ask(edit self, home: Home, term: Term, request: Request, now: Durati
   }
 
   edit database = if home is :old_home { @old_home } else { @new_home }
-  @sent.append(database.receive(envelope, now).sent)
-
+  output = database.receive(envelope, now)
   spec before = @history
   spec logged = logged_since(database, before.changes.size)
-  @history = proof_only(before.with_changes(logged))
-  prove every key: Key {
-    every at in 0..=before.changes.size { @history.row_at(at, key) == before.row_at(at, key) }
-  } by {
-    row_at_later(before, logged, key)
+  spec after = before.with_changes(logged)
+
+  proof {
+    edits_add_up(before.initial.contents(), @accepted, fresh)
+    prove every key: Key { @spoiled.has(key) or database.agrees(after, key) } by {
+      home_still_agrees(asked, before, logged, key)
+      row_at_later(before, logged, key)
+    }
+
+    other = if home is :old_home { old @new_home } else { old @old_home }
+    prove every key: Key { @spoiled.has(key) or other.agrees(after, key) } by {
+      home_still_agrees(other, before, logged, key)
+    }
+
+    prove every earlier in @sent {
+      every key: Key { @spoiled.has(key) or earlier.message.agrees(after, key) }
+    } by {
+      message_still_agrees(earlier.message, before, logged, key)
+    }
   }
 
-  prove every key: Key {
-    @history.row_at(@history.changes.size, key)
-      == row_after(before.row_at(before.changes.size, key), key, logged)
-  } by {
-    row_at_later(before, logged, key)
-  }
+  @sent.append(output.sent)
+  @history = proof_only(after)
+  @accepted = proof_only(@accepted + fresh)
 }
 
 pub fn Pair.tick(edit self, home: Home, now: Duration) {

@@ -31,3 +31,17 @@ spec fn logged_since(database: Database, position: Int) -> [Change] {
   changes = leader.log.changes()
   changes[max(0, min(changes.size, position - leader.log.confirmed))..]
 }
+
+proof fn home_still_agrees(database: Database, history: History, more: [Change], key: Key) {
+  claim if database.agrees(history, key) and database.position() <= history.changes.size {
+    database.agrees(history.with_changes(more), key)
+  }
+
+  row_at_later(history, more, key)
+}
+
+proof fn message_still_agrees(message: Message, history: History, more: [Change], key: Key) {
+  claim if message.agrees(history, key) { message.agrees(history.with_changes(more), key) }
+
+  row_at_later(history, more, key)
+}

@@ -3,7 +3,7 @@ import ./chunks { BatchSize, Chunk, Position }
 import ./events { Event }
 import ./follower { Follower }
 import ./history { History }
-import ./leader { Leader, PauseLimits, Tally }
+import ./leader { Leader, PauseLimits, Tally, has_made, next_edits }
 import ./messages { Envelope, Handover, Home, Message, Node, Output, Term, home_for, other_home }
 import ./tables { Change, Key, Tables }
 
@@ -49,6 +49,15 @@ pub fn Database.position(self) -> Position {
     :leading(leader) => leader.log.end
     :handing_over(handover) => handover.position
     :following(follower) => follower.position()
+  }
+}
+
+// The tally moves with the customer.
+pub spec fn Database.tally(self) -> Tally {
+  match @role {
+    :leading(leader) => leader.tally
+    :handing_over(handover) => handover.tally
+    :following(_) => Tally {}
   }
 }
 
@@ -129,6 +138,31 @@ pub fn Database.receive(edit self, envelope: Envelope, now: Duration) -> Output 
             and (old self).is_copying()) {
         @agrees(history, key)
       }
+    }
+  }
+
+  // A home that accepts writes makes the edits that come next, and confirms just what it has made.
+  claim if envelope.message is :edits(start, requests)
+      and envelope.term == old @term
+      and (old self).accepts_writes() {
+    before = (old self).tally()
+    has_made(next_edits(before.done, start, requests), before, old @rows, @tally(), @rows)
+  }
+
+  claim every sent in result.sent {
+    sent.message is not :edits_done(count) or (@role is :leading(_) and count == @tally().done)
+  }
+
+  // A request changes no role, and whatever it does to the rows is logged.
+  claim if envelope.message is :edits(_, _) | :leave {
+    if old @role is :leading(before) {
+      @term == old @term
+        and @role is :leading(leader)
+        and leader.log.confirmed == before.log.confirmed
+        and leader.has_logged(before, old @rows, @rows)
+        and every sent in result.sent { sent.message is :edits_done(_) }
+    } else {
+      identical(self, old self) and result.sent.is_empty()
     }
   }
 

@@ -1,10 +1,9 @@
 // What the customer's edits mean. They keep every link pointing at a row that exists.
 import ./history { row_after }
 import ./one_database {
-  Rows, after_edit, belonging_spreads, belongs_to, has_each_child, holds, is_refused,
-  nothing_is_missed,
+  after_edit, belonging_spreads, belongs_to, has_each_child, holds, is_refused, nothing_is_missed,
 }
-import ./tables { Change, Key, Row, Tables }
+import ./tables { Change, Key, Row, Rows, Tables }
 
 pub type Edit =
   | insert(Key, Row)

@@ -5,8 +5,8 @@ import ./edits { Edit }
 import ./events { Event, ResumeReason }
 import ./follower { Progress }
 import ./history { row_after, row_after_both }
-import ./one_database { Rows, after_edits, holds, refusals }
-import ./tables { Checksum, Key, Tables }
+import ./one_database { after_edits, holds, refusals }
+import ./tables { Checksum, Key, Rows, Tables }
 
 // After a pause is called off, the application gets this long to catch up before the next one.
 const rest_between_pauses = 200ms

@@ -1,9 +1,7 @@
 // What the edits would do to a single database that never moved. Only proofs use this, and it
 // shares no logic with src/edits.stet, which is proved to do the same.
 import ./edits { Edit }
-import ./tables { Key, Row, Tables }
-
-pub type Rows = SpecMap<Key, Row>
+import ./tables { Key, Row, Rows, Tables }
 
 pub spec fn holds(tables: Tables, rows: Rows) -> Bool {
   every key: Key { tables.get(key) == rows.get(key) }
@@ -36,6 +34,14 @@ pub spec fn refusals(rows: Rows, requests: [Edit]) -> Int {
   last = requests.last() else return 0
   earlier = requests[..requests.size - 1]
   refusals(rows, earlier) + if is_refused(after_edits(rows, earlier), last) { 1 } else { 0 }
+}
+
+pub proof fn edits_add_up(rows: Rows, first: [Edit], second: [Edit]) {
+  midway = after_edits(rows, first)
+  claim identical(after_edits(rows, first + second), after_edits(midway, second))
+  claim refusals(rows, first + second) == refusals(rows, first) + refusals(midway, second)
+
+  if second.size > 0 { edits_add_up(rows, first, second[..second.size - 1]) }
 }
 
 // True if `key` is `root`, or links to it, directly or not.

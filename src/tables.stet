@@ -17,6 +17,9 @@ pub data Change { key: Key, row: Row? }
 // without reading other rows, so two databases can compare all their rows in an instant.
 pub type Checksum = i128
 
+// Rows as a proof sees them.
+pub type Rows = SpecMap<Key, Row>
+
 pub type Tables {
   rows: sorted.SortedMap<Key, Row> = sorted.SortedMap.new(),
   children: Map<Key, Set<Key>> = Map(),  // For each key, the rows that link to it.
@@ -48,6 +51,24 @@ pub fn Tables.size(self) -> Size { @rows.size }
 pub fn Tables.has(self, key: Key) -> Bool { @rows.has(key) }
 
 pub fn Tables.get(self, key: Key) -> Row? { @rows.get(key) }
+
+pub spec fn Tables.contents(self) -> Rows {
+  opaque
+
+  claim every key: Key { result.get(key) == @get(key) }
+
+  rows_of(@rows.entries())
+}
+
+spec fn rows_of(entries: [sorted.Entry<Key, Row>]) -> Rows {
+  claim every key: Key {
+    at = sorted.index_of(entries, key)
+    result.get(key) == if at < 0 { none } else { entries[at].value }
+  }
+
+  first = entries.first() else return SpecMap<Key, Row>()
+  rows_of(entries[1..]).with_entry(first.key, first.value)
+}
 
 // Every key is past none.
 pub spec fn is_past(key: Key, bound: Key?) -> Bool { bound is not some(last) or key > last }
