@@ -1,7 +1,7 @@
 // A database node. Both homes follow these same rules, and only start in different roles.
 import ./chunks { BatchSize, Chunk, Position }
 import ./events { Event }
-import ./follower { Follower }
+import ./follower { Follower, position_after }
 import ./history { History }
 import ./leader { Leader, PauseLimits, Tally, has_made, next_edits }
 import ./messages { Envelope, Handover, Home, Message, Node, Output, Term, home_for, other_home }
@@ -164,6 +164,25 @@ pub fn Database.receive(edit self, envelope: Envelope, now: Duration) -> Output 
     } else {
       identical(self, old self) and result.sent.is_empty()
     }
+  }
+
+  // Whichever way the changes flow, a leader answers a report with those that come next, and a
+  // follower replays them.
+  claim if envelope.term == old @term
+      and envelope.message is :progress(progress)
+      and @role is :leading(leader) {
+    result.sent is [sent]
+      and sent.to == other_home(@home)
+      and sent.term == @term
+      and sent.message is :batch(batch)
+      and batch.start >= progress.position
+      and batch.changes.size == min(@settings.replay_size, leader.log.end - batch.start)
+  }
+
+  claim if envelope.term == old @term
+      and envelope.message is :batch(batch)
+      and old @role is :following(follower) {
+    @position() == position_after(follower.position(), batch.start, batch.changes.size)
   }
 
   // Edits change nothing in a home that isn't accepting writes.
