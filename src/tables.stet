@@ -180,13 +180,31 @@ fn add_key(edit hasher: xxh.Xxh64, key: Key) {
 
 // Returns the keys at which the two differ, by reading every row of both.
 pub fn Tables.differences(self, other: Tables) -> List<Key> {
+  claim every key: Key { result.has(key) == (@get(key) != other.get(key)) }
+
   var keys = List<Key>()
-  for (key, row) in @rows.pairs() {
-    if other.rows.get(key) != row { keys.push(key) }
+  for entry in @rows_after(none) {
+    invariant @is_rest(_rest, none)
+    invariant every key in keys { @get(key) != other.get(key) }
+    invariant every key: Key {
+      if @get(key) is not none and @get(key) != other.get(key) {
+        keys.has(key) or any later in _rest.entries() { later.key == key }
+      }
+    }
+
+    if other.rows.get(entry.key) != entry.value { keys.push(entry.key) }
   }
 
-  for (key, _) in other.rows.pairs() {
-    if not @has(key) { keys.push(key) }
+  for entry in other.rows_after(none) {
+    invariant other.is_rest(_rest, none)
+    invariant every key in keys { @get(key) != other.get(key) }
+    invariant every key: Key {
+      if @get(key) != other.get(key) {
+        keys.has(key) or (@get(key) is none and any later in _rest.entries() { later.key == key })
+      }
+    }
+
+    if not @has(entry.key) { keys.push(entry.key) }
   }
 
   keys
