@@ -36,12 +36,8 @@ proof fn home_still_agrees(database: Database, history: History, more: [Change],
   claim if database.agrees(history, key) and database.position() <= history.changes.size {
     database.agrees(history.with_changes(more), key)
   }
-
-  row_at_later(history, more, key)
 }
 
 proof fn message_still_agrees(message: Message, history: History, more: [Change], key: Key) {
   claim if message.agrees(history, key) { message.agrees(history.with_changes(more), key) }
-
-  row_at_later(history, more, key)
 }

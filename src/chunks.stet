@@ -76,7 +76,6 @@ fn Chunk.keys_with(self, rows: Tables) -> List<Key> {
 
   var keys = @rows.keys()
   for entry in rows.rows_after(@after) {
-    invariant every key in keys { @covers(key) }
     invariant every key, _ in @rows { keys.has(key) }
     invariant rows.is_rest(_rest, @after)
     invariant every key: Key {
@@ -201,13 +200,6 @@ pub fn Weaver.weave(self, edit rows: Tables, chunk: Chunk) -> List<Difference> {
           and not @is_newer(other, chunk)
           and rows.get(other) == chunk.rows.get(other)
           and any difference in differences { difference.key == other })
-    }
-
-    invariant every difference in differences {
-      difference.found == (old rows).get(difference.key)
-        and difference.expected == rows.get(difference.key)
-        and difference.expected == chunk.rows.get(difference.key)
-        and difference.found != difference.expected
     }
 
     if @is_newer(key, chunk) { continue }

@@ -27,8 +27,6 @@ pub fn apply(edit rows: Tables, request: Edit) -> List<Change> {
     if holds(old rows, model) {
       fails == is_refused(model, request) and holds(rows, after_edit(model, request))
     }
-  } by {
-    unfold after_edit(model, request)
   }
 
   changes = changes_for(rows, request)

@@ -66,7 +66,6 @@ pub proof fn links_stay_whole(rows: Rows, request: Edit) {
   require has_whole_links(rows)
   claim has_whole_links(after_edit(rows, request))
 
-  unfold after_edit(rows, request)
   if request is :delete(root) { belonging_spreads(rows, root) }
 }
 
@@ -95,8 +94,6 @@ pub proof fn belonging_spreads(rows: Rows, root: Key) {
 
 proof fn is_path(rows: Rows, key: Key, root: Key, path: PathLength) {
   claim if reaches(rows, key, root, path.links) { belongs_to(rows, key, root) }
-
-  unfold belongs_to(rows, key, root)
 }
 
 // Keys that include the root, and each child of any of them, include all that belongs to the root.
@@ -105,7 +102,6 @@ pub proof fn nothing_is_missed(rows: Rows, root: Key, found: [Key]) {
   claim every key: Key {
     if belongs_to(rows, key, root) { found.has(key) }
   } by {
-    unfold belongs_to(rows, key, root)
     prove every path: PathLength {
       if reaches(rows, key, root, path.links) { found.has(key) }
     } by {
