@@ -65,8 +65,11 @@ pub type Pair {
         or switched_to_other_rows(old @old_home, old @new_home, @old_home, @new_home))
   }
 
-  // The old home never needs a new copy, and a leader keeps each change that its follower lacks.
+  // No home needs a second copy, and a leader keeps each change that its follower lacks.
   claim not @old_home.is_copying()
+  claim every method {
+    if @new_home.is_copying() { (old @new_home).is_copying() }
+  }
   claim leads(@old_home, @new_home, @history) or leads(@new_home, @old_home, @history)
 
   // The history is never rewritten, and nothing else counts as a stray write.
