@@ -1,7 +1,7 @@
 # Notes
 
 ## Open questions
-- **Is a checksum enough for "identical rows" at the switch?** Reading every row while writes are paused would make the pause grow with the customer. So the rows are compared one by one before the pause, and during it only a checksum of all of them is. Two different sets of rows share a checksum about once in 2^64.
+- **Is a checksum enough for "identical rows" at the switch?** Reading every row while writes are paused would make the pause grow with the customer. So the rows are compared one by one before the pause, and during it only a checksum of all of them is. Two different sets of rows share a checksum about once in 2^64, and it takes a stray write for them to differ at all.
 - **What does the backlog count?** The spec doesn't say. Here it's changed rows and not edits, since one delete can take thousands of linked rows with it.
 - **Should other customers be simulated?** They aren't. Every row that's given belongs to the customer who moves.
 
@@ -18,7 +18,7 @@
 - A delete also deletes every row that links to it, directly or not. An update changes a row's value, and never its links.
 - In a file, a table or a row has to come after those that it links to, and all rows before the first edit. A table may link to itself. A value is all that follows the first `=`, trimmed, so a comment needs a line of its own.
 - Nodes act every 10ms, and a message takes 1 to 4ms, or up to 200ms more if it's delayed. On each tick a follower asks for one chunk and one batch of changes, and the application sends up to 500 edits.
-- A crash or a cut link lasts 20 to 200ms. A cut is in one direction. The application never crashes.
+- A crash or a cut link lasts 20 to 200ms. A cut is in one direction, and loses what's sent while it lasts. A message that reaches a crashed node is dropped, and isn't counted as lost. The application never crashes.
 - A crash never loses what a node has saved, and a node saves each step whole before it sends anything.
 - A stray write only hits the follower's copy, and goes through its database, so its checksum changes. Stray writes stop once the last edit is saved. One that a later edit or the first copy overwrites isn't reported as a difference.
 - `--faults light` is 5% of each message fault, and 60 crashes and 60 cuts a minute. `heavy` is 20%, 240 of each, and 60 stray writes a minute.

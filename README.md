@@ -30,14 +30,22 @@ There are four nodes: the old home, the new home, a coordinator that orders move
 5. **Retreat.** The old home now follows the new one, so moving back is steps 2 to 4 in the other direction.
 
 ## How sure it is
-**Proved:**
-- Weaving in a chunk never changes a row that was written or deleted in the replay after the chunk was read, even if the follower crashed in between. It copies each of the chunk's other rows.
-- The two homes never both accept writes, however messages are lost, repeated or reordered and whichever crashes (src/any_network.stet). Edits change no row in a home that isn't accepting them.
-- When a home takes over, its checksum equals the other's, and a checksum is the sum of the hashes of the rows that a home holds. That falls short of identical rows only if 64-bit hashes collide, or the hash leaves out part of a row, which is only tested.
-- A pause only begins when the follower has reported that it's done comparing, and the changes that it hasn't confirmed fit the limit.
+**Proved** of the two homes together, however messages are lost, repeated or reordered and whichever home crashes (src/any_network.stet). The numbers are those of the rules in [NOTES.md](NOTES.md).
+1. A chunk holds just the leader's rows in its range, at the position that it names. Weaving it in copies those rows and removes any others in the range, but leaves alone the rows that changed later and those outside the range. The follower replays just the leader's log, each change once and in order. So each row that it holds is what the leader held at that position, and after the first copy it lacks none.
+2. The two homes never both accept writes, and edits change no row in a home that isn't accepting them.
+3. At a switch, in either direction, the rows are identical and so are the checksums.
+4. A pause only begins when the changes that the follower really lacks fit the limit, and it has reported that it's done comparing.
+5. The home that serves holds what one database would, after making each accepted edit once and in order. The accepted edits are the start of the application's stream, and include all that it has seen confirmed (src/any_stream.stet). What an edit does is written out in src/one_database.stet, and never leaves a link to a missing row.
+6. After the switch, 1 holds with the old home as the follower, and it needs no new copy. The leader keeps each change that the follower lacks, and answers each report with the next of them until it hands over.
 
-**Checked on every run,** by a referee that sees both homes: that there's one writer at a time, that the rows are identical one by one at each switch, that the true backlog fits the limit at each pause, and that only a stray write ever causes a difference. If the run finishes, it also checks that both homes hold what one database would have after the same edits.
+**Where those proofs stop:**
+- For a row that a stray write has ever hit, 1, 3 and 6 don't say that a home's copy is right, even once it's repaired. A switch then rests on the checksum, which is proved to be the sum of the rows' 64-bit hashes. The first sentence of 5 holds unless different rows have had the same checksum at a switch, which takes a stray write. That the hash covers every part of a row is only tested.
+- They say what never goes wrong, and not that a move finishes, that the follower catches up or that nothing panics.
+- They take a crash to lose just what `Database.restart` drops, and no message to be altered on its way.
+- They're about the code of the homes and the application that the command runs, but not about the simulation that connects them.
 
-**Only tested:** that a move finishes, that each edit takes effect once and in order, that the old home stays current, what edits do to linked rows, reading chunks and files, and the report. Tests compare whole runs under random faults with a plain model of the edits.
+**Checked on every run,** by a referee that sees both homes: that there's one writer at a time, that the rows are identical one by one at each switch, that the true backlog fits the limit at each pause, and that each difference found is in a row that a stray write hit. If the run finishes, it also checks that both homes hold what one database would have after the same edits. Its comparison of rows is proved to miss none.
+
+**Only tested:** that a move and a retreat finish, that stray writes are found and repaired, the coordinator, the network, reading files and options, and the report. Tests compare whole runs under random faults with a plain model of the edits. They also check that each crash and cut that's reported really silences the node or the link, that a crash loses what it should, and that the referee reports a sabotaged run as broken.
 
 A million rows and a million edits take about 40 seconds to simulate.
