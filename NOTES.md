@@ -1,7 +1,7 @@
 # Notes
 
 ## Open questions
-- **Is a checksum enough for "identical rows" at the switch?** Reading every row while writes are paused would make the pause grow with the customer. So the rows are compared one by one before the pause, and during it only a checksum of all of them is. Two different sets of rows share a checksum about once in 2^64, and it takes a stray write for them to differ at all.
+- **Is a checksum enough for "identical rows" at the switch?** Reading every row while writes are paused would make the pause grow with the customer. So the rows are compared one by one before the pause, and during it only a checksum of all of them is. Two different sets of rows share a checksum about once in 2^64. Without a stray write, the rows are identical anyway.
 - **What does the backlog count?** The spec doesn't say. Here it's changed rows and not edits, since one delete can take thousands of linked rows with it.
 - **Should other customers be simulated?** They aren't. Every row that's given belongs to the customer who moves.
 

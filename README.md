@@ -36,7 +36,7 @@ There are four nodes: the old home, the new home, a coordinator that orders move
 3. At a switch, in either direction, the rows are identical and so are the checksums.
 4. A pause only begins when the changes that the follower really lacks fit the limit, and it has reported that it's done comparing.
 5. The home that serves holds what one database would, after making each accepted edit once and in order. The accepted edits are the start of the application's stream, and include all that it has seen confirmed (src/any_stream.stet). What an edit does is written out in src/one_database.stet, and never leaves a link to a missing row.
-6. After the switch, 1 holds with the old home as the follower, and it needs no new copy. The leader keeps each change that the follower lacks, and answers each report with the next of them until it hands over.
+6. After the switch, 1 holds with the old home as the follower, and it needs no new copy. The leader keeps each change that the follower lacks, and answers each report from the current turn with the next of them, until it hands over.
 
 **Where those proofs stop:**
 - For a row that a stray write has ever hit, 1, 3 and 6 don't say that a home's copy is right, even once it's repaired. A switch then rests on the checksum, which is proved to be the sum of the rows' 64-bit hashes. The first sentence of 5 holds unless different rows have had the same checksum at a switch, which takes a stray write. That the hash covers every part of a row is only tested.
