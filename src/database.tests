@@ -152,3 +152,15 @@ test "an old handover or order that turns up after a retreat does nothing" {
   rig.run(9)
   expect rig.old_home.accepts_writes() and rig.old_home.term == 2 and rig.new_home.term == 2
 }
+
+// This value was worked out to make its row's xxHash zero, so that it adds nothing to a sum.
+test "a row that the follower has lost is repaired before a switch, even if it's crafted to hide" {
+  var rig = Rig.new()
+  rig.send_edits(0, 0, [update(1, "wuzEepjNVg2RAcKG")])
+  rig.run(9)
+  expect rig.new_home.stray_write(Change { key: key(1), row: none })
+  rig.order_to_leave(0)
+  rig.run(9)
+  expect rig.new_home.accepts_writes()
+  expect rig.new_home.rows.get(key(1))?.value == "wuzEepjNVg2RAcKG"
+}
