@@ -1,7 +1,7 @@
 # Notes
 
 ## Open questions
-- **Is a checksum enough for "identical rows" at the switch?** Reading every row while writes are paused would make the pause grow with the customer. So the rows are compared one by one before the pause, and during it only a checksum of all of them is. Two different sets of rows share a checksum about once in 2^64. Without a stray write, the rows are identical anyway.
+- **Is a checksum enough for "identical rows" at the switch?** Reading every row while writes are paused would make the pause grow with the customer. So the rows are compared one by one before the pause, and during it only a checksum of all of them is. Without a stray write, the rows are identical anyway. The checksum adds up 64 bits of each row's SHA-256, so it misses a stray write about once in 2^64, even if the row's value was chosen to hide it. Someone who could foresee several stray writes could choose values that cancel out, with far less work. The alternative is for a home to count the writes that didn't come from its leader, and to refuse a switch until it has compared every row since the last of them.
 - **What does the backlog count?** The spec doesn't say. Here it's changed rows and not edits, since one delete can take thousands of linked rows with it.
 - **Should other customers be simulated?** They aren't. Every row that's given belongs to the customer who moves.
 

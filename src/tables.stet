@@ -1,6 +1,6 @@
 // The customer's linked tables, as one database holds them.
+import sha256
 import sorted
-import xxh
 
 // Names a row. `table` is the table's position among the customer's tables.
 pub data Key { table: Size, id: Int }
@@ -164,16 +164,17 @@ fn unlink(edit children: Map<Key, Set<Key>>, parents: [Key], child: Key) {
   }
 }
 
+// Customers choose their values, so this mustn't be a hash that can be run backward.
 fn hash(key: Key, row: Row) -> u64 {
-  var hasher = xxh.Xxh64.new()
+  var hasher = sha256.Sha256.new()
   add_key(edit hasher, key)
   hasher.add(u64(row.links.size).le_bytes())
   for parent in row.links { add_key(edit hasher, parent) }
   hasher.add(row.value)
-  hasher.digest()
+  hasher.digest().le64(0) else panic("a digest has 32 bytes")
 }
 
-fn add_key(edit hasher: xxh.Xxh64, key: Key) {
+fn add_key(edit hasher: sha256.Sha256, key: Key) {
   hasher.add(u64(key.table).le_bytes())
   hasher.add(u64.wrap(key.id).le_bytes())
 }
