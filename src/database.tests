@@ -164,3 +164,16 @@ test "a row that the follower has lost is repaired before a switch, even if it's
   expect rig.new_home.accepts_writes()
   expect rig.new_home.rows.get(key(1))?.value == "wuzEepjNVg2RAcKG"
 }
+
+test "after a handover is declined, the next pause waits 200ms" {
+  var rig = at_handover()
+  expect rig.new_home.stray_write(put(2, "damaged"))
+  while not rig.in_flight.is_empty() { rig.deliver(rig.in_flight.remove(0)) }
+  expect rig.events.last() == :resumed(:declined)
+
+  rig.order_to_leave(2)
+  rig.run(19)
+  expect rig.old_home.accepts_writes()
+  rig.run(1)
+  expect rig.new_home.accepts_writes()
+}

@@ -65,6 +65,16 @@ test "a slow pause is called off, and the next one waits" {
   expect rig.hear(5, now: 250ms)
 }
 
+test "a restart doesn't cut short the wait for the next pause" {
+  var rig = Rig.new()
+  _ = rig.hear(2)
+  rig.leader.tick(50ms, edit rig.events)
+  rig.leader.restart(edit rig.events)
+  rig.leader.start_leaving(80ms)
+  expect not rig.hear(5, now: 249ms)
+  expect rig.hear(5, now: 250ms)
+}
+
 test "a restart ends a pause" {
   var rig = Rig.new()
   _ = rig.hear(2)
