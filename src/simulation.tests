@@ -100,6 +100,24 @@ test "stray writes are found and repaired, and never reach the customer" (seed: 
   expect_nothing_went_wrong(workload, result)
 }
 
+// Pauses are often called off here, and for each of the reasons.
+const jittery = Plan {
+  settings: Settings { limits: PauseLimits { max_pause: 8ms } },
+  rate: 300,
+  retreat_after: 50ms,
+  faults: Faults { crashes: 600, stray_writes: 3000 },
+}
+
+test "after a pause is called off, unless by a crash, the next one waits 200ms" (seed: Int) {
+  result = run(busy_workload(1500), jittery, seed)
+  expect result.final_home == :old_home
+  for ended in result.timeline {
+    if ended.event is :resumed(reason) and reason is not :crashed {
+      expect not result.pauses.any(pause => ended.at <= pause.started_at < ended.at + 200ms)
+    }
+  }
+}
+
 test "a seed repeats its run" {
   plan = Plan { settings: small_batches, faults: storm }
   expect run(busy_workload(50), plan, 7).timeline == run(busy_workload(50), plan, 7).timeline
