@@ -24,6 +24,6 @@
 - `--faults light` is 5% of each message fault, and 60 crashes and 60 cuts a minute. `heavy` is 20%, 240 of each, and 60 stray writes a minute.
 - A pause lasts from when one home stops accepting writes until either accepts them. The time that a crashed leader is down outside a pause only shows in the longest wait.
 - `--max-pause` is looked at on each tick, and only until the handover. A crash or a cut can make a pause longer than that, since resuming after a handover could make two writers.
-- After a pause is called off for being slow or for differing rows, the next one waits 200ms.
+- After a pause is called off for being slow or for differing rows, the next one waits 200ms, even if the leader crashes meanwhile.
 - After a switch, the old home compares every row once, and a retreat waits for that. Later it's the checksum that vouches for the rows.
 - A run ends when the plan and the edits are done, and the follower has compared its rows and caught up.

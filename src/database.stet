@@ -1,6 +1,5 @@
 // A database node. Both homes follow these same rules, and only start in different roles.
 import ./chunks { BatchSize, Chunk, Position }
-import ./events { Event }
 import ./follower { Follower, position_after }
 import ./history { History }
 import ./leader { Leader, PauseLimits, Tally, has_made, next_edits }
@@ -220,7 +219,7 @@ pub fn Database.receive(edit self, envelope: Envelope, now: Duration) -> Output 
   match envelope.message {
     :handover(handover) => @answer_handover(envelope.term, handover, edit output)
     :accepted => @step_down(envelope.term)
-    :declined => @take_back(envelope.term, edit output)
+    :declined => @take_back(envelope.term, now, edit output)
     else => if envelope.term == @term {
       match @role {
         :leading(_) => @lead(envelope.message, now, edit output)
@@ -240,7 +239,7 @@ fn Database.lead(edit self, message: Message, now: Duration, edit output: Output
       leader.apply_edits(edit @rows, start, requests)
       @tell(edit output, :application, :edits_done(leader.tally.done))
     }
-    :leave => leader.start_leaving(now)
+    :leave => leader.start_leaving()
     :chunk_request(request) => {
       chunk = Chunk.read(@rows, leader.log.end, request.after, @settings.chunk_size)
       @tell_peer(edit output, :chunk(chunk))
@@ -282,7 +281,8 @@ fn Database.hand_over(edit self, handover: Handover, edit output: Output) {
 fn Database.answer_handover(edit self, offered: Term, handover: Handover, edit output: Output) {
   if @role is :following(follower) and offered == @term + 1 {
     if follower.position() == handover.position and @rows.checksum == handover.checksum {
-      @start_serving(offered, handover, :took_over, edit output)
+      output.events.push(:took_over)
+      @start_serving(offered, Leader.new(handover.position, handover.tally), edit output)
     } else {
       @term = offered + 1
       @role = :following(Follower.new(follower.position(), :comparing))
@@ -305,24 +305,19 @@ fn Database.step_down(edit self, accepted: Term) {
   }
 }
 
-fn Database.take_back(edit self, returned: Term, edit output: Output) {
+fn Database.take_back(edit self, returned: Term, now: Duration, edit output: Output) {
   if @role is :handing_over(handover) and returned == @term + 1 {
-    @start_serving(returned, handover, :resumed(:declined), edit output)
+    var leader = Leader.new(handover.position, handover.tally)
+    leader.resume(:declined, now, edit output.events)
+    @start_serving(returned, leader, edit output)
   }
 }
 
-fn Database.start_serving(
-  edit self,
-  term: Term,
-  handover: Handover,
-  event: Event,
-  edit output: Output,
-) {
+fn Database.start_serving(edit self, term: Term, take leader: Leader, edit output: Output) {
   proved require home_for(term) == @home
 
   @term = term
-  @role = :leading(Leader.new(handover.position, handover.tally))
-  output.events.push(event)
+  @role = :leading(leader)
   @announce(edit output)
 }
 

@@ -1,4 +1,5 @@
 import ./edits { Edit }
+import ./events { Event }
 import ./helpers { key, put }
 import ./messages { home_for }
 
@@ -137,7 +138,7 @@ test "a row that's damaged during the handover sends the customer back, until it
   expect rig.old_home.accepts_writes() and rig.old_home.term == 2
 
   rig.order_to_leave(2)
-  rig.run(9)
+  rig.run(20)
   expect rig.new_home.accepts_writes() and rig.is_identical()
 }
 

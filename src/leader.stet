@@ -17,13 +17,14 @@ pub data PauseLimits { max_backlog: Size = 20, max_pause: Duration = 100ms }
 pub data Tally { done: Size = 0, refused: Size = 0 }
 
 // A crash loses this. That's safe, since the other home can't serve until there's been a handover.
-pub type Phase = staying | leaving(pause_from: Duration) | paused(deadline: Duration)
+pub type Phase = staying | leaving | paused(deadline: Duration)
 
 pub type Leader {
   pub readonly log: ChangeLog,
   pub readonly tally: Tally,
   pub readonly phase: Phase = :staying,
   latest_report: Duration = 0s,
+  rests_until: Duration = 0s,  // No pause begins before this. It's saved, so a crash keeps it.
 }
 
 pub fn Leader.new(position: Position, tally: Tally) -> Leader {
@@ -112,8 +113,8 @@ pub fn Leader.apply_edits(edit self, edit rows: Tables, start: Size, requests: [
   }
 }
 
-pub fn Leader.start_leaving(edit self, now: Duration) {
-  if @phase is :staying { @phase = :leaving(now) }
+pub fn Leader.start_leaving(edit self) {
+  if @phase is :staying { @phase = :leaving }
 }
 
 // Pauses writes or resumes them, as the follower's report calls for. Returns true if the customer
@@ -147,7 +148,7 @@ pub fn Leader.hear_progress(
   is_caught_up = progress.position == @log.end
   is_trusted = progress.stage is :in_step and (not is_caught_up or progress.checksum == checksum)
 
-  if @phase is :leaving(pause_from) and now >= pause_from {
+  if @phase is :leaving and now >= @rests_until {
     if is_trusted and @log.backlog() <= limits.max_backlog {
       @phase = :paused(now + limits.max_pause)
       events.push(:paused(@log.backlog()))
@@ -162,8 +163,10 @@ pub fn Leader.tick(edit self, now: Duration, edit events: List<Event>) {
   if @phase is :paused(deadline) and now >= deadline { @resume(:timed_out, now, edit events) }
 }
 
-fn Leader.resume(edit self, reason: ResumeReason, now: Duration, edit events: List<Event>) {
-  @phase = :leaving(now + rest_between_pauses)
+// Calls off a pause, and means to try again after a rest.
+pub fn Leader.resume(edit self, reason: ResumeReason, now: Duration, edit events: List<Event>) {
+  @phase = :leaving
+  @rests_until = now + rest_between_pauses
   events.push(:resumed(reason))
 }
 

@@ -9,7 +9,7 @@ type Rig { leader: Leader, rows: Tables, events: List<Event> = [] }
 fn Rig.new() -> Rig {
   var rig = Rig { leader: Leader.new(0, Tally {}), rows: Tables.of([put(1, "a")]) }
   for _ in 0..5 { rig.update() }
-  rig.leader.start_leaving(0s)
+  rig.leader.start_leaving()
   rig
 }
 
@@ -70,7 +70,7 @@ test "a restart doesn't cut short the wait for the next pause" {
   _ = rig.hear(2)
   rig.leader.tick(50ms, edit rig.events)
   rig.leader.restart(edit rig.events)
-  rig.leader.start_leaving(80ms)
+  rig.leader.start_leaving()
   expect not rig.hear(5, now: 249ms)
   expect rig.hear(5, now: 250ms)
 }
