@@ -62,6 +62,12 @@ test "a run that broke a rule or ran out of time isn't called done" {
       + "BROKEN: writes paused with a backlog of 21 changes.\n"
 }
 
+test "a pause that time cuts off is counted up to the end of the run" {
+  run = simulation.run(tiny().workload, Plan { time_limit: 23ms }, 1)
+  expect timeline(tiny(), run, false).contains("21ms  the old home paused writes")
+  expect summary(run).starts_with("Pauses       2ms (still paused)\n")
+}
+
 fn pause(lasted: Duration, ending: Ending) -> Pause {
   Pause { started_at: 0s, lasted, backlog: 0, ending }
 }
