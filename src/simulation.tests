@@ -254,6 +254,22 @@ test "stray writes change the follower's rows, and each change is reported" (see
   expect world.cluster.old_home.rows.differences(busy_workload(0).rows).is_empty()
 }
 
+test "whenever time runs out, the pauses add up to the time in which no home took writes" (
+  seed: Int,
+) {
+  workload = busy_workload(30)
+  var world = World.new(workload, jittery, seed), without_writer = 0s
+  for _ in 0..300 {
+    world.advance()
+    if not homes.any(home => world.cluster.database(home).accepts_writes()) {
+      without_writer += 1ms
+    }
+
+    pauses = world.finish(workload, world.now).pauses
+    expect pauses.sum(pause => pause.lasted.ms()) == without_writer.ms()
+  }
+}
+
 test "a stray write may hit a row that an edit inserts" {
   workload = Workload {
     rows: Tables.of([put(1, "a")]),
