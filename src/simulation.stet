@@ -87,6 +87,7 @@ fn World.new(workload: Workload, plan: Plan, seed: Int) -> World {
 // Runs until the move is done or time is up. The final rows are judged against `workload`.
 fn World.finish(take self, workload: Workload, time_limit: Duration) -> Run {
   while @cluster.final_home() is none and @now < time_limit { @advance() }
+  @referee.watch(@cluster, @now)  // A pause may have gone on since the last step of a node.
   final_home = @cluster.final_home()
   if final_home is not none {
     @referee.check_final_rows(@cluster, workload.rows, workload.edits)
