@@ -3,7 +3,7 @@ import ./leader { PauseLimits, Tally }
 import ./messages { Envelope }
 import ./model { Model }
 import ./network { MessageFaults }
-import ./tables { Row }
+import ./tables { Change, Row }
 
 // A customer with 30 rows, and a stream that keeps changing them.
 fn busy_workload(edit_count: Size) -> Workload {
@@ -297,6 +297,20 @@ test "a run in which the copy goes wrong by itself is broken" {
   var world = World.new(workload, Plan { settings: small_batches }, 1)
   while world.timeline.is_empty() { world.advance() }
   expect world.timeline[0].event == :copied(30)
+  expect world.cluster.new_home.stray_write(put(17, "never reported"))
+  expect world.violations_by(workload) == [:unexplained_difference(key(17))]
+}
+
+fn World.inject_stray_write(edit self, change: Change) {
+  expect @cluster.new_home.stray_write(change)
+  @record(:new_home, :stray_write(change.key))
+}
+
+test "a stray write that the first copy overwrote doesn't excuse a later fault in its row" {
+  workload = busy_workload(0)
+  var world = World.new(workload, Plan { settings: small_batches }, 1)
+  world.inject_stray_write(put(17, "stray write"))
+  while world.timeline.last()?.event != :copied(30) { world.advance() }
   expect world.cluster.new_home.stray_write(put(17, "never reported"))
   expect world.violations_by(workload) == [:unexplained_difference(key(17))]
 }
