@@ -1,4 +1,5 @@
-import ./helpers { SmallEdit, key, put }
+import ./follower { Follower }
+import ./helpers { SmallEdit, Word, key, put, put_or_delete }
 import ./leader { PauseLimits, Tally }
 import ./messages { Envelope }
 import ./model { Model }
@@ -313,6 +314,24 @@ test "a stray write that the first copy overwrote doesn't excuse a later fault i
   while world.timeline.last()?.event != :copied(30) { world.advance() }
   expect world.cluster.new_home.stray_write(put(17, "never reported"))
   expect world.violations_by(workload) == [:unexplained_difference(key(17))]
+}
+
+test "a difference is only put down to a stray write that left just that, in that home" (
+  stray: Word?,
+  damage: Word?,
+) {
+  workload = busy_workload(0)
+  var world = World.new(workload, Plan { settings: small_batches }, 1)
+  world.inject_stray_write(put_or_delete(17, stray))
+  home = each(homes)
+  while world.cluster.database(home).role is not :following(Follower { stage: :comparing, .. }) {
+    world.advance()
+  }
+
+  expect world.cluster.database(home).stray_write(put_or_delete(17, damage))
+  is_explained = home is :new_home and damage == stray
+  expect world.finish(workload, 5s).violations
+    == if is_explained { [] } else { [:unexplained_difference(key(17))] }
 }
 
 test "a run that loses an edit is broken" {
