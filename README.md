@@ -44,7 +44,7 @@ There are four nodes: the old home, the new home, a coordinator that orders move
 - They take a crash to lose just what `Database.restart` drops, and no message to be altered on its way.
 - They're about the code of the homes and the application that the command runs, but not about the simulation that connects them.
 
-**Checked on every run,** by a referee that sees both homes: that there's one writer at a time, that the rows are identical one by one at each switch, that the true backlog fits the limit at each pause, and that each difference found is in a row that a stray write hit. If the run finishes, it also checks that both homes hold what one database would have after the same edits. Its comparison of rows is proved to miss none.
+**Checked on every run,** by a referee that sees both homes: that there's one writer at a time, that the rows are identical one by one at each switch, that the true backlog fits the limit at each pause, and that each difference found is just what a stray write left in that row of that home. If the run finishes, it also checks that both homes hold what one database would have after the same edits. Its comparison of rows is proved to miss none.
 
 **Only tested:** that a move and a retreat finish, that stray writes are found and repaired, the coordinator, the network, reading files and options, and the report. Tests compare whole runs under random faults with a plain model of the edits. They also check that each crash and cut that's reported really silences the node or the link, that a crash loses what it should, and that the referee reports a sabotaged run as broken.
 

@@ -1,7 +1,7 @@
 // What nodes have done, and the faults that hit them. No node acts on an event.
 import ./chunks { Difference }
 import ./messages { Node }
-import ./tables { Key }
+import ./tables { Change }
 
 // Why a pause was called off.
 pub table ResumeReason | message: Str {
@@ -23,4 +23,4 @@ pub type Event =
   | retreat_ordered
   | crashed(lasts: Duration)
   | cut_off(from: Node, lasts: Duration)
-  | stray_write(Key)
+  | stray_write(Change)

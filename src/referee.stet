@@ -3,11 +3,11 @@
 import ./cluster { Cluster }
 import ./edits { Edit }
 import ./events { Event }
-import ./messages { Home, homes, other_home }
-import ./tables { Key, Tables }
+import ./messages { Home, Node, homes, other_home }
+import ./tables { Change, Key, Tables }
 
 pub type Violation =
-  | unexplained_difference(Key)  // No stray write hit this row, so the copy itself went wrong.
+  | unexplained_difference(Key)  // No stray write left the row so, and the copy itself went wrong.
   | two_writers
   | switched_with_differences(rows: Size)
   | paused_early(backlog: Int)
@@ -20,19 +20,22 @@ pub data Pause { started_at: Duration, lasted: Duration, backlog: Int, ending: E
 
 pub type Referee {
   max_backlog: Size,
-  writer: Home = :old_home,  // The last home that accepted writes.
-  spoiled: Set<Key> = Set(),
+  writer: Home = :old_home,                        // The last home that accepted writes.
+  stray_writes: Map<(Node, Key), Change> = Map(),  // The last in each row, until it's found.
   pub readonly pauses: List<Pause> = [],
   pub readonly violations: List<Violation> = [],
 }
 
 pub fn Referee.new(max_backlog: Size) -> Referee { Referee { max_backlog } }
 
-pub fn Referee.hear(edit self, event: Event) {
+pub fn Referee.hear(edit self, node: Node, event: Event) {
   match event {
-    :stray_write(key) => @spoiled.add(key)
-    :found_difference(difference) => if not @spoiled.swap_remove(difference.key) {
-      @violations.push(:unexplained_difference(difference.key))
+    :stray_write(change) => @stray_writes[(node, change.key)] = change
+    :found_difference(difference) => {
+      found = Change { key: difference.key, row: difference.found }
+      if @stray_writes.swap_remove((node, found.key)) != found {
+        @violations.push(:unexplained_difference(found.key))
+      }
     }
     else => {}
   }

@@ -4,7 +4,7 @@ import ./chunks { Difference }
 import ./coordinator { Coordinator }
 import ./database { Database, Settings }
 import ./follower { Progress }
-import ./helpers { key, put }
+import ./helpers { delete, key, put }
 import ./messages { Envelope, Message }
 
 fn serving(value: Str) -> Database { Database.old_home(Tables.of([put(1, value)]), Settings {}) }
@@ -58,9 +58,10 @@ test "an early pause and a switch to different rows are caught" {
 
 test "a stray write explains just one difference, in its own row" {
   var referee = Referee.new(0)
-  referee.hear(:stray_write(key(1)))
+  referee.hear(:new_home, :stray_write(delete(1)))
   for id in [2, 1, 1] {
-    referee.hear(:found_difference(Difference { key: key(id), expected: none, found: none }))
+    difference = Difference { key: key(id), expected: none, found: none }
+    referee.hear(:new_home, :found_difference(difference))
   }
 
   expect referee.violations == [:unexplained_difference(key(2)), :unexplained_difference(key(1))]

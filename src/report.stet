@@ -43,7 +43,7 @@ fn describe(scenario: Scenario, event: Event) -> Text {
     :retreat_ordered => "ordered a retreat"
     :crashed(lasts) => "crashed, for {ms(lasts)}"
     :cut_off(from, lasts) => "was cut off from {from.title}, for {ms(lasts)}"
-    :stray_write(key) => "was hit by a stray write to {scenario.name_of(key)}"
+    :stray_write(change) => "was hit by a stray write to {scenario.name_of(change.key)}"
   }
 }
 

@@ -2,7 +2,7 @@ import ./faults { Faults }
 import ./network { MessageFaults }
 import ./referee { Pause }
 import ./simulation { Happening, Plan }
-import ./tables { Key }
+import ./tables { Change, Key }
 
 fn tiny() -> Scenario {
   scenario.parse("table a\nrow a/1 = x\nupdate a/1 = y\ndelete a/2") catch _ { panic("it parses") }
@@ -33,7 +33,8 @@ test "a calm move is reported in full" {
 test "differences are always listed, and faults only on request" {
   key = Key { table: 0, id: 1 }
   difference = Difference { key, expected: Row { links: [key], value: "x\u{1b}" }, found: none }
-  events = [Event.crashed(30ms), :stray_write(key), :found_difference(difference)]
+  stray = Change { key, row: none }
+  events = [Event.crashed(30ms), :stray_write(stray), :found_difference(difference)]
   run = Run {
     ..simulation.run(tiny().workload, Plan {}, 1),
     timeline: events.map(event => Happening { at: 1500ms, node: :new_home, event }),

@@ -146,7 +146,7 @@ fn World.inject_faults(edit self) {
   // These stop with the edits, since a copy that's spoiled faster than it's compared never settles.
   if @injector.stray_write() is some(change) and not @cluster.application.is_finished() {
     for home in homes {
-      if @cluster.database(home).stray_write(change) { @record(home, :stray_write(change.key)) }
+      if @cluster.database(home).stray_write(change) { @record(home, :stray_write(change)) }
     }
   }
 }
@@ -159,6 +159,6 @@ fn World.finish_step(edit self, node: Node, take output: Output) {
 }
 
 fn World.record(edit self, node: Node, take event: Event) {
-  @referee.hear(event)
+  @referee.hear(node, event)
   @timeline.push(Happening { at: @now, node, event })
 }

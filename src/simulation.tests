@@ -97,7 +97,10 @@ test "stray writes are found and repaired, and never reach the customer" (seed: 
   plan = Plan { settings: small_batches, rate: 10, retreat_after: 100ms, faults }
   result = run(workload, plan, seed)
   expect result.final_home == :old_home and not result.differences().is_empty()
-  expect result.differences().all(at => result.count(:stray_write(at)) > 0)
+  expect result.differences().all(at => {
+    result.timeline.any(fault => fault.event is :stray_write(change) and change.key == at)
+  })
+
   expect_nothing_went_wrong(workload, result)
 }
 
@@ -246,8 +249,9 @@ test "stray writes change the follower's rows, and each change is reported" (see
     (before, reported) = (copy world.cluster.new_home.rows, world.timeline.size)
     world.advance()
     for changed in world.cluster.new_home.rows.differences(before) {
+      change = Change { key: changed, row: world.cluster.new_home.rows.get(changed) }
       expect world.timeline[reported..].map(fault => (fault.node, fault.event))
-        == [(:new_home, :stray_write(changed))]
+        == [(:new_home, :stray_write(change))]
     }
   }
 
@@ -304,7 +308,7 @@ test "a run in which the copy goes wrong by itself is broken" {
 
 fn World.inject_stray_write(edit self, change: Change) {
   expect @cluster.new_home.stray_write(change)
-  @record(:new_home, :stray_write(change.key))
+  @record(:new_home, :stray_write(change))
 }
 
 test "a stray write that the first copy overwrote doesn't excuse a later fault in its row" {
