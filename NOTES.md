@@ -2,6 +2,8 @@
 
 ## Open questions
 - **Is a checksum enough for "identical rows" at the switch?** Reading every row while writes are paused would make the pause grow with the customer. So the rows are compared one by one before the pause, and during it only a checksum of all of them is. Without a stray write, the rows are identical anyway. The checksum adds up 64 bits of each row's SHA-256, so it misses a stray write about once in 2^64, even if the row's value was chosen to hide it. Someone who could foresee several stray writes could choose values that cancel out, with far less work. The alternative is for a home to count the writes that didn't come from its leader, and to refuse a switch until it has compared every row since the last of them.
+- **Should a move have to finish while stray writes go on?** Any one of them sends the follower back to compare every row, so a large customer may never be switched. The simulation stops them with the edits, which is why `--rows 20000 --edits 100000 --faults heavy` finishes: it switches at 108s, and at 23s without them. The alternative is a checksum for each range of keys, so that only the spoiled range is compared again.
+- **Should `--max-pause` be a hard limit?** It's looked at on each tick, so a pause may still be handed over up to 10ms past it. Calling that one off would mean pausing the customer a second time. After the handover nothing limits a pause, and `--faults heavy --runs 100` has one of 250ms against a limit of 100ms.
 - **What does the backlog count?** The spec doesn't say. Here it's changed rows and not edits, since one delete can take thousands of linked rows with it.
 - **Should other customers be simulated?** They aren't. Every row that's given belongs to the customer who moves.
 
@@ -16,14 +18,14 @@
 ## Other rules
 - An insert is refused if its row exists or a row that it links to doesn't, and an update or a delete if its row is missing. A refused edit is counted, and the stream goes on.
 - A delete also deletes every row that links to it, directly or not. An update changes a row's value, and never its links.
-- In a file, a table or a row has to come after those that it links to, and all rows before the first edit. A table may link to itself. A value is all that follows the first `=`, trimmed, so a comment needs a line of its own.
+- In a file, a table or a row has to come after those that it links to, and all rows before the first edit. A table may link to itself. A value is all that follows the first `=`, trimmed, so a comment needs a line of its own. A line ends with LF or CR LF, and not with a CR alone.
 - Nodes act every 10ms, and a message takes 1 to 4ms, or up to 200ms more if it's delayed. On each tick a follower asks for one chunk and one batch of changes, and the application sends up to 500 edits.
-- A crash or a cut link lasts 20 to 200ms. A cut is in one direction, and loses what's sent while it lasts. A message that reaches a crashed node is dropped, and isn't counted as lost. The application never crashes.
+- A crash or a cut link lasts 20 to 200ms. A cut is in one direction, and loses what's sent while it lasts. A message that reaches a crashed node is dropped, and isn't counted as lost. The application never crashes, and a node that's down doesn't crash again, so a run has somewhat fewer crashes than `--crashes` says.
 - A crash never loses what a node has saved, and a node saves each step whole before it sends anything.
-- A stray write only hits the follower's copy, and goes through its database, so its checksum changes. Stray writes stop once the last edit is saved. One that a later edit or the first copy overwrites isn't reported as a difference.
+- A stray write only hits the follower's copy, and goes through its database, so its checksum changes. It may land while the follower is down. Stray writes stop once the application hears that its last edit is saved. One that a later edit or the first copy overwrites isn't reported as a difference.
 - `--faults light` is 5% of each message fault, and 60 crashes and 60 cuts a minute. `heavy` is 20%, 240 of each, and 60 stray writes a minute.
 - A pause lasts from when one home stops accepting writes until either accepts them. The time that a crashed leader is down outside a pause only shows in the longest wait.
-- `--max-pause` is looked at on each tick, and only until the handover. A crash or a cut can make a pause longer than that, since resuming after a handover could make two writers.
+- `--max-pause` only counts until the handover. A crash, a cut or a lost message can make a pause longer than that, since resuming after a handover could make two writers.
 - After a pause is called off for being slow or for differing rows, the next one waits 200ms, even if the leader crashes meanwhile.
 - After a switch, the old home compares every row once, and a retreat waits for that. Later it's the checksum that vouches for the rows.
 - A run ends when the plan and the edits are done, and the follower has compared its rows and caught up.

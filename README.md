@@ -39,13 +39,13 @@ There are four nodes: the old home, the new home, a coordinator that orders move
 6. After the switch, 1 holds with the old home as the follower, and it needs no new copy. The leader keeps each change that the follower lacks, and answers each report from the current turn with the next of them, until it hands over.
 
 **Where those proofs stop:**
-- For a row that a stray write has ever hit, 1, 3 and 6 don't say that a home's copy is right, even once it's repaired. A switch then rests on the checksum, which is proved to be the sum of the rows' 64-bit hashes. The first sentence of 5 holds unless different rows have had the same checksum at a switch, which takes a stray write. That the hash covers every part of a row is only tested.
+- For a row that a stray write has ever hit, 1, 3 and 6 don't say that a home's copy is right, even once it's repaired. A switch then rests on the checksum, which is proved to be the sum of the rows' 64-bit hashes. The first sentence of 5 holds unless different rows have had the same checksum at a switch, which takes a stray write. That the hash covers every part of a row is only tested, and that a value can't be chosen to fool it rests on SHA-256.
 - They say what never goes wrong, and not that a move finishes, that the follower catches up or that nothing panics.
 - They take a crash to lose just what `Database.restart` drops, and no message to be altered on its way.
 - They're about the code of the homes and the application that the command runs, but not about the simulation that connects them.
 
 **Checked on every run,** by a referee that sees both homes: that there's one writer at a time, that the rows are identical one by one at each switch, that the true backlog fits the limit at each pause, and that each difference found is just what a stray write left in that row of that home. If the run finishes, it also checks that both homes hold what one database would have after the same edits. Its comparison of rows is proved to miss none.
 
-**Only tested:** that a move and a retreat finish, that stray writes are found and repaired, the coordinator, the network, reading files and options, and the report. Tests compare whole runs under random faults with a plain model of the edits. They also check that each crash and cut that's reported really silences the node or the link, that a crash loses what it should, and that the referee reports a sabotaged run as broken.
+**Only tested:** that a move and a retreat finish, that the rows are compared one by one before a pause, that stray writes are found and repaired, that a slow pause is called off and the next one waits, the reported lengths of pauses, the coordinator, the network, reading files and options, and the report. Tests compare whole runs under random faults with a plain model of the edits. They also check that each crash and cut that's reported really silences the node or the link, that a crash loses what it should, and that the referee reports a sabotaged run as broken.
 
-A million rows and a million edits take about 40 seconds to simulate.
+A million rows and a million edits take about 20 seconds to simulate.
