@@ -1,7 +1,7 @@
 import ./faults { Faults }
 import ./network { MessageFaults }
 import ./referee { Pause }
-import ./simulation { Happening, Plan }
+import ./simulation { Happening, Plan, Workload }
 import ./tables { Change, Key }
 
 fn tiny() -> Scenario {
@@ -90,4 +90,45 @@ test "a sweep sums up its pauses, and names the seeds that went wrong" {
   expect sweep.outcome() == :broken
   expect of_sweep(sweep)
     == totals + "BROKEN: --seed 4 broke a rule.\nUNFINISHED: --seed 3 ran out of time.\n"
+}
+
+// With these, the last edit may come before the switch, after the retreat or between the two.
+type FewEdits = Int where 0 <= it <= 60
+type SlowRate = u32 where 100 <= it <= 1000
+
+test "a switch is reported as idle just when every edit was made before its pause" (
+  edit_count: FewEdits,
+  rate: SlowRate,
+  seed: Int,
+) {
+  workload = Workload {
+    ..tiny().workload,
+    edits: List.filled(edit_count, tiny().workload.edits[0]),
+  }
+
+  faults = Faults { messages: MessageFaults { lose: 10, delay: 10 }, stray_writes: 600 }
+  run = simulation.run(workload, Plan { rate, retreat_after: 50ms, faults }, seed)
+
+  var paused_at = 0s, are_idle = List<Bool>()
+  for happening in run.timeline {
+    if happening.event is :paused(_) { paused_at = happening.at }
+    if happening.event is :took_over {
+      are_idle.push(edit_count == 0 or paused_at.ms() * rate > (edit_count - 1) * 1000)
+    }
+  }
+
+  switches = summary(run).lines()[0].split(',').filter(part => part.contains("switched"))
+  expect switches.size == 2
+  for index, part in switches {
+    expect part.ends_with(if are_idle[index] { "(switched when idle)" } else { "(switched)" })
+  }
+
+  var sweep = Sweep {}
+  sweep.add(seed, run)
+  counts = of_sweep(sweep).cut_text("Called off").0.lines().map(line => line.cut(',').0)
+  expect counts.join("; ") == match are_idle.count(is_idle => is_idle) {
+    0 => "Switches     2 pauses"
+    1 => "Switches     1 pause; When idle    1 pause"
+    else => "Switches     none; When idle    2 pauses"
+  }
 }
