@@ -14,6 +14,7 @@
 4. My writes are only paused once the remaining backlog fits my limit.
 5. Each of my edits takes effect once and in order, whatever crashes or gets lost.
 6. After the switch my old home is kept current, so I can go back without losing an edit.
+7. A switch whose pause began after my last edit is never reported as an ordinary one.
 
 ## Other rules
 - An insert is refused if its row exists or a row that it links to doesn't, and an update or a delete if its row is missing. A refused edit is counted, and the stream goes on.

@@ -20,6 +20,8 @@ The first of those prints a timeline, and then this:
 
 Times are simulated, and a `--seed` repeats its run. `--max-backlog` is your limit for starting the pause, and `--help` lists the other options. [examples/bakery.txt](examples/bakery.txt) shows how to give your own tables, rows and edits. The exit code is 0 if the move finished, 1 if a rule was broken, 2 for bad input and 3 if simulated time ran out.
 
+A switch, in either direction, is *idle* if its pause began after the customer made the last edit, or there are no edits. Its length then says nothing about business hours. It reads `1ms (switched when idle)`, and `--runs` sums those up on a line `When idle`, and not under `Switches`. The last of N edits is made at (N - 1) / `--rate` seconds, whenever it's saved, and a pause that begins at that very moment isn't idle.
+
 ## How a move works
 There are four nodes: the old home, the new home, a coordinator that orders moves, and the customer's application. The home that serves is the *leader*, and the other is its *follower*.
 

@@ -23,6 +23,11 @@ pub fn Application.is_finished(self) -> Bool { @confirmed == @stream.size }
 
 fn Application.made_at(self, index: Size) -> Duration { 1s * index / @rate }
 
+// True if every edit was made before this moment, whether or not it was saved by then.
+pub fn Application.is_idle_at(self, time: Duration) -> Bool {
+  @stream.is_empty() or time > @made_at(@stream.size - 1)
+}
+
 // The longest time from making an edit to hearing that it's saved, counting one that still waits.
 pub fn Application.longest_wait(self, now: Duration) -> Duration {
   if @is_finished() { return @longest_finished_wait }

@@ -33,7 +33,7 @@ test "--runs tries one seed after another" with scenarios {
   with_tool(() => {
     result = run_command("bakery --runs 5 --faults heavy --retreat-after 0s")
     expect result.exit_code == 0
-    expect result.stdout.starts_with("Switches     10 pauses")
+    expect result.stdout.starts_with("Switches     none\nWhen idle    10 pauses")
     expect result.stdout.ends_with("Done: 5 runs kept every rule.\n")
 
     late = run_command("--rows 5 --edits 5 --runs 2 --seed 8 --time-limit 5ms")

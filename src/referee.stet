@@ -13,7 +13,11 @@ pub type Violation =
   | paused_early(backlog: Int)
   | wrong_final_rows(Home, rows: Size)
 
-pub type Ending = switched | called_off | still_paused
+pub type Ending =
+  | switched
+  | switched_when_idle  // The pause began after the last edit, so it says nothing of a busy one.
+  | called_off
+  | still_paused
 
 // A time in which neither home accepted writes. `backlog` is what the follower lacked at its start.
 pub data Pause { started_at: Duration, lasted: Duration, backlog: Int, ending: Ending }
@@ -47,7 +51,10 @@ pub fn Referee.watch(edit self, cluster: Cluster, now: Duration) {
   if edit @pauses.last() is some(pause) and pause.ending is :still_paused {
     pause.lasted = now - pause.started_at
     if writer.accepts_writes() { pause.ending = :called_off }
-    if other.accepts_writes() { pause.ending = :switched }
+    if other.accepts_writes() {
+      was_idle = cluster.application.is_idle_at(pause.started_at)
+      pause.ending = if was_idle { :switched_when_idle } else { :switched }
+    }
   } else if not writer.accepts_writes() {
     backlog = writer.position() - other.position()
     @pauses.push(Pause { started_at: now, lasted: 0s, backlog, ending: :still_paused })

@@ -23,7 +23,7 @@ fn paused_with_two_changes() -> Database {
 }
 
 fn pair(take old_home: Database, take new_home: Database) -> Cluster {
-  application = Application.new([], 1)
+  application = Application.new([:delete(key(1)), :delete(key(2))], 1)  // It is busy for 1s.
   Cluster { old_home, new_home, coordinator: Coordinator.new(none), application }
 }
 

@@ -78,9 +78,10 @@ fn summary(run: Run) -> Text {
 }
 
 table describe_ending(ending: Ending) -> Str {
-  :switched     => "switched"
-  :called_off   => "called off"
-  :still_paused => "still paused"
+  :switched           => "switched"
+  :switched_when_idle => "switched when idle"
+  :called_off         => "called off"
+  :still_paused       => "still paused"
 }
 
 fn verdict(scenario: Scenario, run: Run) -> Text {
@@ -107,8 +108,12 @@ fn describe_violation(scenario: Scenario, violation: Violation) -> Text {
 
 pub fn of_sweep(sweep: Sweep) -> Text {
   var text = "Switches     {describe_pauses(sweep.switches)}\n"
-    + "Called off   {describe_pauses(sweep.called_off)}\n"
-    + "Differences  {describe_repairs(sweep.differences)}\n\n"
+  if not sweep.idle_switches.is_empty() {
+    text.add("When idle    {describe_pauses(sweep.idle_switches)}\n")
+  }
+
+  text.add("Called off   {describe_pauses(sweep.called_off)}\n")
+  text.add("Differences  {describe_repairs(sweep.differences)}\n\n")
   for seed in sweep.broken_seeds { text.add("BROKEN: --seed {seed} broke a rule.\n") }
   for seed in sweep.unfinished_seeds { text.add("UNFINISHED: --seed {seed} ran out of time.\n") }
   if sweep.outcome() is :done {

@@ -19,7 +19,7 @@ test "a calm move is reported in full" {
     23ms  the new home took over writes
     35ms  the old home finished comparing 1 row
 
-    Pauses       2ms (switched)
+    Pauses       2ms (switched when idle)
     Differences  none
     Edits        1 applied, 1 refused, longest wait 14ms
     Faults       0 crashes, 0 cut links, 0 stray writes

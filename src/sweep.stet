@@ -3,7 +3,8 @@ import ./simulation { Outcome, Run }
 
 pub data Sweep {
   runs: Size = 0,
-  switches: List<Duration> = [],  // The length of each pause that ended in a switch.
+  switches: List<Duration> = [],  // The length of each pause that ended in a switch, unless idle.
+  idle_switches: List<Duration> = [],
   called_off: List<Duration> = [],
   differences: Size = 0,
   broken_seeds: List<Int> = [],
@@ -16,6 +17,7 @@ pub fn Sweep.add(edit self, seed: Int, run: Run) {
   for pause in run.pauses {
     match pause.ending {
       :switched => @switches.push(pause.lasted)
+      :switched_when_idle => @idle_switches.push(pause.lasted)
       :called_off => @called_off.push(pause.lasted)
       :still_paused => {}  // Its length isn't known, and its run is listed as unfinished.
     }
