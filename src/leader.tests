@@ -92,3 +92,20 @@ test "a report that was overtaken neither starts a pause nor ends one" {
   _ = rig.hear(2, :comparing, now: 20ms)
   expect rig.events == [:paused(3)]
 }
+
+test "a report that catches up too late calls off the pause, and the next one waits" {
+  var rig = Rig.new()
+  _ = rig.hear(2)
+  expect not rig.hear(5, now: 51ms)
+  expect rig.events == [:paused(3), :resumed(:timed_out)]
+  expect not rig.hear(5, now: 250ms)
+  expect rig.hear(5, now: 251ms)
+}
+
+test "a late report that allows no handover is treated like any other" {
+  var rig = Rig.new()
+  _ = rig.hear(2)
+  expect not rig.hear(4, now: 51ms) and rig.leader.is_paused()
+  expect not rig.hear(5, :comparing, now: 52ms)
+  expect rig.events == [:paused(3), :resumed(:rows_differ)]
+}

@@ -160,3 +160,55 @@ test "--runs sums up idle switches on a line of their own" with scenarios {
       """
   })
 }
+
+test "a handover that would come after --max-pause is called off" with scenarios {
+  with_tool(() => {
+    expect output_of("--faults off --max-pause 10ms") == """
+      Moving 2,000 rows in 4 tables, during 3,000 edits.
+
+        205ms  the new home finished copying, and has 2,009 rows
+        432ms  the new home finished comparing 1,986 rows
+        443ms  the old home paused writes, with a backlog of 12 changes
+        454ms  the old home resumed writes, because the other home didn't catch up in time
+        672ms  the old home paused writes, with a backlog of 10 changes
+        683ms  the old home resumed writes, because the other home didn't catch up in time
+        893ms  the old home paused writes, with a backlog of 10 changes
+        903ms  the old home handed over, with matching checksums
+        907ms  the new home took over writes
+      1,134ms  the old home finished comparing 1,984 rows
+
+      Pauses       11ms (called off), 11ms (called off), 14ms (switched)
+      Differences  none
+      Edits        3,000 applied, 0 refused, longest wait 23ms
+      Faults       0 crashes, 0 cut links, 0 stray writes
+      Messages     2,024 sent, 0 lost, 0 repeated, 0 delayed
+
+      Done at 3,007ms: the new home serves, and both hold the same 2,116 rows.
+
+      """
+  })
+}
+
+test "a handover may come exactly at --max-pause" with scenarios {
+  with_tool(() => {
+    expect output_of("--faults off --max-pause 10ms --seed 8") == """
+      Moving 2,000 rows in 4 tables, during 3,000 edits.
+
+      217ms  the new home finished copying, and has 2,004 rows
+      446ms  the new home finished comparing 2,005 rows
+      462ms  the old home paused writes, with a backlog of 10 changes
+      472ms  the old home handed over, with matching checksums
+      473ms  the new home took over writes
+      747ms  the old home finished comparing 2,039 rows
+
+      Pauses       11ms (switched)
+      Differences  none
+      Edits        3,000 applied, 0 refused, longest wait 20ms
+      Faults       0 crashes, 0 cut links, 0 stray writes
+      Messages     1,989 sent, 0 lost, 0 repeated, 0 delayed
+
+      Done at 3,018ms: the new home serves, and both hold the same 2,064 rows.
+
+      """
+  })
+}
