@@ -23,6 +23,9 @@ pub type Pair {
 
   // Whether different rows have had the same checksum at a switch.
   pub readonly had_collision: ProofOnly<Bool> = proof_only(false),
+
+  // When a home last stopped accepting writes.
+  pub readonly paused_at: ProofOnly<Duration> = proof_only(0s),
 }
   // No home ever has a stale row or a deleted one, and only the first copy lacks any.
   claim every key: Key {
@@ -47,6 +50,13 @@ pub type Pair {
   claim every method {
     pauses_within_limit(old @old_home, @old_home, @new_home)
       and pauses_within_limit(old @new_home, @new_home, @old_home)
+  }
+
+  // Only a message from the other home begins a pause or a handover, and `deliver` times those.
+  claim every method except [deliver] {
+    @paused_at == old @paused_at
+      and not (stopped_writes(old @old_home, @old_home) or stopped_writes(old @new_home, @new_home))
+      and not (handed_over(old @old_home, @old_home) or handed_over(old @new_home, @new_home))
   }
 
   // Each accepted edit has taken effect once and in order, in whichever home serves. No other edit
@@ -82,6 +92,7 @@ pub type Pair {
 
   // The rest is why those hold.
   claim @old_home.home is :old_home and @new_home.home is :new_home
+  claim has_right_deadline(@old_home, @paused_at) and has_right_deadline(@new_home, @paused_at)
   claim every envelope in @sent {
     (envelope.to is not :new_home or is_true_of(envelope, @old_home, @new_home.term))
       and (envelope.to is not :old_home or is_true_of(envelope, @new_home, @old_home.term))
@@ -108,6 +119,14 @@ pub type Pair {
 pub spec fn is_current(database: Database, history: History, key: Key) -> Bool {
   database.rows.get(key) == history.row_at(database.position(), key)
     or (database.is_copying() and database.rows.get(key) is none)
+}
+
+pub spec fn stopped_writes(before: Database, after: Database) -> Bool {
+  before.accepts_writes() and not after.accepts_writes()
+}
+
+pub spec fn handed_over(before: Database, after: Database) -> Bool {
+  before.role is :leading(_) and after.role is not :leading(_)
 }
 
 pub spec fn took_over(before: Database, after: Database) -> Bool {
@@ -148,6 +167,14 @@ pub spec fn pauses_within_limit(before: Database, after: Database, other: Databa
     or after.position() - other.position() <= before.settings.limits.max_backlog
 }
 
+pub spec fn has_right_deadline(database: Database, paused_at: Duration) -> Bool {
+  if database.role is :leading(leader) and leader.phase is :paused(deadline) {
+    deadline == paused_at + database.settings.limits.max_pause
+  } else {
+    true
+  }
+}
+
 // True if `first` serves, or was the last to. Then it has the whole history, and `second` has all
 // that's no longer in its log. A home only serves in a term that the other has already given up.
 pub spec fn leads(first: Database, second: Database, history: History) -> Bool {
@@ -182,6 +209,22 @@ pub fn Pair.new(take rows: Tables, settings: Settings) -> Pair {
 pub fn Pair.deliver(edit self, index: Size, now: Duration) {
   require index < @sent.size
 
+  claim @paused_at
+    == if stopped_writes(old @old_home, @old_home) or stopped_writes(old @new_home, @new_home) {
+      now
+    } else {
+      old @paused_at
+    }
+
+  // The customer is never handed over later than their limit after their writes were paused.
+  claim if handed_over(old @old_home, @old_home) {
+    now <= @paused_at + @old_home.settings.limits.max_pause
+  }
+
+  claim if handed_over(old @new_home, @new_home) {
+    now <= @paused_at + @new_home.settings.limits.max_pause
+  }
+
   envelope = copy @sent[index]
   match envelope.to {
     :old_home => @sent.append(@old_home.receive(envelope, now).sent)
@@ -192,6 +235,10 @@ pub fn Pair.deliver(edit self, index: Size, now: Duration) {
   @had_collision = proof_only(
     @had_collision or switched_to_other_rows(old @old_home, old @new_home, @old_home, @new_home)
   )
+
+  spec has_paused =
+    stopped_writes(old @old_home, @old_home) or stopped_writes(old @new_home, @new_home)
+  @paused_at = proof_only(if has_paused { now } else { @paused_at })
 }
 
 // The application and the coordinator aren't trusted: they may ask anything of either home.

@@ -122,6 +122,30 @@ test "after a pause is called off, unless by a crash, the next one waits 200ms" 
   }
 }
 
+// A follower takes about a tick to catch up, so it often just meets or misses such a limit.
+type AboutATick = Int where 7000 <= it <= 14_000
+
+test "no handover comes later than the limit after its pause began" (
+  micros: AboutATick,
+  seed: Int,
+) {
+  max_pause = micros * 1us
+  plan = Plan {
+    settings: Settings { limits: PauseLimits { max_pause } },
+    retreat_after: 50ms,
+    faults: each(Faults {}, storm),
+  }
+
+  result = run(busy_workload(1000), plan, seed)
+  expect result.final_home == :old_home
+  for happening in result.timeline {
+    if happening.event is :handed_over {
+      expect result.pauses.last_where(pause => pause.started_at <= happening.at) is some(latest)
+        and happening.at - latest.started_at <= max_pause
+    }
+  }
+}
+
 test "a seed repeats its run" {
   plan = Plan { settings: small_batches, faults: storm }
   expect run(busy_workload(50), plan, 7).timeline == run(busy_workload(50), plan, 7).timeline
