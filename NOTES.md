@@ -3,7 +3,6 @@
 ## Open questions
 - **Is a checksum enough for "identical rows" at the switch?** Reading every row while writes are paused would make the pause grow with the customer. So the rows are compared one by one before the pause, and during it only a checksum of all of them is. Without a stray write, the rows are identical anyway. The checksum adds up 64 bits of each row's SHA-256, so it misses a stray write about once in 2^64, even if the row's value was chosen to hide it. Someone who could foresee several stray writes could choose values that cancel out, with far less work. The alternative is for a home to count the writes that didn't come from its leader, and to refuse a switch until it has compared every row since the last of them.
 - **Should a move have to finish while stray writes go on?** Any one of them sends the follower back to compare every row, so a large customer may never be switched. The simulation stops them with the edits, which is why `--rows 20000 --edits 100000 --faults heavy` finishes: it switches at 108s, and at 23s without them. The alternative is a checksum for each range of keys, so that only the spoiled range is compared again.
-- **Should `--max-pause` be a hard limit?** It's looked at on each tick, so a pause may still be handed over up to 10ms past it. Calling that one off would mean pausing the customer a second time. After the handover nothing limits a pause, and `--faults heavy --runs 100` has one of 250ms against a limit of 100ms.
 - **What does the backlog count?** The spec doesn't say. Here it's changed rows and not edits, since one delete can take thousands of linked rows with it.
 - **Should other customers be simulated?** They aren't. Every row that's given belongs to the customer who moves.
 
@@ -15,6 +14,7 @@
 5. Each of my edits takes effect once and in order, whatever crashes or gets lost.
 6. After the switch my old home is kept current, so I can go back without losing an edit.
 7. A switch whose pause began after my last edit is never reported as an ordinary one.
+8. I'm never handed over later than `--max-pause` after my writes were paused.
 
 ## Other rules
 - An insert is refused if its row exists or a row that it links to doesn't, and an update or a delete if its row is missing. A refused edit is counted, and the stream goes on.
@@ -26,7 +26,8 @@
 - A stray write only hits the follower's copy, and goes through its database, so its checksum changes. It may land while the follower is down. Stray writes stop once the application hears that its last edit is saved. One that a later edit or the first copy overwrites isn't reported as a difference.
 - `--faults light` is 5% of each message fault, and 60 crashes and 60 cuts a minute. `heavy` is 20%, 240 of each, and 60 stray writes a minute.
 - A pause lasts from when one home stops accepting writes until either accepts them. The time that a crashed leader is down outside a pause only shows in the longest wait.
-- `--max-pause` only counts until the handover. A crash, a cut or a lost message can make a pause longer than that, since resuming after a handover could make two writers.
+- `--max-pause` is a hard limit on the handover, which may come exactly at it. Nothing limits a pause after that, since resuming after a handover could make two writers.
+- A slow pause is called off at the leader's first tick at or past `--max-pause`, or at the moment when it would hand over too late, if that comes first.
 - After a pause is called off for being slow or for differing rows, the next one waits 200ms, even if the leader crashes meanwhile.
 - After a switch, the old home compares every row once, and a retreat waits for that. Later it's the checksum that vouches for the rows.
 - A run ends when the plan and the edits are done, and the follower has compared its rows and caught up.

@@ -156,6 +156,12 @@ pub fn Leader.hear_progress(
   }
 
   if @is_paused() and not is_trusted { @resume(:rows_differ, now, edit events) }
+
+  // The deadline may have passed since the last tick.
+  if @phase is :paused(deadline) and is_caught_up and now > deadline {
+    @resume(:timed_out, now, edit events)
+  }
+
   @is_paused() and is_caught_up
 }
 
