@@ -1,4 +1,4 @@
-import server/scenarios { CommandResult, run_command }
+import server/scenarios { CommandResult, run_command, write_file }
 
 const bakery: [u8] = embed "../examples/bakery.txt"
 
@@ -210,5 +210,18 @@ test "a handover may come exactly at --max-pause" with scenarios {
       Done at 3,018ms: the new home serves, and both hold the same 2,064 rows.
 
       """
+  })
+}
+
+test "a file with a lone carriage return is refused" with scenarios {
+  with_tool(() => {
+    problem = "a carriage return has to be followed by a line feed"
+    write_file("shop.txt", "# shop\rtable a\rrow a/1 = x\rupdate a/1 = y\r")
+    expect run_command("shop.txt")
+      == CommandResult { exit_code: 2, stderr: "move-tenant: line 1: {problem}\n" }
+
+    write_file("shop.txt", "table a\r\nrow a/1 = x\rrow a/2 = y\n")
+    expect run_command("shop.txt")
+      == CommandResult { exit_code: 2, stderr: "move-tenant: line 2: {problem}\n" }
   })
 }
