@@ -50,3 +50,41 @@ test problem_with {
   "delete a/99999999999999999999" => "expected TABLE/ID, not a/99999999999999999999"
   "delete a/1\nrow a/2 = x"       => "rows have to come before the edits"
 }
+
+type LineKind = blank | comment | update
+
+table LineEnd | text: Str {
+  lf          | "\n"
+  cr_lf       | "\r\n"
+  cr          | "\r"
+}
+
+test "however its lines end, a file is read whole or refused at its first lone CR" (
+  lines: List<(LineKind, LineEnd)>,
+) {
+  var text = "table a\n", expected = List<Edit>()
+  for index, (kind, end) in lines {
+    match kind {
+      :blank => {}
+      :comment => text.add("# note")
+      :update => {
+        text.add("update a/{index} = x")
+        expected.push(:update(Key { table: 0, id: index }, "x"))
+      }
+    }
+
+    text.add(end.text)
+  }
+
+  if text.replace("\r\n", "\n").cut('\r') is (before, some(_)) {
+    number = before.count("\n") + 1
+    _ = parse(text) catch bad {
+      expect bad.number == number and bad.problem.contains("carriage return")
+      return
+    }
+
+    panic("line {number} wasn't refused")
+  }
+
+  expect parse(text).workload.edits == expected
+}
