@@ -19,7 +19,8 @@
 ## Other rules
 - An insert is refused if its row exists or a row that it links to doesn't, and an update or a delete if its row is missing. A refused edit is counted, and the stream goes on.
 - A delete also deletes every row that links to it, directly or not. An update changes a row's value, and never its links.
-- In a file, a table or a row has to come after those that it links to, and all rows before the first edit. A table may link to itself. A value is all that follows the first `=`, trimmed, so a comment needs a line of its own. A line ends with LF or CR LF, and not with a CR alone.
+- In a file, a table or a row has to come after those that it links to, and all rows before the first edit. A table may link to itself. A value is all that follows the first `=`, trimmed, so a comment needs a line of its own.
+- A line ends with LF or CR LF. One with a CR that isn't directly followed by LF is a bad line, even if it's a comment or blank, or the CR ends the file. Lines are counted by LFs.
 - Nodes act every 10ms, and a message takes 1 to 4ms, or up to 200ms more if it's delayed. On each tick a follower asks for one chunk and one batch of changes, and the application sends up to 500 edits.
 - A crash or a cut link lasts 20 to 200ms. A cut is in one direction, and loses what's sent while it lasts. A message that reaches a crashed node is dropped, and isn't counted as lost. The application never crashes, and a node that's down doesn't crash again, so a run has somewhat fewer crashes than `--crashes` says.
 - A crash never loses what a node has saved, and a node saves each step whole before it sends anything.

@@ -21,7 +21,6 @@ type Parser {
 pub fn parse(text: Str) -> Scenario {
   var parser = Parser {}
   for index, line in text.lines() {
-    if line.is_blank() or line.trim().starts_with("#") { continue }
     parser.read_line(line) catch e { fail BadLine { number: index + 1, problem: e.message } }
   }
 
@@ -30,6 +29,11 @@ pub fn parse(text: Str) -> Scenario {
 }
 
 fn Parser.read_line(edit self, line: Str) {
+  if line.has('\r') {
+    fail Problem { message: "a carriage return has to be followed by a line feed" }
+  }
+
+  if line.is_blank() or line.trim().starts_with("#") { return }
   (head, value) = line.cut('=')
   words = head.words().list()
   match (words[..], value) {
