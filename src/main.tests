@@ -225,3 +225,18 @@ test "a file with a lone carriage return is refused" with scenarios {
       == CommandResult { exit_code: 2, stderr: "move-tenant: line 2: {problem}\n" }
   })
 }
+
+test "--rows, --rate and --runs are said to start at 1" with scenarios {
+  with_tool(() => {
+    expect output_of("--help")
+      .contains(" rows in the made-up shop (2000 by default) (at least 1)\n")
+    for (option, limits) in [
+      ("--rows", "at least 1, and not too large"),
+      ("--rate", "1 to 4294967295"),
+      ("--runs", "1 to 4294967295"),
+    ] {
+      stderr = "move-tenant: {option} must be {limits} (see --help)\n"
+      expect run_command("{option} -1") == CommandResult { exit_code: 2, stderr }
+    }
+  })
+}

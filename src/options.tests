@@ -32,3 +32,8 @@ test "each level sets all six faults, and light is the default" {
   expect plan_for("--faults heavy").faults == faults(20, 20, 20, [240, 240, 60])
   expect plan_for("") == plan_for("--faults light")
 }
+
+test "the largest --rows, --rate and --runs are accepted" {
+  expect plan_for("--rows 72057594037927936 --rate 4294967295 --runs 4294967295").rate
+    == 4_294_967_295
+}
