@@ -240,3 +240,42 @@ test "--rows, --rate and --runs are said to start at 1" with scenarios {
     }
   })
 }
+
+// The lower limits that a text states, as in "at least 1" or "0 to 100".
+fn lower_limits(text: Str) -> List<Int> {
+  words = text.words().map(word => word.trim_chars(ascii_set("(),")))
+  var limits = List<Int>()
+  for index in 0..words.size {
+    match words[index..] {
+      ["at", "least", word, ..] | [word, "to", ..] => {
+        if word.to_int() is some(limit) { limits.push(limit) }
+      }
+      else => {}
+    }
+  }
+
+  limits
+}
+
+test "the help and the errors give each number's real lower limit" with scenarios {
+  with_tool(() => {
+    help = output_of("--help")
+    var checked = 0
+    for line in help.lines() {
+      [option, "N" | "PERCENT", ..] = line.words().list()[..] else continue
+      if option == "--seed" { continue }  // It can be any integer.
+
+      expect lower_limits(line).size == 1
+      least = lower_limits(line)[0]
+      expect run_command("--rows 1 --edits 0 {option} {least}").exit_code == 0
+      for too_small in [least - 1, -1, Int.min_value()] {
+        refused = run_command("{option} {too_small}")
+        expect refused.exit_code == 2 and lower_limits(refused.stderr) == [least]
+      }
+
+      checked += 1
+    }
+
+    expect checked > 0
+  })
+}
