@@ -3,7 +3,7 @@
 import ./edits { Edit }
 import ./messages { Envelope, Message, Output, Term, home_for }
 
-pub type EditsPerSecond = u32 where it >= 1
+pub type EditsPerSecond = Int where 1 <= it <= 4_294_967_295
 
 const max_edits_per_message = 500
 

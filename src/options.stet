@@ -9,7 +9,9 @@ import ./network { MessageFaults, Percent }
 import ./sample { RowCount }
 import ./simulation { Plan }
 
-type RunCount = u32 where it >= 1
+// An option's range is put on an Int, since the help and the errors would offer a u32's or a
+// Size's 0.
+type RunCount = Int where 1 <= it <= 4_294_967_295
 
 // `percent` is for each kind of message fault, and `outages` for both crashes and cuts.
 pub table FaultLevel | percent: Percent | outages: PerMinute | stray_writes: PerMinute {

@@ -94,7 +94,7 @@ test "a sweep sums up its pauses, and names the seeds that went wrong" {
 
 // With these, the last edit may come before the switch, after the retreat or between the two.
 type FewEdits = Int where 0 <= it <= 60
-type SlowRate = u32 where 100 <= it <= 1000
+type SlowRate = Int where 100 <= it <= 1000
 
 test "a switch is reported as idle just when every edit was made before its pause" (
   edit_count: FewEdits,

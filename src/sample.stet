@@ -10,7 +10,7 @@ type Table = customers | products | orders | items
 const customer = Key { table: Int(Table.customers), id: 1 }
 
 // The customer's own row is always there.
-pub type RowCount = Size where it >= 1
+pub type RowCount = Int where 1 <= it <= 1 << 56
 
 type Shop {
   rng: random.Rng,
