@@ -25,6 +25,11 @@ fn Application.made_at(self, index: Size) -> Duration { 1s * index / @rate }
 
 // True if every edit was made before this moment, whether or not it was saved by then.
 pub fn Application.is_idle_at(self, time: Duration) -> Bool {
+  // Rounding never changes the answer. With more edits than this, their times would be clamped.
+  claim if @stream.size <= 1_000_000_000_000 {
+    result == (@stream.is_empty() or time.micros() * @rate > (@stream.size - 1) * 1_000_000)
+  }
+
   @stream.is_empty() or time > @made_at(@stream.size - 1)
 }
 

@@ -46,6 +46,13 @@ pub fn Referee.hear(edit self, node: Node, event: Event) {
 }
 
 pub fn Referee.watch(edit self, cluster: Cluster, now: Duration) {
+  // No pause that began after the last edit is ever put down as an ordinary switch.
+  claim every pause in @pauses {
+    if pause.ending is :switched and not (old @pauses).has(pause) {
+      not cluster.application.is_idle_at(pause.started_at)
+    }
+  }
+
   writer = cluster.database(@writer)
   other = cluster.database(other_home(@writer))
   if edit @pauses.last() is some(pause) and pause.ending is :still_paused {
