@@ -1,10 +1,7 @@
 # Notes
 
 ## Open questions
-- **Is a checksum enough for "identical rows" at the switch?** Reading every row while writes are paused would make the pause grow with the customer. So the rows are compared one by one before the pause, and during it only a checksum of all of them is. Without a stray write, the rows are identical anyway. The checksum adds up 64 bits of each row's SHA-256, so it misses a stray write about once in 2^64, even if the row's value was chosen to hide it. Someone who could foresee several stray writes could choose values that cancel out, with far less work. The alternative is for a home to count the writes that didn't come from its leader, and to refuse a switch until it has compared every row since the last of them.
-- **Should a move have to finish while stray writes go on?** Any one of them sends the follower back to compare every row, so a large customer may never be switched. The simulation stops them with the edits, which is why `--rows 20000 --edits 100000 --faults heavy` finishes: it switches at 108s, and at 23s without them. The alternative is a checksum for each range of keys, so that only the spoiled range is compared again.
-- **What does the backlog count?** The spec doesn't say. Here it's changed rows and not edits, since one delete can take thousands of linked rows with it.
-- **Should other customers be simulated?** They aren't. Every row that's given belongs to the customer who moves.
+None.
 
 ## Rules that must always hold
 1. A copied chunk never overwrites a newer edit, or brings back a row that I deleted.
@@ -17,6 +14,10 @@
 8. I'm never handed over later than `--max-pause` after my writes were paused.
 
 ## Other rules
+- For "identical rows", the checksum is enough during the pause, after a comparison row by row.
+- A move needn't finish while stray writes go on.
+- The backlog counts changed rows and not edits, and counts a row again each time that it changes.
+- Only the customer who moves is simulated.
 - An insert is refused if its row exists or a row that it links to doesn't, and an update or a delete if its row is missing. A refused edit is counted, and the stream goes on.
 - A delete also deletes every row that links to it, directly or not. An update changes a row's value, and never its links.
 - In a file, a table or a row has to come after those that it links to, and all rows before the first edit. A table may link to itself. A value is all that follows the first `=`, trimmed, so a comment needs a line of its own.

@@ -31,6 +31,13 @@ There are four nodes: the old home, the new home, a coordinator that orders move
 4. **Switch.** The leader gives up its turn for good, and offers the next one. The follower checks its checksum again, and either takes over or gives the turn back (src/database.stet).
 5. **Retreat.** The old home now follows the new one, so moving back is steps 2 to 4 in the other direction.
 
+## Limits
+- **During the pause, only a checksum is compared.** The rows are compared one by one before it, so that the pause doesn't grow with the customer. The checksum adds up 64 bits of each row's SHA-256, and misses a stray write about once in 2^64. Someone who could foresee several stray writes could choose values that cancel out, with far less work.
+- **A move may not finish while stray writes go on,** since any one of them sends the follower back to compare every row. The simulation stops them with the edits, so `--rows 20000 --edits 100000 --faults heavy` does finish, with an idle switch.
+- **`--max-pause` is a hard limit on the handover, and not on the whole pause.** After the handover nothing limits it, and a crash, a cut or a lost message makes it longer. A pause that's called off can also last past the limit, until the leader's next tick or its restart.
+- **The backlog counts changed rows,** and not edits. One delete can take thousands of linked rows with it.
+- **Only the customer who moves is simulated.** Every row that you give is theirs, and nobody else puts load on the homes.
+
 ## How sure it is
 **Proved** of the two homes together, however messages are lost, repeated or reordered and whichever home crashes (src/any_network.stet). The numbers are those of the rules in [NOTES.md](NOTES.md).
 1. A chunk holds just the leader's rows in its range, at the position that it names. Weaving it in copies those rows and removes any others in the range, but leaves alone the rows that changed later and those outside the range. The follower replays just the leader's log, each change once and in order. So each row that it holds is what the leader held at that position, and after the first copy it lacks none.
@@ -40,6 +47,8 @@ There are four nodes: the old home, the new home, a coordinator that orders move
 5. The home that serves holds what one database would, after making each accepted edit once and in order. The accepted edits are the start of the application's stream, and include all that it has seen confirmed (src/any_stream.stet). What an edit does is written out in src/one_database.stet, and never leaves a link to a missing row.
 6. After the switch, 1 holds with the old home as the follower, and it needs no new copy. The leader keeps each change that the follower lacks, and answers each report from the current turn with the next of them, until it hands over.
 
+Rule 8 is proved there too: neither home hands over more than `--max-pause` after it stopped accepting writes. For rule 7, it's proved that the referee never records a switch as an ordinary one if the start that it noted for the pause is after the last edit, of up to a trillion (src/referee.stet). Noting that start, and printing what was recorded, are only tested.
+
 **Where those proofs stop:**
 - For a row that a stray write has ever hit, 1, 3 and 6 don't say that a home's copy is right, even once it's repaired. A switch then rests on the checksum, which is proved to be the sum of the rows' 64-bit hashes. The first sentence of 5 holds unless different rows have had the same checksum at a switch, which takes a stray write. That the hash covers every part of a row is only tested, and that a value can't be chosen to fool it rests on SHA-256.
 - They say what never goes wrong, and not that a move finishes, that the follower catches up or that nothing panics.
@@ -48,6 +57,6 @@ There are four nodes: the old home, the new home, a coordinator that orders move
 
 **Checked on every run,** by a referee that sees both homes: that there's one writer at a time, that the rows are identical one by one at each switch, that the true backlog fits the limit at each pause, and that each difference found is just what a stray write left in that row of that home. If the run finishes, it also checks that both homes hold what one database would have after the same edits. Its comparison of rows is proved to miss none.
 
-**Only tested:** that a move and a retreat finish, that the rows are compared one by one before a pause, that stray writes are found and repaired, that a slow pause is called off and the next one waits, the reported lengths of pauses, the coordinator, the network, reading files and options, and the report. Tests compare whole runs under random faults with a plain model of the edits. They also check that each crash and cut that's reported really silences the node or the link, that a crash loses what it should, and that the referee reports a sabotaged run as broken.
+**Only tested:** that a move and a retreat finish, that the rows are compared one by one before a pause, that stray writes are found and repaired, that writes resume after a slow pause and the next one waits, that a handover exactly at the limit goes ahead, that an ordinary switch isn't called idle, the reported lengths of pauses, the coordinator, the network, reading files and options, and the report. Tests compare whole runs under random faults with a plain model of the edits. They also check that each crash and cut that's reported really silences the node or the link, that a crash loses what it should, and that the referee reports a sabotaged run as broken.
 
 A million rows and a million edits take about 20 seconds to simulate.
