@@ -1,7 +1,8 @@
 # Notes
 
 ## Open questions
-None.
+- Does "getting its turn back" include a retreat? I took it to mean only a handover that the new home declined. So a cancel that leads to a retreat ends like any retreat: it needs both homes, reads `the old home serves`, and isn't counted under `Cancelled`.
+- Should a run be `Done` while a home is down for good? A run has never waited for a crashed node once the plan and the edits are done and the follower has caught up, and I kept that. So a crash in a run's last moments counts as done, though nothing had to get past it.
 
 ## Rules that must always hold
 1. A copied chunk never overwrites a newer edit, or brings back a row that I deleted.
@@ -12,6 +13,9 @@ None.
 6. After the switch my old home is kept current, so I can go back without losing an edit.
 7. A switch whose pause began after my last edit is never reported as an ordinary one.
 8. I'm never handed over later than `--max-pause` after my writes were paused.
+9. Once my old home has cancelled the move, my writes are never paused or handed over again, whichever node crashes and whatever message turns up late.
+10. No drill loses an edit of mine, or has both homes accept writes.
+11. After any cancel, a run is never `Done` in the new home.
 
 ## Other rules
 - For "identical rows", the checksum is enough during the pause, after a comparison row by row.
@@ -23,7 +27,7 @@ None.
 - In a file, a table or a row has to come after those that it links to, and all rows before the first edit. A table may link to itself. A value is all that follows the first `=`, trimmed, so a comment needs a line of its own.
 - A line ends with LF or CR LF. One with a CR that isn't directly followed by LF is a bad line, even if it's a comment or blank, or the CR ends the file. Lines are counted by LFs.
 - Nodes act every 10ms, and a message takes 1 to 4ms, or up to 200ms more if it's delayed. On each tick a follower asks for one chunk and one batch of changes, and the application sends up to 500 edits.
-- A crash or a cut link lasts 20 to 200ms. A cut is in one direction, and loses what's sent while it lasts. A message that reaches a crashed node is dropped, and isn't counted as lost. The application never crashes, and a node that's down doesn't crash again, so a run has somewhat fewer crashes than `--crashes` says.
+- A random crash or cut link lasts 20 to 200ms. A cut is in one direction, and loses what's sent while it lasts. A message that reaches a crashed node is dropped, and isn't counted as lost. The application never crashes, and a random crash skips a node that's down, so a run has somewhat fewer crashes than `--crashes` says.
 - A crash never loses what a node has saved, and a node saves each step whole before it sends anything.
 - A stray write only hits the follower's copy, and goes through its database, so its checksum changes. It may land while the follower is down. Stray writes stop once the application hears that its last edit is saved. One that a later edit or the first copy overwrites isn't reported as a difference.
 - `--faults light` is 5% of each message fault, and 60 crashes and 60 cuts a minute. `heavy` is 20%, 240 of each, and 60 stray writes a minute.
@@ -32,4 +36,10 @@ None.
 - A slow pause is called off at the leader's first tick at or past `--max-pause`, or at the moment when it would hand over too late, if that comes first.
 - After a pause is called off for being slow or for differing rows, the next one waits 200ms, even if the leader crashes meanwhile.
 - After a switch, the old home compares every row once, and a retreat waits for that. Later it's the checksum that vouches for the rows.
-- A run ends when the plan and the edits are done, and the follower has compared its rows and caught up.
+- A run ends when the plan and the edits are done, and the follower has compared its rows and caught up. Once the old home has cancelled the move, it ends when the edits are confirmed, and only the old home's rows are checked. It never waits for a drill's step.
+- A drill's step comes last in its millisecond, and its outage ends at the start of the millisecond that's TIME later. So a planned cut spares what was sent in its first millisecond, and one of 1ms loses nothing.
+- A planned outage is listed with its own length and counted, even inside a longer one. Where outages overlap, the later end holds.
+- A drill's TIME may have spaces, as in `1m 30s`, since an option's may. A home that gets its turn back after a declined handover isn't a `takeover`.
+- The coordinator only speaks in answer to a home that says that it serves. So a cancel needs both directions of its link with the old home, and a home that's handing over doesn't hear of it.
+- After the old home has cancelled the move, the new home goes on copying, comparing and following until the run ends.
+- In an `UNFINISHED` run, a home is `down` if it was down at the end of the last millisecond that was simulated.
