@@ -50,7 +50,10 @@ test "a fault's own option overrides the level" with scenarios {
     expect result.exit_code == 3
     expect result.stdout.contains("longest wait 1,000ms\n")
     expect result.stdout.contains("500 sent, 500 lost, 0 repeated, 0 delayed\n")
-    expect result.stdout.ends_with("UNFINISHED: time ran out at 1,000ms.\n")
+    expect result.stdout.ends_with(
+      "UNFINISHED: time ran out at 1,000ms.\n"
+        + "Old home     serving\nNew home     copying, 0 changes behind\n"
+    )
   })
 }
 
@@ -277,5 +280,14 @@ test "the help and the errors give each number's real lower limit" with scenario
     }
 
     expect checked > 0
+  })
+}
+
+test "a run that sticks in a pause gives the true backlog, and not the leader's" with scenarios {
+  with_tool(() => {
+    for (time_limit, backlog) in [("444ms", 12), ("450ms", 0)] {
+      expect run_command("--faults off --time-limit {time_limit}").stdout
+        .ends_with("Old home     paused\nNew home     following, {backlog} changes behind\n")
+    }
   })
 }

@@ -2,6 +2,8 @@
 import unicode
 import ./chunks { Difference }
 import ./events { Event }
+import ./follower { Stage }
+import ./messages { Home, other_home }
 import ./referee { Ending, Violation }
 import ./scenario { Scenario }
 import ./simulation { Run }
@@ -91,9 +93,35 @@ fn verdict(scenario: Scenario, run: Run) -> Text {
       .join("")
   }
 
-  home = run.final_home else return "UNFINISHED: time ran out at {ms(run.ended_at)}.\n"
+  home = run.final_home else return where_it_stuck(run)
   rows = run.cluster.database(home).rows.size()
   "Done at {ms(run.ended_at)}: {home.title} serves, and both hold the same {count(rows, "row")}.\n"
+}
+
+fn where_it_stuck(run: Run) -> Text {
+  "UNFINISHED: time ran out at {ms(run.ended_at)}.\n"
+    + "Old home     {describe_home(run, :old_home)}\n"
+    + "New home     {describe_home(run, :new_home)}\n"
+}
+
+fn describe_home(run: Run, home: Home) -> Text {
+  database = run.cluster.database(home)
+  state: Text = match database.role {
+    :leading(leader) => if leader.is_paused() { "paused" } else { "serving" }
+    :handing_over(_) => "handing over"
+    :following(follower) => {
+      backlog = run.cluster.database(other_home(home)).position() - database.position()
+      "{describe_stage(follower.stage)}, {count(backlog, "change")} behind"
+    }
+  }
+
+  if run.down.has(home) { "{state}, down" } else { state }
+}
+
+table describe_stage(stage: Stage) -> Str {
+  :copying   => "copying"
+  :comparing => "comparing"
+  :in_step   => "following"
 }
 
 fn describe_violation(scenario: Scenario, violation: Violation) -> Text {

@@ -1,4 +1,5 @@
 import ./faults { Faults }
+import ./messages { Node }
 import ./network { MessageFaults }
 import ./referee { Pause }
 import ./simulation { Happening, Plan, Workload }
@@ -53,7 +54,10 @@ test "differences are always listed, and faults only on request" {
 test "a run that broke a rule or ran out of time isn't called done" {
   plan = Plan { faults: Faults { messages: MessageFaults { lose: 100 } }, time_limit: 2s }
   run = simulation.run(tiny().workload, plan, 1)
-  expect verdict(tiny(), run) == "UNFINISHED: time ran out at 2,000ms.\n"
+  expect verdict(tiny(), run)
+    == "UNFINISHED: time ran out at 2,000ms.\n"
+      + "Old home     serving\n"
+      + "New home     copying, 0 changes behind\n"
   expect run.outcome() == :unfinished
 
   broken = Run { ..run, violations: [:two_writers, :paused_early(21)] }
@@ -67,6 +71,20 @@ test "a pause that time cuts off is counted up to the end of the run" {
   run = simulation.run(tiny().workload, Plan { time_limit: 23ms }, 1)
   expect timeline(tiny(), run, false).contains("21ms  the old home paused writes")
   expect summary(run).starts_with("Pauses       2ms (still paused)\n")
+}
+
+// What's said of the two homes, if time runs out on the calm move above with these nodes down.
+fn stuck_at(time_limit: Duration, down: [Node]) -> Text {
+  run = Run { ..simulation.run(tiny().workload, Plan { time_limit }, 1), down }
+  "{describe_home(run, :old_home)}; {describe_home(run, :new_home)}"
+}
+
+test "an unfinished run says what each home was doing" {
+  expect stuck_at(1ms, []) == "serving; copying, 0 changes behind"
+  expect stuck_at(8ms, [:coordinator]) == "serving; comparing, 0 changes behind"
+  expect stuck_at(22ms, [:new_home]) == "handing over; following, 0 changes behind, down"
+  expect stuck_at(24ms, [:old_home]) == "handing over, down; serving"
+  expect stuck_at(30ms, [:new_home]) == "comparing, 0 changes behind; serving, down"
 }
 
 fn pause(lasted: Duration, ending: Ending) -> Pause {

@@ -37,6 +37,7 @@ pub data Run {
   final_home: Home?,  // This is none if time ran out.
   ended_at: Duration,
   cluster: Cluster,
+  down: List<Node>,  // The nodes that had crashed, and not restarted by the end.
   timeline: List<Happening>,
   traffic: Traffic,
   pauses: List<Pause>,
@@ -97,6 +98,7 @@ fn World.finish(take self, workload: Workload, time_limit: Duration) -> Run {
     final_home,
     ended_at: @now,
     cluster: @cluster,
+    down: @down_until.keys(),
     timeline: @timeline,
     traffic: @network.traffic,
     pauses: @referee.pauses,

@@ -18,7 +18,8 @@ expect_run() {
 
 expect_run 0 'the new home serves'
 expect_run 2 'no such file or folder' missing
-expect_run 3 'time ran out' --lose 100 --time-limit 10s
+expect_run 3 'New home     copying, 0 changes behind' --lose 100 --time-limit 10s
+grep -qx 'UNFINISHED: time ran out at 10,000ms.' out
 
 # With these settings, chunks, changes, crashes and handovers often race. Harsher faults would test
 # less, since the switch would then come after the last edit.
