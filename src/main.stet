@@ -1,10 +1,11 @@
 import cli
 import io
 import system
+import ./lines { BadLine }
 import ./options { Options }
 import ./report
 import ./sample
-import ./scenario { BadLine, Scenario }
+import ./scenario { Scenario }
 import ./simulation { Outcome }
 import ./sweep { Sweep }
 

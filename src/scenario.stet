@@ -1,15 +1,12 @@
 // Reads a customer's tables, rows and edits from text. examples/bakery.txt shows the format.
 import ./edits { Edit, Refusal }
+import ./lines { Problem }
 import ./simulation { Workload }
 import ./tables { Key, Row, Tables }
 
 pub data Scenario { table_names: List<Text>, workload: Workload }
 
 pub fn Scenario.name_of(self, key: Key) -> Text { "{@table_names[key.table]}/{key.id}" }
-
-pub data BadLine { number: Size, problem: Text }
-
-type Problem { message: Text }
 
 type Parser {
   positions: Map<Text, Size> = Map(),
@@ -20,20 +17,12 @@ type Parser {
 
 pub fn parse(text: Str) -> Scenario {
   var parser = Parser {}
-  for index, line in text.lines() {
-    parser.read_line(line) catch e { fail BadLine { number: index + 1, problem: e.message } }
-  }
-
+  lines.for_each(text, line => parser.read_line(line))
   workload = Workload { rows: parser.rows, edits: parser.stream }
   Scenario { table_names: parser.positions.keys(), workload }
 }
 
 fn Parser.read_line(edit self, line: Str) {
-  if line.has('\r') {
-    fail Problem { message: "a carriage return has to be followed by a line feed" }
-  }
-
-  if line.is_blank() or line.trim().starts_with("#") { return }
   (head, value) = line.cut('=')
   words = head.words().list()
   match (words[..], value) {
