@@ -1,5 +1,6 @@
 // What nodes have done, and the faults that hit them. No node acts on an event.
 import ./chunks { Difference }
+import ./faults { Outage }
 import ./messages { Node }
 import ./tables { Change }
 
@@ -21,6 +22,6 @@ pub type Event =
   | handed_over
   | took_over
   | retreat_ordered
-  | crashed(lasts: Duration)
-  | cut_off(from: Node, lasts: Duration)
+  | crashed(lasts: Outage)
+  | cut_off(from: Node, lasts: Outage)
   | stray_write(Change)

@@ -14,9 +14,22 @@ pub data Faults {
   stray_writes: PerMinute = 0,
 }
 
-pub data Crash { node: Node, lasts: Duration }
+// How long a crash or a cut lasts.
+pub type Outage = lasting(Duration) | for_good
 
-pub data Cut { from: Node, to: Node, lasts: Duration }
+// The longest Duration. A run stops short of its time limit, so none gets here.
+const end_of_time = (1 << 60) * 1us
+
+pub fn Outage.end(self, start: Duration) -> Duration {
+  match self {
+    :lasting(length) => start + length
+    :for_good => end_of_time
+  }
+}
+
+pub data Crash { node: Node, lasts: Outage }
+
+pub data Cut { from: Node, to: Node, lasts: Outage }
 
 pub type Injector { faults: Faults, keys: List<Key>, rng: random.Rng }
 
@@ -49,4 +62,4 @@ pub fn Injector.stray_write(edit self) -> Change? {
 
 fn Injector.happens(edit self, rate: PerMinute) -> Bool { @rng.below(60_000) < rate }
 
-fn Injector.outage(edit self) -> Duration { @rng.between(20, 200) * 1ms }
+fn Injector.outage(edit self) -> Outage { :lasting(@rng.between(20, 200) * 1ms) }

@@ -2,7 +2,10 @@ import ./helpers { key }
 
 fn injector(faults: Faults) -> Injector { Injector.new(faults, [key(1), key(2)], random.new(1)) }
 
-fn lengths(outages: [Duration]) -> (Duration?, Duration?) { (outages.min(), outages.max()) }
+fn lengths(outages: [Outage]) -> (Duration?, Duration?) {
+  ends = outages.map(outage => outage.end(0s))
+  (ends.min(), ends.max())
+}
 
 test "each fault happens at its own rate" {
   var source = injector(Faults { crashes: 600, cuts: 1200, stray_writes: 2400 })
@@ -47,4 +50,8 @@ test "a stray write may spoil or remove any row" {
     List.filled_by(100, _ => source.stray_write() else panic("there's one each millisecond"))
   expect Set.of(changes.map(change => (change.key.id, change.row is none)))
     == Set.of([(1, false), (1, true), (2, false), (2, true)])
+}
+
+test "an outage for good outlasts any time limit" (start: Duration, time_limit: Duration) {
+  expect Outage.for_good.end(start) >= time_limit
 }

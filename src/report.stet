@@ -2,6 +2,7 @@
 import unicode
 import ./chunks { Difference }
 import ./events { Event }
+import ./faults { Outage }
 import ./follower { Stage }
 import ./messages { Home, other_home }
 import ./referee { Ending, Violation }
@@ -43,9 +44,16 @@ fn describe(scenario: Scenario, event: Event) -> Text {
     :handed_over => "handed over, with matching checksums"
     :took_over => "took over writes"
     :retreat_ordered => "ordered a retreat"
-    :crashed(lasts) => "crashed, for {ms(lasts)}"
-    :cut_off(from, lasts) => "was cut off from {from.title}, for {ms(lasts)}"
+    :crashed(lasts) => "crashed, {describe_outage(lasts)}"
+    :cut_off(from, lasts) => "was cut off from {from.title}, {describe_outage(lasts)}"
     :stray_write(change) => "was hit by a stray write to {scenario.name_of(change.key)}"
+  }
+}
+
+fn describe_outage(outage: Outage) -> Text {
+  match outage {
+    :lasting(length) => "for {ms(length)}"
+    :for_good => "for good"
   }
 }
 

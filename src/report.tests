@@ -35,7 +35,7 @@ test "differences are always listed, and faults only on request" {
   key = Key { table: 0, id: 1 }
   difference = Difference { key, expected: Row { links: [key], value: "x\u{1b}" }, found: none }
   stray = Change { key, row: none }
-  events = [Event.crashed(30ms), :stray_write(stray), :found_difference(difference)]
+  events = [Event.crashed(:lasting(30ms)), :stray_write(stray), :found_difference(difference)]
   run = Run {
     ..simulation.run(tiny().workload, Plan {}, 1),
     timeline: events.map(event => Happening { at: 1500ms, node: :new_home, event }),
@@ -50,6 +50,8 @@ test "differences are always listed, and faults only on request" {
   expect summary(run).contains("Differences  1 found and repaired\n")
   expect summary(run).contains("1 crash, 0 cut links, 1 stray write\n")
 }
+
+expect describe(tiny(), :crashed(:for_good)) == "crashed, for good"
 
 test "a run that broke a rule or ran out of time isn't called done" {
   plan = Plan { faults: Faults { messages: MessageFaults { lose: 100 } }, time_limit: 2s }

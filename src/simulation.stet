@@ -6,7 +6,7 @@ import ./coordinator { Coordinator }
 import ./database { Database, Settings }
 import ./edits { Edit }
 import ./events { Event }
-import ./faults { Faults, Injector }
+import ./faults { Crash, Cut, Faults, Injector }
 import ./messages { Home, Node, Output, homes }
 import ./network { Network, Traffic }
 import ./referee { Pause, Referee, Violation }
@@ -135,15 +135,8 @@ fn World.restart_nodes(edit self) {
 }
 
 fn World.inject_faults(edit self) {
-  if @injector.crash() is some(crash) and @is_up(crash.node) {
-    @down_until[crash.node] = @now + crash.lasts
-    @record(crash.node, :crashed(crash.lasts))
-  }
-
-  if @injector.cut() is some(cut) {
-    @network.cut(cut.from, cut.to, @now + cut.lasts)
-    @record(cut.to, :cut_off(cut.from, cut.lasts))
-  }
+  if @injector.crash() is some(crash) and @is_up(crash.node) { @crash(crash) }
+  if @injector.cut() is some(cut) { @cut(cut) }
 
   // These stop with the edits, since a copy that's spoiled faster than it's compared never settles.
   if @injector.stray_write() is some(change) and not @cluster.application.is_finished() {
@@ -151,6 +144,16 @@ fn World.inject_faults(edit self) {
       if @cluster.database(home).stray_write(change) { @record(home, :stray_write(change)) }
     }
   }
+}
+
+fn World.crash(edit self, crash: Crash) {
+  @down_until[crash.node] = crash.lasts.end(@now)
+  @record(crash.node, :crashed(crash.lasts))
+}
+
+fn World.cut(edit self, cut: Cut) {
+  @network.cut(cut.from, cut.to, cut.lasts.end(@now))
+  @record(cut.to, :cut_off(cut.from, cut.lasts))
 }
 
 fn World.finish_step(edit self, node: Node, take output: Output) {

@@ -1,3 +1,4 @@
+import ./faults { Outage }
 import ./follower { Follower }
 import ./helpers { SmallEdit, Word, key, put, put_or_delete }
 import ./leader { PauseLimits, Tally }
@@ -183,9 +184,13 @@ fn World.advance_and_listen(edit self) -> List<Envelope> {
   arrivals
 }
 
+fn covers(start: Duration, outage: Outage, at: Duration) -> Bool {
+  start <= at and (outage is not :lasting(length) or at < start + length)
+}
+
 fn World.reports_down(self, node: Node, at: Duration) -> Bool {
   @timeline.any(fault => {
-    fault.node == node and fault.event is :crashed(lasts) and fault.at <= at < fault.at + lasts
+    fault.node == node and fault.event is :crashed(lasts) and covers(fault.at, lasts, at)
   })
 }
 
@@ -194,7 +199,7 @@ fn World.reports_cut(self, from: Node, to: Node, at: Duration) -> Bool {
     fault.node == to
       and fault.event is :cut_off(sender, lasts)
       and sender == from
-      and fault.at <= at < fault.at + lasts
+      and covers(fault.at, lasts, at)
   })
 }
 
