@@ -4,12 +4,14 @@ import ./application { Application, EditsPerSecond }
 import ./cluster { Cluster }
 import ./coordinator { Coordinator }
 import ./database { Database, Settings }
+import ./drill { Step }
 import ./edits { Edit }
 import ./events { Event }
 import ./faults { Crash, Cut, Faults, Injector }
 import ./messages { Home, Node, Output, homes }
 import ./network { Network, Traffic }
 import ./referee { Pause, Referee, Violation }
+import ./schedule { Schedule, StepCounts }
 import ./tables { Key, Tables }
 
 const tick_ms = 10
@@ -28,10 +30,12 @@ pub data Plan {
   rate: EditsPerSecond = 1000,
   retreat_after: Duration? = none,
   faults: Faults = Faults {},
+  drill: List<Step> = [],
   time_limit: Duration = 1h,
 }
 
-pub data Happening { at: Duration, node: Node, event: Event }
+// `is_planned` is true of a drill's steps.
+pub data Happening { at: Duration, node: Node, event: Event, is_planned: Bool = false }
 
 pub data Run {
   final_home: Home?,  // This is none if time ran out.
@@ -39,6 +43,7 @@ pub data Run {
   cluster: Cluster,
   down: List<Node>,  // The nodes that had crashed, and not restarted by the end.
   timeline: List<Happening>,
+  steps: StepCounts,
   traffic: Traffic,
   pauses: List<Pause>,
   violations: List<Violation>,
@@ -59,6 +64,7 @@ type World {
   cluster: Cluster,
   network: Network,
   injector: Injector,
+  schedule: Schedule,
   referee: Referee,
   down_until: Map<Node, Duration> = Map(),
   now: Duration = 0s,
@@ -81,6 +87,7 @@ fn World.new(workload: Workload, plan: Plan, seed: Int) -> World {
     cluster,
     network: Network.new(plan.faults.messages, random.stream(seed, 0)),
     injector: Injector.new(plan.faults, workload.keys(), random.stream(seed, 1)),
+    schedule: Schedule.new(plan.drill),
     referee: Referee.new(plan.settings.limits.max_backlog),
   }
 }
@@ -100,6 +107,7 @@ fn World.finish(take self, workload: Workload, time_limit: Duration) -> Run {
     cluster: @cluster,
     down: @down_until.keys(),
     timeline: @timeline,
+    steps: @schedule.counts(),
     traffic: @network.traffic,
     pauses: @referee.pauses,
     violations: @referee.violations,
@@ -120,6 +128,7 @@ fn World.advance(edit self) {
     }
   }
 
+  @take_planned_steps()
   @now += 1ms
 }
 
@@ -146,14 +155,25 @@ fn World.inject_faults(edit self) {
   }
 }
 
-fn World.crash(edit self, crash: Crash) {
-  @down_until[crash.node] = crash.lasts.end(@now)
-  @record(crash.node, :crashed(crash.lasts))
+// These draw no random numbers, so a run is just as it would have been until its first step.
+fn World.take_planned_steps(edit self) {
+  while @schedule.next_due(@now) is some(action) {
+    match action {
+      :crash(crash) => @crash(crash, is_planned: true)
+      :cut(cut) => @cut(cut, is_planned: true)
+    }
+  }
 }
 
-fn World.cut(edit self, cut: Cut) {
+fn World.crash(edit self, crash: Crash, is_planned: Bool = false) {
+  edit until = @down_until.get_or_insert(crash.node, @now)
+  until = max(until, crash.lasts.end(@now))
+  @record(crash.node, :crashed(crash.lasts), is_planned)
+}
+
+fn World.cut(edit self, cut: Cut, is_planned: Bool = false) {
   @network.cut(cut.from, cut.to, cut.lasts.end(@now))
-  @record(cut.to, :cut_off(cut.from, cut.lasts))
+  @record(cut.to, :cut_off(cut.from, cut.lasts), is_planned)
 }
 
 fn World.finish_step(edit self, node: Node, take output: Output) {
@@ -163,7 +183,8 @@ fn World.finish_step(edit self, node: Node, take output: Output) {
   @referee.watch(@cluster, @now)
 }
 
-fn World.record(edit self, node: Node, take event: Event) {
+fn World.record(edit self, node: Node, take event: Event, is_planned: Bool = false) {
   @referee.hear(node, event)
-  @timeline.push(Happening { at: @now, node, event })
+  @schedule.hear(event, @now)
+  @timeline.push(Happening { at: @now, node, event, is_planned })
 }

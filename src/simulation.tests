@@ -1,3 +1,4 @@
+import ./drill { Action, Milestone }
 import ./faults { Outage }
 import ./follower { Follower }
 import ./helpers { SmallEdit, Word, key, put, put_or_delete }
@@ -32,11 +33,16 @@ fn Run.differences(self) -> List<Key> {
 
 fn Run.count(self, wanted: Event) -> Int { @timeline.count(happening => happening.event == wanted) }
 
-fn expect_nothing_went_wrong(workload: Workload, result: Run) {
-  expect result.violations.is_empty()
+fn model_of(workload: Workload) -> Model {
   var model = Model {}
   for entry in workload.rows.rows_after(none) { model.rows[entry.key] = entry.value }
   for request in workload.edits { model.apply(request) }
+  model
+}
+
+fn expect_nothing_went_wrong(workload: Workload, result: Run) {
+  expect result.violations.is_empty()
+  model = model_of(workload)
   expect result.cluster.tally() == Tally { done: workload.edits.size, refused: model.refused }
   expect model.matches(result.cluster.old_home.rows) and model.matches(result.cluster.new_home.rows)
 }
@@ -167,6 +173,119 @@ test "without faults, the pause doesn't grow with the customer" {
     and pause.lasted <= 20ms
 }
 
+// With so few times to choose from, drawn steps often tie or overlap.
+table Span | length: Duration {
+  zero     | 0ms
+  instant  | 1ms
+  latency  | 4ms
+  tick     | 10ms
+  short    | 150ms
+  long     | 400ms
+}
+
+type Crashable = Node where it is not :application
+
+type Link { from: Node, to: Node }
+  where from != to and (Home.of(from) is not none or Home.of(to) is not none)
+
+type Length = Span where it is not :zero
+type DrawnAction = crash(Crashable, Length?) | cut(Link, Length?)
+type Ordinal = Int where 1 <= it <= 3
+type DrawnStep { time: Span, after: (Milestone, Ordinal)?, action: DrawnAction }
+
+fn outage_of(span: Length?) -> Outage { :lasting((span else return :for_good).length) }
+
+fn drill_of(drawn: [DrawnStep]) -> List<Step> {
+  drawn.map(step => Step {
+    when: match step.after {
+      some((milestone, number)) => :after(step.time.length, milestone, number)
+      none => :at(step.time.length)
+    },
+    action: match step.action {
+      :crash(node, span) => :crash(Crash { node, lasts: outage_of(span) })
+      :cut(link, span) => :cut(Cut { from: link.from, to: link.to, lasts: outage_of(span) })
+    },
+  })
+}
+
+// A move and a retreat, with pauses that are called off and handovers that are declined.
+fn drilled(drawn: [DrawnStep]) -> Plan {
+  faults = Faults {
+    messages: MessageFaults { lose: 10, repeat: 10, delay: 10 },
+    crashes: 120,
+    cuts: 120,
+    stray_writes: 1200,
+  }
+
+  Plan { rate: 300, retreat_after: 200ms, faults, drill: drill_of(drawn), time_limit: 3s }
+}
+
+// Works out from the whole timeline when a step was due, without a Schedule.
+fn Run.due_time(self, step: Step) -> Duration? {
+  match step.when {
+    :at(time) => time
+    :after(delay, milestone, number) => {
+      matching = @timeline.filter(
+        happening => "{happening.event}".trim_prefix(":").starts_with(milestone.name)
+      )
+      (try matching.get(number - 1)).at + delay
+    }
+  }
+}
+
+fn listing_of(action: Action, at: Duration) -> Happening {
+  (node, event) = match action {
+    :crash(crash) => (crash.node, Event.crashed(crash.lasts))
+    :cut(cut) => (cut.to, Event.cut_off(cut.from, cut.lasts))
+  }
+
+  Happening { at, node, event, is_planned: true }
+}
+
+test "each step that's reached happens once, last in its millisecond, with ties in order" (
+  drawn: List<DrawnStep>,
+  seed: Int,
+) {
+  result = run(busy_workload(200), drilled(drawn), seed)
+  reached = drill_of(drawn)
+    .filter_map(step => listing_of(step.action, try result.due_time(step)))
+    .filter(happening => happening.at < result.ended_at)
+  unplanned = result.timeline.filter(happening => not happening.is_planned)
+  expect result.timeline == (unplanned + reached).sorted_by(happening => happening.at)
+  expect result.steps == StepCounts { done: reached.size, never_reached: drawn.size - reached.size }
+}
+
+test "until its first step, a run is just as it is without the drill" (
+  drawn: DrawnStep,
+  seed: Int,
+) {
+  plain = run(busy_workload(200), drilled([]), seed)
+  result = run(busy_workload(200), drilled([drawn]), seed)
+  if result.timeline.find_where(happening => happening.is_planned) is some(first) {
+    expect result.timeline[..first]
+      == plain.timeline.filter(happening => happening.at <= result.timeline[first].at)
+  } else {
+    expect result.timeline == plain.timeline and result.ended_at == plain.ended_at
+  }
+}
+
+test "no drill breaks a rule or loses an edit, whether or not the run finishes" (
+  drawn: List<DrawnStep>,
+  seed: Int,
+) {
+  workload = busy_workload(200)
+  result = run(workload, drilled(drawn), seed)
+  expect result.violations.is_empty()
+
+  saved = result.cluster.tally().done
+  model = model_of(Workload { ..workload, edits: workload.edits[..saved] })
+  expect saved >= result.cluster.application.confirmed
+  expect homes.any(home => {
+    database = result.cluster.database(home)
+    database.role is not :following(_) and model.matches(database.rows)
+  })
+}
+
 // The tests below take a run a millisecond at a time, and hold the timeline to what really happens.
 
 // The replay is too slow for this copy to end, so neither home changes its role. No message is
@@ -184,13 +303,15 @@ fn World.advance_and_listen(edit self) -> List<Envelope> {
   arrivals
 }
 
-fn covers(start: Duration, outage: Outage, at: Duration) -> Bool {
-  start <= at and (outage is not :lasting(length) or at < start + length)
+// A planned outage begins at the end of its millisecond.
+fn Happening.covers(self, outage: Outage, time: Duration) -> Bool {
+  has_begun = if @is_planned { @at < time } else { @at <= time }
+  has_begun and (outage is not :lasting(length) or time < @at + length)
 }
 
 fn World.reports_down(self, node: Node, at: Duration) -> Bool {
   @timeline.any(fault => {
-    fault.node == node and fault.event is :crashed(lasts) and covers(fault.at, lasts, at)
+    fault.node == node and fault.event is :crashed(lasts) and fault.covers(lasts, at)
   })
 }
 
@@ -199,31 +320,46 @@ fn World.reports_cut(self, from: Node, to: Node, at: Duration) -> Bool {
     fault.node == to
       and fault.event is :cut_off(sender, lasts)
       and sender == from
-      and covers(fault.at, lasts, at)
+      and fault.covers(lasts, at)
   })
+}
+
+fn World.expect_silence_just_when_reported(edit self) {
+  links = [(Node.old_home, Node.coordinator), (:old_home, :application), (:new_home, :old_home)]
+  for _ in 0..300 {
+    tick = @now
+    var heard = Set<(Node, Node)>()
+    for _ in 0..tick_ms {
+      for envelope in @advance_and_listen() {
+        if envelope.message is :serving | :progress(_) { heard.add((envelope.from, envelope.to)) }
+      }
+    }
+
+    for (from, to) in links {
+      is_silenced = @reports_down(from, tick) or @reports_cut(from, to, tick)
+      expect heard.has((from, to)) == not is_silenced
+    }
+  }
 }
 
 test "a node is heard at every tick, except during the crashes and cuts that are reported" (
   seed: Int,
 ) {
   var world = endless_copy(Faults { crashes: 600, cuts: 1800 }, seed)
-  links = [(Node.old_home, Node.coordinator), (:old_home, :application), (:new_home, :old_home)]
-  for _ in 0..300 {
-    tick = world.now
-    var heard = Set<(Node, Node)>()
-    for _ in 0..tick_ms {
-      for envelope in world.advance_and_listen() {
-        if envelope.message is :serving | :progress(_) { heard.add((envelope.from, envelope.to)) }
-      }
-    }
-
-    for (from, to) in links {
-      is_silenced = world.reports_down(from, tick) or world.reports_cut(from, to, tick)
-      expect heard.has((from, to)) == not is_silenced
-    }
-  }
-
+  world.expect_silence_just_when_reported()
   expect world.network.traffic.lost > 0
+}
+
+test "planned and random outages each last their time, however they overlap" (
+  drawn: List<DrawnStep>,
+  seed: Int,
+) {
+  // A drill may stop the edits, so it's the number of rows that keeps this copy from ending.
+  workload = Workload { rows: Tables.of(List.filled_by(300, id => put(id, "a"))), edits: [] }
+  faults = Faults { crashes: 600, cuts: 1800 }
+  plan = Plan { settings: Settings { chunk_size: 1 }, faults, drill: drill_of(drawn) }
+  var world = World.new(workload, plan, seed)
+  world.expect_silence_just_when_reported()
 }
 
 test "a crashed node neither answers its messages nor changes its rows" (seed: Int) {
