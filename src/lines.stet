@@ -1,9 +1,14 @@
 // What a customer's file and a drill have in common: comments, blank lines and line endings.
+import system
 
 // What's wrong with the line that's being read.
 pub data Problem { message: Text }
 
 pub data BadLine { number: Size, problem: Text }
+
+pub BadLine is Shown {
+  fn text(self) -> LogLine { "line {@number}: {system.unquoted_line(@problem)}" }
+}
 
 // Passes on each line that isn't blank or a comment.
 pub fn for_each(text: Str, read_line: fn(Str) fails Problem) {

@@ -1,12 +1,12 @@
 import cli
 import io
-import system
+import ./drill { Step }
 import ./lines { BadLine }
 import ./options { Options }
 import ./report
 import ./sample
 import ./scenario { Scenario }
-import ./simulation { Outcome }
+import ./simulation { Outcome, Plan }
 import ./sweep { Sweep }
 
 fn main() -> u8 {
@@ -14,16 +14,22 @@ fn main() -> u8 {
   given = read_scenario(chosen) catch e {
     return match e {
       io.Error(reason) => io.report(2, "move-tenant: {reason}")
-      BadLine(bad) => {
-        io.report(2, "move-tenant: line {bad.number}: {system.unquoted_line(bad.problem)}")
-      }
+      BadLine(bad) => io.report(2, "move-tenant: {bad}")
     }
   }
 
+  steps = read_drill(chosen) catch e {
+    return match e {
+      io.Error(reason) => io.report(2, "move-tenant: {reason}")
+      BadLine(bad) => io.report(2, "move-tenant: drill {bad}")
+    }
+  }
+
+  plan = Plan { ..chosen.plan(), drill: steps }
   (text, outcome) = if chosen.runs is some(runs) {
-    run_many(chosen, given, runs)
+    run_many(chosen, given, plan, runs)
   } else {
-    run_once(chosen, given)
+    run_once(chosen, given, plan)
   }
 
   Console.print(text.trim_end())
@@ -35,24 +41,29 @@ fn read_scenario(chosen: Options) -> Scenario? {
   scenario.parse(io.read_text(file.path()))
 }
 
+fn read_drill(chosen: Options) -> List<Step> {
+  file = chosen.drill else return []
+  drill.parse(io.read_text(file.path()))
+}
+
 fn scenario_for(chosen: Options, given: Scenario?, seed: Int) -> Scenario {
   given else sample.generate(chosen.rows else 2000, chosen.edits else 3000, seed)
 }
 
-fn run_once(chosen: Options, given: Scenario?) -> (Text, Outcome) {
+fn run_once(chosen: Options, given: Scenario?, plan: Plan) -> (Text, Outcome) {
   customer = scenario_for(chosen, given, chosen.seed)
-  run = simulation.run(customer.workload, chosen.plan(), chosen.seed)
-  (report.of_run(customer, run, chosen.verbose), run.outcome())
+  run = simulation.run(customer.workload, plan, chosen.seed)
+  (report.of_run(customer, run, chosen.verbose, has_drill: chosen.drill is not none), run.outcome())
 }
 
-fn run_many(chosen: Options, given: Scenario?, runs: Size) -> (Text, Outcome) {
+fn run_many(chosen: Options, given: Scenario?, plan: Plan, runs: Size) -> (Text, Outcome) {
   var sweep = Sweep {}
   for index in 0..runs {
     seed = chosen.seed + index
-    sweep.add(seed, simulation.run(scenario_for(chosen, given, seed).workload, chosen.plan(), seed))
+    sweep.add(seed, simulation.run(scenario_for(chosen, given, seed).workload, plan, seed))
   }
 
-  (report.of_sweep(sweep), sweep.outcome())
+  (report.of_sweep(sweep, has_drill: chosen.drill is not none), sweep.outcome())
 }
 
 table exit_code(outcome: Outcome) -> u8 {

@@ -81,9 +81,9 @@ test "bad input is refused" with scenarios {
 // No command line breaks a rule, so the tests above never see this code.
 expect exit_code(:broken) == 1
 
-fn output_of(command: Str) -> Text {
+fn output_of(command: Str, code: Int = 0) -> Text {
   result = run_command(command)
-  expect result.exit_code == 0 and result.stderr == ""
+  expect result.exit_code == code and result.stderr == ""
   result.stdout
 }
 
@@ -289,5 +289,153 @@ test "a run that sticks in a pause gives the true backlog, and not the leader's"
       expect run_command("--faults off --time-limit {time_limit}").stdout
         .ends_with("Old home     paused\nNew home     following, {backlog} changes behind\n")
     }
+  })
+}
+
+test "a crash just after the handover makes the pause as long" with scenarios {
+  with_tool(() => {
+    write_file("drill.txt", "# The worst moment.\n\n0ms after handover: crash new for 2s\n")
+    expect output_of("--faults off --drill drill.txt") == """
+      Moving 2,000 rows in 4 tables, during 3,000 edits.
+
+        205ms  the new home finished copying, and has 2,009 rows
+        432ms  the new home finished comparing 1,986 rows
+        443ms  the old home paused writes, with a backlog of 12 changes
+        454ms  the old home handed over, with matching checksums
+        454ms  the new home crashed, for 2,000ms
+      2,464ms  the new home took over writes
+      3,225ms  the old home finished comparing 2,116 rows
+
+      Pauses       2,021ms (switched)
+      Differences  none
+      Edits        3,000 applied, 0 refused, longest wait 2,032ms
+      Faults       1 crash, 0 cut links, 0 stray writes
+      Drill        1 done, 0 never reached
+      Messages     1,268 sent, 0 lost, 0 repeated, 0 delayed
+
+      Done at 3,226ms: the new home serves, and both hold the same 2,116 rows.
+
+      """
+  })
+}
+
+test "a crash of the paused home calls the pause off" with scenarios {
+  with_tool(() => {
+    write_file("drill.txt", "2ms after pause: crash old for 150ms\r\n")
+    expect output_of("--faults off --drill drill.txt") == """
+      Moving 2,000 rows in 4 tables, during 3,000 edits.
+
+      205ms  the new home finished copying, and has 2,009 rows
+      432ms  the new home finished comparing 1,986 rows
+      443ms  the old home paused writes, with a backlog of 12 changes
+      445ms  the old home crashed, for 150ms
+      595ms  the old home resumed writes, because the paused home crashed
+      653ms  the old home paused writes, with a backlog of 11 changes
+      663ms  the old home handed over, with matching checksums
+      666ms  the new home took over writes
+      904ms  the old home finished comparing 1,982 rows
+
+      Pauses       152ms (called off), 13ms (switched)
+      Differences  none
+      Edits        3,000 applied, 0 refused, longest wait 161ms
+      Faults       1 crash, 0 cut links, 0 stray writes
+      Drill        1 done, 0 never reached
+      Messages     1,924 sent, 0 lost, 0 repeated, 0 delayed
+
+      Done at 3,006ms: the new home serves, and both hold the same 2,116 rows.
+
+      """
+  })
+}
+
+test "a run sticks if the new home dies for good after the handover" with scenarios {
+  with_tool(() => {
+    write_file("drill.txt", "0ms after handover: crash new for good\n")
+    expect output_of("--faults off --time-limit 5s --drill drill.txt", code: 3) == """
+      Moving 2,000 rows in 4 tables, during 3,000 edits.
+
+      205ms  the new home finished copying, and has 2,009 rows
+      432ms  the new home finished comparing 1,986 rows
+      443ms  the old home paused writes, with a backlog of 12 changes
+      454ms  the old home handed over, with matching checksums
+      454ms  the new home crashed, for good
+
+      Pauses       4,557ms (still paused)
+      Differences  none
+      Edits        441 applied, 0 refused, longest wait 4,559ms
+      Faults       1 crash, 0 cut links, 0 stray writes
+      Drill        1 done, 0 never reached
+      Messages     1,312 sent, 0 lost, 0 repeated, 0 delayed
+
+      UNFINISHED: time ran out at 5,000ms.
+      Old home     handing over
+      New home     following, 0 changes behind, down
+
+      """
+  })
+}
+
+test "a customer's own file can be drilled" with scenarios {
+  with_tool(() => {
+    write_file(
+      "shop.txt",
+      """
+        table customers
+        table orders -> customers
+        row customers/1 = Ann
+        row customers/2 = Bo
+        row orders/1 -> customers/1 = open
+        row orders/2 -> customers/1 = open
+        update orders/1 = paid
+        delete customers/1
+        update orders/2 = paid
+        insert orders/3 -> customers/2 = open
+
+        """,
+    )
+
+    write_file("drill.txt", "at 0ms: cut old -> new for good\n")
+    expect output_of("shop.txt --faults off --rate 10 --time-limit 1s --drill drill.txt", code: 3)
+      == """
+        Moving 4 rows in 2 tables, during 4 edits.
+
+        0ms  the new home was cut off from the old home, for good
+
+        Pauses       none
+        Differences  none
+        Edits        3 applied, 1 refused, longest wait 6ms
+        Faults       0 crashes, 1 cut link, 0 stray writes
+        Drill        1 done, 0 never reached
+        Messages     708 sent, 200 lost, 0 repeated, 0 delayed
+
+        UNFINISHED: time ran out at 1,000ms.
+        Old home     serving
+        New home     copying, 5 changes behind
+
+        """
+  })
+}
+
+test "an empty drill is reported, and changes nothing else" with scenarios {
+  with_tool(() => {
+    write_file("drill.txt", "# Nothing yet.\n")
+    line = "\nDrill        0 done, 0 never reached"
+    for (command, next) in [("bakery -v", "\nMessages"), ("bakery --runs 2", "\n\nDone")] {
+      expect output_of("{command} --drill drill.txt")
+        == output_of(command).replace(next, line + next)
+    }
+  })
+}
+
+test "a drill that's bad or missing is refused" with scenarios {
+  with_tool(() => {
+    write_file(
+      "drill.txt",
+      "# Two steps.\nat 1s: crash old for 1s\n5ms after copy: crash application for 1s\n",
+    )
+    stderr = "move-tenant: drill line 3: the application can't crash\n"
+    expect run_command("--drill drill.txt") == CommandResult { exit_code: 2, stderr }
+    expect run_command("--drill x")
+      == CommandResult { exit_code: 2, stderr: "move-tenant: \"x\": no such file or folder\n" }
   })
 }

@@ -38,6 +38,7 @@ pub data Options {
   crashes: PerMinute?,  // crashes a minute
   cuts: PerMinute?,  // cut links a minute
   stray_writes: PerMinute?,  // writes a minute that spoil the standby's copy
+  drill: cli.File?,  // steps to plan on top of those faults, with a line WHEN: ACTION for each
   seed: Int = 1,  // the same seed repeats a run
   runs: RunCount?,  // try this many seeds, from --seed up, and print only a summary
   time_limit: Duration = 1h,  // give up after this much simulated time
@@ -52,6 +53,7 @@ pub Options is cli.Cli {
   lose as "--lose PERCENT",
   repeat as "--repeat PERCENT",
   delay as "--delay PERCENT",
+  drill as "--drill FILE",
   verbose as "-v --verbose"
 }
 

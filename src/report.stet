@@ -7,15 +7,16 @@ import ./follower { Stage }
 import ./messages { Home, other_home }
 import ./referee { Ending, Violation }
 import ./scenario { Scenario }
+import ./schedule { StepCounts }
 import ./simulation { Run }
 import ./sweep { Sweep }
 import ./tables { Row }
 
-pub fn of_run(scenario: Scenario, run: Run, shows_faults: Bool) -> Text {
+pub fn of_run(scenario: Scenario, run: Run, shows_faults: Bool, has_drill: Bool = false) -> Text {
   workload = scenario.workload
   heading = "Moving {count(workload.rows.size(), "row")} in "
     + "{count(scenario.table_names.size, "table")}, during {count(workload.edits.size, "edit")}.\n"
-  [heading, timeline(scenario, run, shows_faults), summary(run), verdict(scenario, run)]
+  [heading, timeline(scenario, run, shows_faults), summary(run, has_drill), verdict(scenario, run)]
     .filter(part => not part.is_empty())
     .join("\n")
 }
@@ -23,10 +24,8 @@ pub fn of_run(scenario: Scenario, run: Run, shows_faults: Bool) -> Text {
 fn timeline(scenario: Scenario, run: Run, shows_faults: Bool) -> Text {
   var lines = List<List<Text>>()
   for happening in run.timeline {
-    if not shows_faults and happening.event is :crashed(_) | :cut_off(_, _) | :stray_write(_) {
-      continue
-    }
-
+    is_fault = happening.event is :crashed(_) | :cut_off(_, _) | :stray_write(_)
+    if is_fault and not happening.is_planned and not shows_faults { continue }
     lines.push([ms(happening.at), "{happening.node.title} {describe(scenario, happening.event)}"])
   }
 
@@ -68,7 +67,7 @@ fn describe_row(scenario: Scenario, row: Row?) -> Text {
   "\"{present.value}\" -> {present.links.map(link => scenario.name_of(link)).join(" ")}"
 }
 
-fn summary(run: Run) -> Text {
+fn summary(run: Run, has_drill: Bool = false) -> Text {
   pauses = run.pauses.map(pause => "{ms(pause.lasted)} ({describe_ending(pause.ending)})")
   tally = run.cluster.tally()
   traffic = run.traffic
@@ -83,8 +82,14 @@ fn summary(run: Run) -> Text {
     + "longest wait {ms(run.cluster.application.longest_wait(run.ended_at))}\n"
     + "Faults       {crashes.with_noun("crash", "crashes")}, {count(cuts, "cut link")}, "
     + "{count(stray_writes, "stray write")}\n"
+    + (if has_drill { drill_line(run.steps) } else { "" })
     + "Messages     {traffic.sent.with_commas()} sent, {traffic.lost.with_commas()} lost, "
     + "{traffic.repeated.with_commas()} repeated, {traffic.delayed.with_commas()} delayed\n"
+}
+
+fn drill_line(steps: StepCounts) -> Text {
+  "Drill        {steps.done.with_commas()} done, "
+    + "{steps.never_reached.with_commas()} never reached\n"
 }
 
 table describe_ending(ending: Ending) -> Str {
@@ -142,14 +147,17 @@ fn describe_violation(scenario: Scenario, violation: Violation) -> Text {
   }
 }
 
-pub fn of_sweep(sweep: Sweep) -> Text {
+pub fn of_sweep(sweep: Sweep, has_drill: Bool = false) -> Text {
   var text = "Switches     {describe_pauses(sweep.switches)}\n"
   if not sweep.idle_switches.is_empty() {
     text.add("When idle    {describe_pauses(sweep.idle_switches)}\n")
   }
 
   text.add("Called off   {describe_pauses(sweep.called_off)}\n")
-  text.add("Differences  {describe_repairs(sweep.differences)}\n\n")
+  text.add("Differences  {describe_repairs(sweep.differences)}\n")
+  if has_drill { text.add(drill_line(sweep.steps)) }
+
+  text.add("\n")
   for seed in sweep.broken_seeds { text.add("BROKEN: --seed {seed} broke a rule.\n") }
   for seed in sweep.unfinished_seeds { text.add("UNFINISHED: --seed {seed} ran out of time.\n") }
   if sweep.outcome() is :done {

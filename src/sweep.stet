@@ -1,4 +1,5 @@
 // Sums up many runs, each with its own seed.
+import ./schedule { StepCounts }
 import ./simulation { Outcome, Run }
 
 pub data Sweep {
@@ -7,6 +8,7 @@ pub data Sweep {
   idle_switches: List<Duration> = [],
   called_off: List<Duration> = [],
   differences: Size = 0,
+  steps: StepCounts = StepCounts {},
   broken_seeds: List<Int> = [],
   unfinished_seeds: List<Int> = [],
 }
@@ -14,6 +16,8 @@ pub data Sweep {
 pub fn Sweep.add(edit self, seed: Int, run: Run) {
   @runs += 1
   @differences += run.difference_count()
+  @steps.done += run.steps.done
+  @steps.never_reached += run.steps.never_reached
   for pause in run.pauses {
     match pause.ending {
       :switched => @switches.push(pause.lasted)
