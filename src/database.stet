@@ -42,6 +42,10 @@ pub fn Database.accepts_writes(self) -> Bool {
   @role is :leading(leader) and not leader.is_paused()
 }
 
+pub fn Database.has_cancelled(self) -> Bool {
+  @role is :leading(leader) and leader.phase is :cancelled
+}
+
 // How many changes this home's rows have had.
 pub fn Database.position(self) -> Position {
   match @role {
@@ -97,7 +101,7 @@ pub spec fn Database.stands_by(self, message: Message) -> Bool {
     :progress(progress) =>
       progress.position <= @position() and (progress.stage is :copying or not @is_copying())
     :batch(batch) => batch.start + batch.changes.size <= @position()
-    :edits(_, _) | :leave => false
+    :edits(_, _) | :leave | :cancel => false
     else => true
   }
 }
@@ -153,7 +157,7 @@ pub fn Database.receive(edit self, envelope: Envelope, now: Duration) -> Output 
   }
 
   // A request changes no role, and whatever it does to the rows is logged.
-  claim if envelope.message is :edits(_, _) | :leave {
+  claim if envelope.message is :edits(_, _) | :leave | :cancel {
     if old @role is :leading(before) {
       @term == old @term
         and @role is :leading(leader)
@@ -240,6 +244,7 @@ fn Database.lead(edit self, message: Message, now: Duration, edit output: Output
       @tell(edit output, :application, :edits_done(leader.tally.done))
     }
     :leave => leader.start_leaving()
+    :cancel => leader.cancel(edit output.events)
     :chunk_request(request) => {
       chunk = Chunk.read(@rows, leader.log.end, request.after, @settings.chunk_size)
       @tell_peer(edit output, :chunk(chunk))

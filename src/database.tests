@@ -178,3 +178,57 @@ test "after a handover is declined, the next pause waits 200ms" {
   rig.run(1)
   expect rig.new_home.accepts_writes()
 }
+
+fn Rig.order_to_cancel(edit self, term: Term) {
+  @deliver(Envelope { from: :coordinator, to: :old_home, term, message: :cancel })
+}
+
+test "a move is cancelled once, and neither a crash nor a late order starts it again" {
+  var rig = Rig.new()
+  rig.run(9)
+  rig.events.clear()
+  if each(false, true) { rig.order_to_leave(0) }
+  for _ in 0..2 {
+    rig.order_to_cancel(0)
+    rig.collect(rig.old_home.restart())
+    rig.order_to_leave(0)
+    rig.run(30)
+  }
+
+  expect rig.events == [:cancelled] and rig.old_home.accepts_writes()
+}
+
+test "a cancel calls off a pause" {
+  var rig = Rig.new()
+  rig.run(9)
+  rig.events.clear()
+  rig.send_edits(0, 0, [update(1, "x")])
+  rig.order_to_leave(0)
+  rig.run(1)
+  rig.order_to_cancel(0)
+  expect rig.old_home.accepts_writes()
+
+  rig.run(30)
+  expect rig.events == [:paused(1), :cancelled, :resumed(:cancelled)]
+}
+
+test "a cancel doesn't undo a handover, or count after the retreat" {
+  var rig = at_handover()
+  rig.order_to_cancel(each(0, 1))
+  expect not rig.old_home.accepts_writes()
+
+  rig.run(9)
+  rig.order_to_leave(1)
+  rig.run(9)
+  rig.order_to_cancel(0)
+  expect rig.old_home.accepts_writes() and not rig.events.has(:cancelled)
+}
+
+test "a home that gets its turn back can still cancel" {
+  var rig = at_handover()
+  expect rig.new_home.stray_write(put(2, "damaged"))
+  rig.run(1)
+  rig.order_to_cancel(2)
+  rig.run(30)
+  expect rig.events.has(:cancelled) and rig.old_home.accepts_writes()
+}

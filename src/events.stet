@@ -10,6 +10,7 @@ pub table ResumeReason | message: Str {
   rows_differ          | "the rows differed"
   declined             | "the other home found that its rows differed"
   crashed              | "the paused home crashed"
+  cancelled            | "the move was cancelled"
 }
 
 pub type Event =
@@ -22,6 +23,7 @@ pub type Event =
   | handed_over
   | took_over
   | retreat_ordered
+  | cancelled
   | crashed(lasts: Outage)
   | cut_off(from: Node, lasts: Outage)
   | stray_write(Change)

@@ -17,7 +17,8 @@ pub data PauseLimits { max_backlog: Size = 20, max_pause: Duration = 100ms }
 pub data Tally { done: Size = 0, refused: Size = 0 }
 
 // A crash loses this. That's safe, since the other home can't serve until there's been a handover.
-pub type Phase = staying | leaving | paused(deadline: Duration)
+// But `cancelled` is saved, or an order to leave that turned up late would start the move again.
+pub type Phase = staying | leaving | paused(deadline: Duration) | cancelled
 
 pub type Leader {
   pub readonly log: ChangeLog,
@@ -117,6 +118,13 @@ pub fn Leader.start_leaving(edit self) {
   if @phase is :staying { @phase = :leaving }
 }
 
+pub fn Leader.cancel(edit self, edit events: List<Event>) {
+  if @phase is :cancelled { return }
+  events.push(:cancelled)
+  if @is_paused() { events.push(:resumed(:cancelled)) }
+  @phase = :cancelled
+}
+
 // Pauses writes or resumes them, as the follower's report calls for. Returns true if the customer
 // can be handed over now.
 pub fn Leader.hear_progress(
@@ -178,6 +186,6 @@ pub fn Leader.resume(edit self, reason: ResumeReason, now: Duration, edit events
 
 pub fn Leader.restart(edit self, edit events: List<Event>) {
   if @is_paused() { events.push(:resumed(:crashed)) }
-  @phase = :staying
+  if @phase is not :cancelled { @phase = :staying }
   @latest_report = 0s
 }

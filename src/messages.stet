@@ -36,9 +36,10 @@ pub data Handover { position: Position, checksum: Checksum, tally: Tally }
 
 pub type Message =
   | edits(start: Size, List<Edit>)  // A part of the application's stream of edits.
-  | edits_done(Size)                // How much of that stream is saved.
-  | serving                         // The sender serves in this term.
-  | leave                           // The home that serves in this term should hand over.
+  | edits_done(Size)  // How much of that stream is saved.
+  | serving  // The sender serves in this term.
+  | leave  // The home that serves in this term should hand over.
+  | cancel  // The old home, which serves in this term, should stay for good.
   | progress(Progress)
   | batch(Batch)
   | chunk_request(ChunkRequest)
