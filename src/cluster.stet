@@ -3,7 +3,7 @@ import ./application { Application }
 import ./coordinator { Coordinator }
 import ./database { Database }
 import ./leader { Tally }
-import ./messages { Envelope, Home, Node, Output, homes }
+import ./messages { Envelope, Home, Node, Output, homes, other_home }
 
 pub data Cluster {
   old_home: Database,
@@ -52,10 +52,9 @@ pub fn Cluster.tally(self) -> Tally {
 
 // Returns the home that serves, once the plan and the edits are done and the other has caught up.
 pub fn Cluster.final_home(self) -> Home? {
-  if not @coordinator.is_finished() or not @application.is_finished() { return none }
-  if is_settled(@old_home, @new_home) { return :old_home }
-  if is_settled(@new_home, @old_home) { return :new_home }
-  none
+  if not @application.is_finished() { return none }
+  home = try @coordinator.final_home()
+  if is_settled(@database(home), @database(other_home(home))) { home } else { none }
 }
 
 fn is_settled(serving: Database, standby: Database) -> Bool {

@@ -1,14 +1,22 @@
 // Carries out the operator's plan, by telling the home that serves when it should leave. The homes
 // keep the customer safe by themselves, so a coordinator that's down or confused only costs time.
-import ./messages { Envelope, Output, Term }
+import ./messages { Envelope, Home, Message, Output, Term }
 
-type Plan = moving | holding(until: Duration) | retreating | finished
+type Plan = moving | holding(until: Duration) | cancelling | retreating | finished(Home)
 
 pub type Coordinator { retreat_after: Duration?, plan: Plan = :moving, term: Term = 0 }
 
 pub fn Coordinator.new(retreat_after: Duration?) -> Coordinator { Coordinator { retreat_after } }
 
-pub fn Coordinator.is_finished(self) -> Bool { @plan is :finished }
+// The home where the plan has left the customer, once a move or a retreat has finished it.
+pub fn Coordinator.final_home(self) -> Home? {
+  if @plan is :finished(home) { home } else { none }
+}
+
+// Once a retreat has been ordered, the customer is on their way back anyway.
+pub fn Coordinator.cancel(edit self) {
+  if @plan is :moving | :holding(_) | :finished(:new_home) { @plan = :cancelling }
+}
 
 pub fn Coordinator.receive(edit self, envelope: Envelope, now: Duration) -> Output {
   var output = Output {}
@@ -18,19 +26,25 @@ pub fn Coordinator.receive(edit self, envelope: Envelope, now: Duration) -> Outp
 
   match @plan {
     :moving if serving is :new_home => {
-      @plan = if @retreat_after is some(wait) { :holding(now + wait) } else { :finished }
+      @plan = if @retreat_after is some(wait) { :holding(now + wait) } else { :finished(:new_home) }
     }
-    :holding(until) if now >= until => {
-      @plan = :retreating
-      output.events.push(:retreat_ordered)
-    }
-    :retreating if serving is :old_home => @plan = :finished
+    :holding(until) if now >= until => @order_retreat(edit output)
+    :cancelling if serving is :new_home => @order_retreat(edit output)
+    :retreating if serving is :old_home => @plan = :finished(:old_home)
     else => {}
   }
 
-  if @plan is :moving | :retreating {
-    output.sent.push(Envelope { from: :coordinator, to: serving, term: @term, message: :leave })
+  message: Message = match @plan {
+    :moving | :retreating => :leave
+    :cancelling => :cancel
+    :holding(_) | :finished(_) => return output
   }
 
+  output.sent.push(Envelope { from: :coordinator, to: serving, term: @term, message })
   output
+}
+
+fn Coordinator.order_retreat(edit self, edit output: Output) {
+  @plan = :retreating
+  output.events.push(:retreat_ordered)
 }

@@ -23,6 +23,7 @@ pub type Event =
   | handed_over
   | took_over
   | retreat_ordered
+  | told_to_cancel
   | cancelled
   | crashed(lasts: Outage)
   | cut_off(from: Node, lasts: Outage)

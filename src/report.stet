@@ -43,6 +43,7 @@ fn describe(scenario: Scenario, event: Event) -> Text {
     :handed_over => "handed over, with matching checksums"
     :took_over => "took over writes"
     :retreat_ordered => "ordered a retreat"
+    :told_to_cancel => "was told to cancel the move"
     :cancelled => "cancelled the move"
     :crashed(lasts) => "crashed, {describe_outage(lasts)}"
     :cut_off(from, lasts) => "was cut off from {from.title}, {describe_outage(lasts)}"
