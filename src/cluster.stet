@@ -51,8 +51,10 @@ pub fn Cluster.tally(self) -> Tally {
 }
 
 // Returns the home that serves, once the plan and the edits are done and the other has caught up.
+// A cancelled move only waits for the edits, since the new home may be dead.
 pub fn Cluster.final_home(self) -> Home? {
   if not @application.is_finished() { return none }
+  if @old_home.has_cancelled() { return :old_home }
   home = try @coordinator.final_home()
   if is_settled(@database(home), @database(other_home(home))) { home } else { none }
 }

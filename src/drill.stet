@@ -10,7 +10,7 @@ pub type Milestone = copied | compared | paused | handed_over | took_over
 // `number` says which of the run's milestones of that kind is meant, counting from 1.
 pub type When = at(Duration) | after(delay: Duration, Milestone, number: Int)
 
-pub type Action = crash(Crash) | cut(Cut)
+pub type Action = crash(Crash) | cut(Cut) | cancel
 
 pub data Step { when: When, action: Action }
 
@@ -60,14 +60,16 @@ fn read_action(words: [Str]) -> Action {
   match words {
     ["crash", node, "for", _, ..] => :crash(read_crash(node, words[3..]))
     ["cut", from, "->", to, "for", _, ..] => :cut(read_cut(from, to, words[5..]))
+    ["cancel"] => :cancel
     else => fail Problem { message: usage(words.first() else "") }
   }
 }
 
 table usage(word: Str) -> Str {
-  "crash" => "expected `crash NODE for TIME`"
-  "cut"   => "expected `cut NODE -> NODE for TIME`"
-  else    => "expected crash or cut"
+  "crash"  => "expected `crash NODE for TIME`"
+  "cut"    => "expected `cut NODE -> NODE for TIME`"
+  "cancel" => "expected nothing after `cancel`"
+  else     => "expected crash, cut or cancel"
 }
 
 fn read_crash(name: Str, length: [Str]) -> Crash {

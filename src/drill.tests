@@ -33,7 +33,9 @@ test problem_with {
   "1s after copy 1 2: crash old for 1s" => "expected `at TIME` or `TIME after EVENT [N]`"
   "1s after x: crash old for 1s"        => "expected copy, compare, pause, handover or takeover, not x"
   "1s after copy 0: crash old for 1s"   => "expected the event's number, counting from 1, not 0"
-  "at 1s:"                              => "expected crash or cut"
+  "at 1s:"                              => "expected crash, cut or cancel"
+  "at 1s: cancel"                       => "nothing"
+  "at 1s: cancel # note"                => "expected nothing after `cancel`"
   "at 1s: crash old for"                => "expected `crash NODE for TIME`"
   "at 1s: crash x for 1s"               => "expected old, new, coordinator or application, not x"
   "at 1s: crash application for 1s"     => "the application can't crash"

@@ -78,7 +78,8 @@ pub fn Referee.watch(edit self, cluster: Cluster, now: Duration) {
   }
 }
 
-// Both homes should end up as one database would have, if the customer had never moved.
+// Both homes should end up as one database would have, if the customer had never moved. After a
+// cancelled move only the old home should, since nothing has waited for the new one.
 pub fn Referee.check_final_rows(edit self, cluster: Cluster, initial: Tables, stream: [Edit]) {
   var expected = copy initial
   for request in stream {
@@ -86,6 +87,7 @@ pub fn Referee.check_final_rows(edit self, cluster: Cluster, initial: Tables, st
   }
 
   for home in homes {
+    if home is :new_home and cluster.old_home.has_cancelled() { continue }
     differing = cluster.database(home).rows.differences(expected).size
     if differing > 0 { @violations.push(:wrong_final_rows(home, differing)) }
   }

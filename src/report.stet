@@ -109,8 +109,12 @@ fn verdict(scenario: Scenario, run: Run) -> Text {
   }
 
   home = run.final_home else return where_it_stuck(run)
-  rows = run.cluster.database(home).rows.size()
-  "Done at {ms(run.ended_at)}: {home.title} serves, and both hold the same {count(rows, "row")}.\n"
+  rows = count(run.cluster.database(home).rows.size(), "row")
+  if run.ended_as_cancelled() {
+    "Done at {ms(run.ended_at)}: the move was cancelled, and {home.title} holds {rows}.\n"
+  } else {
+    "Done at {ms(run.ended_at)}: {home.title} serves, and both hold the same {rows}.\n"
+  }
 }
 
 fn where_it_stuck(run: Run) -> Text {
@@ -158,6 +162,7 @@ pub fn of_sweep(sweep: Sweep, has_drill: Bool = false) -> Text {
   text.add("Called off   {describe_pauses(sweep.called_off)}\n")
   text.add("Differences  {describe_repairs(sweep.differences)}\n")
   if has_drill { text.add(drill_line(sweep.steps)) }
+  if sweep.cancelled > 0 { text.add("Cancelled    {count(sweep.cancelled, "run")}\n") }
 
   text.add("\n")
   for seed in sweep.broken_seeds { text.add("BROKEN: --seed {seed} broke a rule.\n") }

@@ -56,6 +56,10 @@ pub fn Run.outcome(self) -> Outcome {
   if @final_home is none { :unfinished } else { :done }
 }
 
+pub fn Run.ended_as_cancelled(self) -> Bool {
+  @outcome() is :done and @cluster.old_home.has_cancelled()
+}
+
 pub fn Run.difference_count(self) -> Size {
   @timeline.count(happening => happening.event is :found_difference(_))
 }
@@ -161,6 +165,10 @@ fn World.take_planned_steps(edit self) {
     match action {
       :crash(crash) => @crash(crash, is_planned: true)
       :cut(cut) => @cut(cut, is_planned: true)
+      :cancel => {
+        @cluster.coordinator.cancel()  // It keeps the order even if it's down.
+        @record(:coordinator, :told_to_cancel, is_planned: true)
+      }
     }
   }
 }

@@ -189,7 +189,7 @@ type Link { from: Node, to: Node }
   where from != to and (Home.of(from) is not none or Home.of(to) is not none)
 
 type Length = Span where it is not :zero
-type DrawnAction = crash(Crashable, Length?) | cut(Link, Length?)
+type DrawnAction = crash(Crashable, Length?) | cut(Link, Length?) | cancel
 type Ordinal = Int where 1 <= it <= 3
 type DrawnStep { time: Span, after: (Milestone, Ordinal)?, action: DrawnAction }
 
@@ -204,6 +204,7 @@ fn drill_of(drawn: [DrawnStep]) -> List<Step> {
     action: match step.action {
       :crash(node, span) => :crash(Crash { node, lasts: outage_of(span) })
       :cut(link, span) => :cut(Cut { from: link.from, to: link.to, lasts: outage_of(span) })
+      :cancel => :cancel
     },
   })
 }
@@ -237,6 +238,7 @@ fn listing_of(action: Action, at: Duration) -> Happening {
   (node, event) = match action {
     :crash(crash) => (crash.node, Event.crashed(crash.lasts))
     :cut(cut) => (cut.to, Event.cut_off(cut.from, cut.lasts))
+    :cancel => (Node.coordinator, Event.told_to_cancel)
   }
 
   Happening { at, node, event, is_planned: true }
@@ -284,6 +286,65 @@ test "no drill breaks a rule or loses an edit, whether or not the run finishes" 
     database = result.cluster.database(home)
     database.role is not :following(_) and model.matches(database.rows)
   })
+}
+
+fn Run.events_after(self, event: Event) -> List<Event> {
+  first = @timeline.find_where(happening => happening.event == event) else return []
+  @timeline[first + 1..].map(happening => happening.event)
+}
+
+test "once every outage is over, a cancel keeps the customer in the old home or brings them back" (
+  others: List<DrawnStep>,
+  time: Span,
+  milestone: Milestone,
+  retreat_after: Span?,
+  seed: Int,
+) {
+  passing = others.filter(step => step.action is not :crash(_, none) | :cut(_, none))
+  drawn = passing + [DrawnStep { time, after: (milestone, 1), action: :cancel }]
+  plan = Plan { ..drilled(drawn), retreat_after: retreat_after?.length, time_limit: 1m }
+  workload = busy_workload(200)
+  result = run(workload, plan, seed)
+  expect result.outcome() == :done
+  if result.count(:told_to_cancel) > 0 { expect result.final_home == :old_home }
+
+  counts = (result.count(:cancelled), result.count(:retreat_ordered), result.count(:took_over))
+  if result.ended_as_cancelled() {
+    expect counts == (1, 0, 0) and result.events_after(:told_to_cancel).has(:cancelled)
+    expect not result.events_after(:cancelled).any(event => event is :paused(_) | :handed_over)
+    expect model_of(workload).matches(result.cluster.old_home.rows)
+  } else {
+    expect counts == if result.final_home == :old_home { (0, 1, 2) } else { (0, 0, 1) }
+    expect_nothing_went_wrong(workload, result)
+  }
+}
+
+fn plan_with(steps: Str) -> Plan { Plan { drill: drill.parse(steps), time_limit: 2s } }
+
+test "the old home only learns of a cancel once a message can get through" {
+  outage = each("crash coordinator", "crash old", "cut coordinator -> old")
+  plan = plan_with("at 0ms: {outage} for 500ms\nat 100ms: cancel")
+  result = run(busy_workload(10), plan, 1)
+  expect result.ended_as_cancelled()
+  expect result.timeline.any(
+    happening => happening.event is :cancelled and 500ms < happening.at < 510ms
+  )
+}
+
+test "a cancel that missed the handover takes effect if the handover is declined" {
+  workload = busy_workload(800)
+  var world = World.new(workload, plan_with("0ms after handover: cancel"), 1)
+  while world.timeline.last()?.event != :told_to_cancel { world.advance() }
+  world.inject_stray_write(put(17, "stray write"))
+  result = world.finish(workload, 2s)
+  expect result.ended_as_cancelled() and result.events_after(:resumed(:declined)).has(:cancelled)
+  expect result.pauses is [pause] and pause.ending is :called_off
+}
+
+test "a cancelled move is unfinished until the edits are confirmed" {
+  result = run(busy_workload(500), plan_with("at 0ms: cancel\nat 100ms: crash old for good"), 1)
+  expect result.count(:cancelled) == 1
+  expect result.outcome() == :unfinished and not result.ended_as_cancelled()
 }
 
 // The tests below take a run a millisecond at a time, and hold the timeline to what really happens.
@@ -508,6 +569,13 @@ test "a run that loses an edit is broken" {
   world.cluster.application = Application.new(busy_workload(9).edits, 1000)
   expect world.violations_by(busy_workload(10))
     == [:wrong_final_rows(:old_home, 1), :wrong_final_rows(:new_home, 1)]
+}
+
+test "a cancelled run that loses an edit is broken" {
+  var world =
+    World.new(busy_workload(10), plan_with("at 0ms: cancel\nat 0ms: crash new for good"), 1)
+  world.cluster.application = Application.new(busy_workload(9).edits, 1000)
+  expect world.violations_by(busy_workload(10)) == [:wrong_final_rows(:old_home, 1)]
 }
 
 test "a run is broken just when it pauses with more backlog than its plan allows" {

@@ -9,6 +9,7 @@ pub data Sweep {
   called_off: List<Duration> = [],
   differences: Size = 0,
   steps: StepCounts = StepCounts {},
+  cancelled: Size = 0,
   broken_seeds: List<Int> = [],
   unfinished_seeds: List<Int> = [],
 }
@@ -18,6 +19,7 @@ pub fn Sweep.add(edit self, seed: Int, run: Run) {
   @differences += run.difference_count()
   @steps.done += run.steps.done
   @steps.never_reached += run.steps.never_reached
+  if run.ended_as_cancelled() { @cancelled += 1 }
   for pause in run.pauses {
     match pause.ending {
       :switched => @switches.push(pause.lasted)
