@@ -59,6 +59,12 @@ pub type Pair {
       and not (handed_over(old @old_home, @old_home) or handed_over(old @new_home, @new_home))
   }
 
+  // A home that has cancelled the move accepts writes from then on, so it never pauses them or
+  // hands over.
+  claim every method {
+    if (old @old_home).has_cancelled() { @old_home.has_cancelled() and @old_home.accepts_writes() }
+  }
+
   // Each accepted edit has taken effect once and in order, in whichever home serves. No other edit
   // has been confirmed.
   claim has_each_edit(owner(@old_home, @new_home), @history, @accepted, @had_collision)
@@ -242,7 +248,7 @@ pub fn Pair.deliver(edit self, index: Size, now: Duration) {
 }
 
 // The application and the coordinator aren't trusted: they may ask anything of either home.
-pub type Request = edits(start: Size, List<Edit>) | leave
+pub type Request = edits(start: Size, List<Edit>) | leave | cancel
 
 pub fn Pair.ask(edit self, home: Home, term: Term, request: Request, now: Duration) {
   spec asked = if home is :old_home { old @old_home } else { old @new_home }
@@ -261,6 +267,7 @@ pub fn Pair.ask(edit self, home: Home, term: Term, request: Request, now: Durati
       Envelope { from: :application, to: home, term, message: :edits(start, edits) }
     }
     :leave => Envelope { from: :coordinator, to: home, term, message: :leave }
+    :cancel => Envelope { from: :coordinator, to: home, term, message: :cancel }
   }
 
   edit database = if home is :old_home { @old_home } else { @new_home }

@@ -88,3 +88,14 @@ test "whichever home serves has just the accepted edits, and can always move aga
     expect rig.owner().home != leaving and rig.owner().accepts_writes()
   }
 }
+
+test "after a cancel, the old home takes every edit, whatever comes next" (steps: List<Step>) {
+  var rig = Rig.new()
+  for _ in 0..5 { rig.exchange() }
+  rig.take_step(:leave)
+  rig.pair.ask(:old_home, 0, :cancel, rig.now)
+  for step in steps {
+    rig.take_step(step)
+    expect rig.pair.old_home.accepts_writes()
+  }
+}

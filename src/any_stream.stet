@@ -43,6 +43,7 @@ pub type Step =
   | deliver_request(index: Size)  // One of `requests` arrives.
   | deliver(index: Size)          // One of the homes' messages arrives.
   | order_to_leave(Home, Term)
+  | order_to_cancel(Home, Term)
   | tick(Home)
   | restart(Home)
   | stray_write(Home, Change)
@@ -62,6 +63,7 @@ pub fn Move.take_step(edit self, step: Step, now: Duration) {
       @pair.deliver(index, now)
     }
     :order_to_leave(home, term) => @pair.ask(home, term, :leave, now)
+    :order_to_cancel(home, term) => @pair.ask(home, term, :cancel, now)
     :tick(home) => @pair.tick(home, now)
     :restart(home) => @pair.restart(home)
     :stray_write(home, change) => @pair.stray_write(home, change)

@@ -188,6 +188,15 @@ pub fn Database.receive(edit self, envelope: Envelope, now: Duration) -> Output 
     @position() == position_after(follower.position(), batch.start, batch.changes.size)
   }
 
+  // A home cancels the move just when it's told to in a term in which it serves. It says so then,
+  // and only the first time.
+  claim @has_cancelled()
+    == ((old self).has_cancelled()
+      or (envelope.message is :cancel and envelope.term == old @term and old @role is :leading(_)))
+  claim if envelope.message is :cancel {
+    result.events.has(:cancelled) == (@has_cancelled() and not (old self).has_cancelled())
+  }
+
   // Edits change nothing in a home that isn't accepting writes.
   claim if envelope.message is :edits(_, _) and not (old self).accepts_writes() {
     identical(@rows, old @rows)
