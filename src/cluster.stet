@@ -53,6 +53,9 @@ pub fn Cluster.tally(self) -> Tally {
 // Returns the home that serves, once the plan and the edits are done and the other has caught up.
 // A cancelled move only waits for the edits, since the new home may be dead.
 pub fn Cluster.final_home(self) -> Home? {
+  // After any cancel, a run never ends in the new home.
+  claim if @coordinator.wants_old_home() { result != :new_home }
+
   if not @application.is_finished() { return none }
   if @old_home.has_cancelled() { return :old_home }
   home = try @coordinator.final_home()

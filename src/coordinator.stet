@@ -5,6 +5,14 @@ import ./messages { Envelope, Home, Message, Output, Term }
 type Plan = moving | holding(until: Duration) | cancelling | retreating | finished(Home)
 
 pub type Coordinator { retreat_after: Duration?, plan: Plan = :moving, term: Term = 0 }
+  // Nothing takes back a cancel.
+  claim every method {
+    if (old self).wants_old_home() { @wants_old_home() }
+  }
+
+pub spec fn Coordinator.wants_old_home(self) -> Bool {
+  @plan is :cancelling | :retreating | :finished(:old_home)
+}
 
 pub fn Coordinator.new(retreat_after: Duration?) -> Coordinator { Coordinator { retreat_after } }
 
@@ -15,6 +23,9 @@ pub fn Coordinator.final_home(self) -> Home? {
 
 // Once a retreat has been ordered, the customer is on their way back anyway.
 pub fn Coordinator.cancel(edit self) {
+  claim @wants_old_home()
+  claim if (old self).wants_old_home() { identical(self, old self) }
+
   if @plan is :moving | :holding(_) | :finished(:new_home) { @plan = :cancelling }
 }
 
