@@ -1,6 +1,7 @@
 import server/scenarios { CommandResult, run_command, write_file }
 
 const bakery: [u8] = embed "../examples/bakery.txt"
+const example_drill: [u8] = embed "../examples/drill.txt"
 
 fn with_tool(scene: fn()) {
   files: [(Str, [u8])] = [("bakery", bakery), ("bad", "table a\nrow b/1 = x\n")]
@@ -553,5 +554,14 @@ test "a cancel ends a pause in which the new home has died" with scenarios {
       Done at 3,003ms: the move was cancelled, and the old home holds 2,116 rows.
 
       """
+  })
+}
+
+test "the example drill takes all its steps, and backs out" with scenarios {
+  with_tool(() => {
+    write_file("drill.txt", example_drill)
+    output = output_of("--faults off --drill drill.txt")
+    expect output.contains("Drill        3 done, 0 never reached\n")
+    expect output.ends_with("the move was cancelled, and the old home holds 2,116 rows.\n")
   })
 }

@@ -41,3 +41,24 @@ awk 'BEGIN {
   print "delete notes/1"
 }' > chain
 expect_run 0 'the new home serves, and both hold the same 1 row.' chain
+
+# A cancel races with the handover, and with outages that are longer than any random one.
+cat > drill <<'END'
+0ms after compare: cancel
+0ms after handover: cut new -> old for 1s
+5ms after pause 2: crash old for 500ms
+at 1500ms: crash old for 300ms
+END
+expect_run 0 '500 runs kept every rule' $storm --stray-writes 900 --drill drill
+grep -q '^Cancelled' out
+grep -q '^Switches .* pauses' out
+
+# A long drill, half of which waits for pauses that never come.
+awk 'BEGIN {
+  for (n = 1; n <= 100000; n++) {
+    print "at " n % 2000 "ms: crash coordinator for 1ms"
+    print "0ms after pause " n + 100 ": cancel"
+  }
+}' > drill
+expect_run 0 'the new home serves' --drill drill
+grep -qx 'Drill        100,000 done, 100,000 never reached' out
