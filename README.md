@@ -7,6 +7,7 @@ Simulates moving one customer's linked tables to another database while they're 
     out/move-tenant --retreat-after 500ms --stray-writes 60   # move a made-up shop, and move it back
     out/move-tenant examples/bakery.txt --rate 100 --chunk-size 2 -v
     out/move-tenant --faults heavy --runs 100                 # sum up 100 seeds
+    out/move-tenant --faults off --drill examples/drill.txt   # rehearse a failure, and back out
 
 The first of those prints a timeline, and then this:
 
@@ -18,9 +19,33 @@ The first of those prints a timeline, and then this:
 
     Done at 3,105ms: the old home serves, and both hold the same 2,116 rows.
 
-Times are simulated, and a `--seed` repeats its run. `--max-backlog` is your limit for starting the pause, and `--help` lists the other options. [examples/bakery.txt](examples/bakery.txt) shows how to give your own tables, rows and edits. The exit code is 0 if the move finished, 1 if a rule was broken, 2 for bad input and 3 if simulated time ran out.
+Times are simulated, and a `--seed` repeats its run. `--max-backlog` is your limit for starting the pause, and `--help` lists the other options. [examples/bakery.txt](examples/bakery.txt) shows how to give your own tables, rows and edits. The exit code is 0 if the move finished or was cancelled, 1 if a rule was broken, 2 for bad input and 3 if simulated time ran out.
 
 A switch, in either direction, is *idle* if its pause began after the customer made the last edit, or there are no edits. Its length then says nothing about business hours. It reads `1ms (switched when idle)`, and `--runs` sums those up on a line `When idle`, and not under `Switches`. The last of N edits is made at (N - 1) / `--rate` seconds, whenever it's saved, and a pause that begins at that very moment isn't idle.
+
+A single run that's `UNFINISHED` ends by saying where it stuck:
+
+    Old home     handing over
+    New home     following, 0 changes behind, down
+
+A home is `serving`, `paused`, `handing over`, `copying`, `comparing` or `following` (done comparing). The last three add the true backlog, and a crashed home adds `down`.
+
+## Drills
+`--drill FILE` plans steps on top of the random faults. Each line is `WHEN: ACTION`, and comments, blank lines and line endings are as in a customer's file.
+
+    0ms after pause: crash new for 2s
+    5ms after handover 2: cut old -> application for good
+    at 1s: cancel
+
+- **WHEN** is `at TIME` or `TIME after EVENT [N]`. EVENT is `copy` or `compare` (finishing one), `pause`, `handover` or `takeover`, and means the Nth in the run, by either home, or else the first. TIME is written as in options, in whole milliseconds.
+- **ACTION** is `crash NODE for TIME`, `cut NODE -> NODE for TIME` or `cancel`. A node is `old`, `new`, `coordinator` or `application`. The application can't crash. A cut loses what the first node sends to the second, and is between a home and another node. An outage lasts at least 1ms, or `for good`.
+
+A step happens once, after everything else in its millisecond, with ties in file order, and is always in the timeline. Until the first one, the run is the same as that seed's without the drill. A run never waits for a step, so look at the report's line `Drill        3 done, 2 never reached`. With `--runs`, every run gets the whole drill, that line has the totals, and `Cancelled` counts the runs that ended as cancelled.
+
+**`cancel`** is an order to the coordinator, which keeps it even if it's down. The homes only learn of it by messages.
+- If the old home learns before handing over, or after the new home has declined and given the turn back, it cancels the move and calls off any pause. The run ends once the edits are confirmed, even if the new home is dead: `Done at 3,003ms: the move was cancelled, and the old home holds 2,116 rows.`
+- If the new home takes over first, the coordinator orders a retreat when it next hears from it, whatever `--retreat-after` says. The run then ends like any retreat.
+- A second cancel, or one after a retreat was ordered, is only listed and counted.
 
 ## How a move works
 There are four nodes: the old home, the new home, a coordinator that orders moves, and the customer's application. The home that serves is the *leader*, and the other is its *follower*.
@@ -35,6 +60,7 @@ There are four nodes: the old home, the new home, a coordinator that orders move
 - **During the pause, only a checksum is compared.** The rows are compared one by one before it, so that the pause doesn't grow with the customer. The checksum adds up 64 bits of each row's SHA-256, and misses a stray write about once in 2^64. Someone who could foresee several stray writes could choose values that cancel out, with far less work.
 - **A move may not finish while stray writes go on,** since any one of them sends the follower back to compare every row. The simulation stops them with the edits, so `--rows 20000 --edits 100000 --faults heavy` does finish, with an idle switch.
 - **`--max-pause` is a hard limit on the handover, and not on the whole pause.** After the handover nothing limits it, and a crash, a cut or a lost message makes it longer. A pause that's called off can also last past the limit, until the leader's next tick or its restart.
+- **A cancel can't undo a handover by itself.** If the new home dies for good just after one, writes stay paused, since the old home can't tell whether the new one is serving.
 - **The backlog counts changed rows,** and not edits. One delete can take thousands of linked rows with it.
 - **Only the customer who moves is simulated.** Every row that you give is theirs, and nobody else puts load on the homes.
 
@@ -49,14 +75,16 @@ There are four nodes: the old home, the new home, a coordinator that orders move
 
 Rule 8 is proved there too: neither home hands over more than `--max-pause` after it stopped accepting writes. For rule 7, it's proved that the referee never records a switch as an ordinary one if the start that it noted for the pause is after the last edit, of up to a trillion (src/referee.stet). Noting that start, and printing what was recorded, are only tested.
 
+Those proofs let a cancel reach either home at any time, and put no limit on an outage, so 2 and 5 hold in any drill, which is rule 10. Rule 9 is proved there as well: once the old home has cancelled the move, it accepts writes from then on, whenever it's up. It cancels just when it's told to in a turn in which it serves (src/database.stet). For rule 11, it's proved that the coordinator never drops a cancel, and that the nodes then never count as finished in the new home (src/coordinator.stet, src/cluster.stet). Passing a drill's cancel to the coordinator, and printing the verdict, are only tested.
+
 **Where those proofs stop:**
 - For a row that a stray write has ever hit, 1, 3 and 6 don't say that a home's copy is right, even once it's repaired. A switch then rests on the checksum, which is proved to be the sum of the rows' 64-bit hashes. The first sentence of 5 holds unless different rows have had the same checksum at a switch, which takes a stray write. That the hash covers every part of a row is only tested, and that a value can't be chosen to fool it rests on SHA-256.
 - They say what never goes wrong, and not that a move finishes, that the follower catches up or that nothing panics.
 - They take a crash to lose just what `Database.restart` drops, and no message to be altered on its way.
 - They're about the code of the homes and the application that the command runs, but not about the simulation that connects them.
 
-**Checked on every run,** by a referee that sees both homes: that there's one writer at a time, that the rows are identical one by one at each switch, that the true backlog fits the limit at each pause, and that each difference found is just what a stray write left in that row of that home. If the run finishes, it also checks that both homes hold what one database would have after the same edits. Its comparison of rows is proved to miss none.
+**Checked on every run,** by a referee that sees both homes: that there's one writer at a time, that the rows are identical one by one at each switch, that the true backlog fits the limit at each pause, and that each difference found is just what a stray write left in that row of that home. If the run finishes, it also checks that both homes hold what one database would have after the same edits, or just the old home if the move was cancelled. Its comparison of rows is proved to miss none.
 
-**Only tested:** that a move and a retreat finish, that the rows are compared one by one before a pause, that stray writes are found and repaired, that writes resume after a slow pause and the next one waits, that a handover exactly at the limit goes ahead, that an ordinary switch isn't called idle, the reported lengths of pauses, the coordinator, the network, reading files and options, and the report. Tests compare whole runs under random faults with a plain model of the edits. They also check that each crash and cut that's reported really silences the node or the link, that a crash loses what it should, and that the referee reports a sabotaged run as broken.
+**Only tested:** that a move, a retreat and a cancel finish, that the rows are compared one by one before a pause, that stray writes are found and repaired, that writes resume after a slow pause and the next one waits, that a handover exactly at the limit goes ahead, that an ordinary switch isn't called idle, the reported lengths of pauses, when a drill's steps happen, the coordinator's orders, the network, reading files, drills and options, and the report. Tests compare whole runs under random faults and drills with a plain model of the edits. They also check that each crash and cut that's reported really silences the node or the link, that a crash loses what it should, and that the referee reports a sabotaged run as broken.
 
 A million rows and a million edits take about 20 seconds to simulate.
