@@ -76,6 +76,7 @@ fn Chunk.keys_with(self, rows: Tables) -> List<Key> {
 
   var keys = @rows.keys()
   for entry in rows.rows_after(@after) {
+    // Keys are only added, so the chunk's own stay in the list.
     invariant every key, _ in @rows { keys.has(key) }
     invariant rows.is_rest(_rest, @after)
     invariant every key: Key {
