@@ -1,8 +1,8 @@
 # Notes
 
 ## Open questions
-- Does "getting its turn back" include a retreat? I took it to mean only a handover that the new home declined. So a cancel that leads to a retreat ends like any retreat: it needs both homes, reads `the old home serves`, and isn't counted under `Cancelled`.
-- Should a run be `Done` while a home is down for good? A run has never waited for a crashed node once the plan and the edits are done and the follower has caught up, and I kept that. So a crash in a run's last moments counts as done, though nothing had to get past it.
+- Should writes pause at `--pause-at` if the new home isn't ready? I took it that they shouldn't. Rule 4 outranks the announced time, so no pause begins then if the backlog that the old home knows of is over `--max-backlog`. Nor does one if the new home's latest report says that it's still copying or comparing, or shows that the checksums differ. The pause then comes later, as for any other missed time.
+- Does a cancelled run wait for `--pause-at`? I took it that it doesn't, since no pause is left to wait for. It ends when the edits are confirmed.
 
 ## Rules that must always hold
 1. A copied chunk never overwrites a newer edit, or brings back a row that I deleted.
@@ -16,6 +16,8 @@
 9. Once my old home has cancelled the move, my writes are never paused or handed over again, whichever node crashes and whatever message turns up late.
 10. No drill loses an edit of mine, or has both homes accept writes.
 11. After any cancel, a run is never `Done` in the new home.
+12. My writes are never paused before the time that I announced, whichever node crashes.
+13. A run is never `Done` while the home that serves is down for good.
 
 ## Other rules
 - For "identical rows", the checksum is enough during the pause, after a comparison row by row.
@@ -35,8 +37,12 @@
 - `--max-pause` is a hard limit on the handover, which may come exactly at it. Nothing limits a pause after that, since resuming after a handover could make two writers.
 - A slow pause is called off at the leader's first tick at or past `--max-pause`, or at the moment when it would hand over too late, if that comes first.
 - After a pause is called off for being slow or for differing rows, the next one waits 200ms, even if the leader crashes meanwhile.
+- `--pause-at` has to be a multiple of 10ms. The old home pauses in its tick at that time, after the messages that arrive in that millisecond, and only hands over on a later report. So with `--max-pause 0ms`, that pause is always called off.
+- At `--pause-at`, the old home goes by the latest report that it has had from the new home, however old, and even if it has crashed since. A crash does lose the coordinator's order, until that's repeated.
 - After a switch, the old home compares every row once, and a retreat waits for that. Later it's the checksum that vouches for the rows.
-- A run ends when the plan and the edits are done, and the follower has compared its rows and caught up. Once the old home has cancelled the move, it ends when the edits are confirmed, and only the old home's rows are checked. It never waits for a drill's step.
+- A run ends when the plan and the edits are done, and the follower has compared its rows and caught up. Once the old home has cancelled the move, it ends when the edits are confirmed, and only the old home's rows are checked. It never waits for a drill's step, or for a crashed node to come back. But if the home that serves is down for good, the run goes on to its time limit and is `UNFINISHED`, after a cancel too.
+- Only an outage that's written `for good` is for good, and not one that merely outlasts the time limit.
+- A cancel that leads to a retreat ends like any retreat: it needs both homes, reads `the old home serves`, and isn't counted under `Cancelled`.
 - A drill's step comes last in its millisecond, and its outage ends at the start of the millisecond that's TIME later. So a planned cut spares what was sent in its first millisecond, and one of 1ms loses nothing.
 - A planned outage is listed with its own length and counted, even inside a longer one. Where outages overlap, the later end holds.
 - A drill's TIME may have spaces, as in `1m 30s`, since an option's may. A home that gets its turn back after a declined handover isn't a `takeover`.
