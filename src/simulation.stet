@@ -71,6 +71,7 @@ type World {
   schedule: Schedule,
   referee: Referee,
   down_until: Map<Node, Duration> = Map(),
+  down_for_good: Set<Node> = Set(),  // `down_until` can't tell this from a very long outage.
   now: Duration = 0s,
   timeline: List<Happening> = [],
 }
@@ -98,9 +99,9 @@ fn World.new(workload: Workload, plan: Plan, seed: Int) -> World {
 
 // Runs until the move is done or time is up. The final rows are judged against `workload`.
 fn World.finish(take self, workload: Workload, time_limit: Duration) -> Run {
-  while @cluster.final_home() is none and @now < time_limit { @advance() }
+  while @final_home() is none and @now < time_limit { @advance() }
   @referee.watch(@cluster, @now)  // A pause may have gone on since the last step of a node.
-  final_home = @cluster.final_home()
+  final_home = @final_home()
   if final_home is not none {
     @referee.check_final_rows(@cluster, workload.rows, workload.edits)
   }
@@ -116,6 +117,12 @@ fn World.finish(take self, workload: Workload, time_limit: Duration) -> Run {
     pauses: @referee.pauses,
     violations: @referee.violations,
   }
+}
+
+// A home that will never come back serves nobody, even if the nodes have nothing left to do.
+fn World.final_home(self) -> Home? {
+  home = try @cluster.final_home()
+  if @down_for_good.has(home) { none } else { home }
 }
 
 // Simulates one millisecond.
@@ -192,6 +199,7 @@ fn World.finish_step(edit self, node: Node, take output: Output) {
 }
 
 fn World.record(edit self, node: Node, take event: Event, is_planned: Bool = false) {
+  if event is :crashed(:for_good) { @down_for_good.add(node) }
   @referee.hear(node, event)
   @schedule.hear(event, @now)
   @timeline.push(Happening { at: @now, node, event, is_planned })

@@ -347,6 +347,51 @@ test "a cancelled move is unfinished until the edits are confirmed" {
   expect result.outcome() == :unfinished and not result.ended_as_cancelled()
 }
 
+// Each of these ends in another way: moved, moved back, cancelled, or moved back by a cancel.
+fn each_ending() -> Plan {
+  each(
+    plan_with(""),
+    Plan { ..plan_with(""), retreat_after: 50ms },
+    plan_with("at 0ms: cancel"),
+    plan_with("0ms after handover: cancel"),
+  )
+}
+
+// Adds steps that come in the last millisecond of a run.
+fn Run.with_last_steps(self, plan: Plan, actions: [Str]) -> Plan {
+  steps = actions.flat_map(action => drill.parse("at {@ended_at.ms() - 1}ms: {action}"))
+  Plan { ..plan, drill: plan.drill + steps }
+}
+
+test "however a run would have ended, it runs out of time if the home that serves dies" {
+  plan = each_ending()
+  plain = run(busy_workload(10), plan, 1)
+  home = if plain.final_home == :old_home { "old" } else { "new" }
+  (dies, blinks) = ("crash {home} for good", "crash {home} for 1ms")
+  actions: List<Str> = each([dies], [dies, blinks], [blinks, dies])
+  result = run(busy_workload(10), plain.with_last_steps(plan, actions), 1)
+  expect plain.outcome() == :done
+  expect result.outcome() == :unfinished and result.ended_at == 2s
+  expect not result.ended_as_cancelled()
+}
+
+test "any other outage in a run's last moment leaves its ending alone" {
+  plan = each_ending()
+  plain = run(busy_workload(10), plan, 1)
+  (home, other) = if plain.final_home == :old_home { ("old", "new") } else { ("new", "old") }
+  action = each(
+    "crash {home} for 1h",
+    "crash {home} for 1152921504606846ms",  // This ends as late as a time can.
+    "crash {other} for good",
+    "crash coordinator for good",
+    "cut {home} -> application for good",
+  )
+
+  result = run(busy_workload(10), plain.with_last_steps(plan, [action]), 1)
+  expect result.steps.never_reached == 0 and result.outcome() == :done
+  expect result.final_home == plain.final_home and result.ended_at == plain.ended_at
+}
+
 // The tests below take a run a millisecond at a time, and hold the timeline to what really happens.
 
 // The replay is too slow for this copy to end, so neither home changes its role. No message is
