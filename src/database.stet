@@ -112,7 +112,7 @@ pub fn Database.tick(edit self, now: Duration) -> Output {
   claim identical(@rows, old @rows)
 
   var output = Output {}
-  if edit @role is :leading(leader) { leader.tick(now, edit output.events) }
+  if edit @role is :leading(leader) { leader.tick(@settings.limits, now, edit output.events) }
   match @role {
     :leading(_) => @announce(edit output)
     :handing_over(handover) => @tell_peer(edit output, :handover(handover))

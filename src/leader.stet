@@ -11,7 +11,11 @@ import ./tables { Checksum, Key, Rows, Tables }
 // After a pause is called off, the application gets this long to catch up before the next one.
 const rest_between_pauses = 200ms
 
-pub data PauseLimits { max_backlog: Size = 20, max_pause: Duration = 100ms }
+pub data PauseLimits {
+  max_backlog: Size = 20,
+  max_pause: Duration = 100ms,
+  pause_at: Duration? = none,  // The time that was announced. No pause begins before it.
+}
 
 // How far the application's stream of edits has got. An edit that's refused is done too.
 pub data Tally { done: Size = 0, refused: Size = 0 }
@@ -24,6 +28,7 @@ pub type Leader {
   pub readonly log: ChangeLog,
   pub readonly tally: Tally,
   pub readonly phase: Phase = :staying,
+  pub readonly trusts_follower: Bool = false,  // By the latest report. A crash keeps this.
   latest_report: Duration = 0s,
   rests_until: Duration = 0s,  // No pause begins before this. It's saved, so a crash keeps it.
 }
@@ -154,16 +159,15 @@ pub fn Leader.hear_progress(
   @latest_report = progress.sent_at
 
   is_caught_up = progress.position == @log.end
-  is_trusted = progress.stage is :in_step and (not is_caught_up or progress.checksum == checksum)
+  @trusts_follower =
+    progress.stage is :in_step and (not is_caught_up or progress.checksum == checksum)
 
-  if @phase is :leaving and now >= @rests_until {
-    if is_trusted and @log.backlog() <= limits.max_backlog {
-      @phase = :paused(now + limits.max_pause)
-      events.push(:paused(@log.backlog()))
-    }
+  // At the announced time itself, it's the tick that pauses.
+  if limits.pause_at is not some(announced) or now > announced {
+    @pause_if_ready(limits, now, edit events)
   }
 
-  if @is_paused() and not is_trusted { @resume(:rows_differ, now, edit events) }
+  if @is_paused() and not @trusts_follower { @resume(:rows_differ, now, edit events) }
 
   // The deadline may have passed since the last tick.
   if @phase is :paused(deadline) and is_caught_up and now > deadline {
@@ -173,8 +177,18 @@ pub fn Leader.hear_progress(
   @is_paused() and is_caught_up
 }
 
-pub fn Leader.tick(edit self, now: Duration, edit events: List<Event>) {
+pub fn Leader.tick(edit self, limits: PauseLimits, now: Duration, edit events: List<Event>) {
   if @phase is :paused(deadline) and now >= deadline { @resume(:timed_out, now, edit events) }
+  if limits.pause_at == now { @pause_if_ready(limits, now, edit events) }
+}
+
+fn Leader.pause_if_ready(edit self, limits: PauseLimits, now: Duration, edit events: List<Event>) {
+  if @phase is :leaving and now >= @rests_until {
+    if @trusts_follower and @log.backlog() <= limits.max_backlog {
+      @phase = :paused(now + limits.max_pause)
+      events.push(:paused(@log.backlog()))
+    }
+  }
 }
 
 // Calls off a pause, and means to try again after a rest.

@@ -1,13 +1,12 @@
 import ./follower { Stage }
 import ./helpers { key, put }
 
-const limits = PauseLimits { max_backlog: 3, max_pause: 50ms }
-
 // A leader that has been told to leave, and has 5 changes in its log.
-type Rig { leader: Leader, rows: Tables, events: List<Event> = [] }
+type Rig { leader: Leader, limits: PauseLimits, rows: Tables, events: List<Event> = [] }
 
-fn Rig.new() -> Rig {
-  var rig = Rig { leader: Leader.new(0, Tally {}), rows: Tables.of([put(1, "a")]) }
+fn Rig.new(pause_at: Duration? = none) -> Rig {
+  limits = PauseLimits { max_backlog: 3, max_pause: 50ms, pause_at }
+  var rig = Rig { leader: Leader.new(0, Tally {}), limits, rows: Tables.of([put(1, "a")]) }
   for _ in 0..5 { rig.update() }
   rig.leader.start_leaving()
   rig
@@ -20,8 +19,10 @@ fn Rig.update(edit self) {
 
 fn Rig.hear(edit self, position: Position, stage: Stage = :in_step, now: Duration = 0s) -> Bool {
   progress = Progress { sent_at: now, position, checksum: @rows.checksum, stage }
-  @leader.hear_progress(progress, @rows.checksum, limits, now, edit @events)
+  @leader.hear_progress(progress, @rows.checksum, @limits, now, edit @events)
 }
+
+fn Rig.tick(edit self, now: Duration) { @leader.tick(@limits, now, edit @events) }
 
 test "writes pause when the backlog reaches the limit, and not before" {
   var rig = Rig.new()
@@ -49,17 +50,17 @@ test "a pause is called off if the checksums differ" {
   var rig = Rig.new()
   _ = rig.hear(2)
   progress = Progress { sent_at: 0s, position: 5, checksum: rig.rows.checksum + 1, stage: :in_step }
-  expect not rig.leader.hear_progress(progress, rig.rows.checksum, limits, 0s, edit rig.events)
+  expect not rig.leader.hear_progress(progress, rig.rows.checksum, rig.limits, 0s, edit rig.events)
   expect rig.events == [:paused(3), :resumed(:rows_differ)]
 }
 
 test "a slow pause is called off, and the next one waits" {
   var rig = Rig.new()
   _ = rig.hear(2)
-  rig.leader.tick(49ms, edit rig.events)
+  rig.tick(49ms)
   expect rig.leader.is_paused()
 
-  rig.leader.tick(50ms, edit rig.events)
+  rig.tick(50ms)
   expect rig.events == [:paused(3), :resumed(:timed_out)]
   expect not rig.hear(5, now: 249ms)
   expect rig.hear(5, now: 250ms)
@@ -68,7 +69,7 @@ test "a slow pause is called off, and the next one waits" {
 test "a restart doesn't cut short the wait for the next pause" {
   var rig = Rig.new()
   _ = rig.hear(2)
-  rig.leader.tick(50ms, edit rig.events)
+  rig.tick(50ms)
   rig.leader.restart(edit rig.events)
   rig.leader.start_leaving()
   expect not rig.hear(5, now: 249ms)
@@ -108,4 +109,80 @@ test "a late report that allows no handover is treated like any other" {
   expect not rig.hear(4, now: 51ms) and rig.leader.is_paused()
   expect not rig.hear(5, :comparing, now: 52ms)
   expect rig.events == [:paused(3), :resumed(:rows_differ)]
+}
+
+test "writes pause in the tick at the announced time, with the backlog that's known by then" {
+  var rig = Rig.new(pause_at: 1s)
+  expect not rig.hear(5, now: each(500ms, 1s))
+  rig.update()
+  rig.tick(990ms)
+  expect rig.events.is_empty()
+
+  rig.tick(1s)
+  expect rig.events == [:paused(1)]
+  expect rig.hear(6, now: 1050ms)
+}
+
+test "an announced pause is called off like any other, and the next one waits" {
+  var rig = Rig.new(pause_at: 1s)
+  _ = rig.hear(2)
+  rig.tick(1s)
+  rig.tick(1040ms)
+  expect rig.leader.is_paused()
+
+  rig.tick(1050ms)
+  expect rig.events == [:paused(3), :resumed(:timed_out)]
+  expect not rig.hear(5, now: 1249ms)
+  expect rig.hear(5, now: 1250ms)
+}
+
+type Obstacle = no_report | copying | comparing_again | other_checksum | backlog | no_order
+
+test "if the leader isn't ready at the announced time, a later report begins the pause" {
+  var rig = Rig.new(pause_at: 1s)
+  match each(Obstacle.all) {
+    :no_report => rig.leader.log.confirm(5)
+    :copying => _ = rig.hear(5, :copying)
+    :comparing_again => {
+      _ = rig.hear(5)
+      _ = rig.hear(5, :comparing, now: 20ms)
+      _ = rig.hear(5, now: 10ms)  // This one was overtaken.
+    }
+    :other_checksum => {
+      progress = Progress { sent_at: 0s, position: 5, checksum: 1, stage: :in_step }
+      _ = rig.leader.hear_progress(progress, 2, rig.limits, 0s, edit rig.events)
+    }
+    :backlog => {
+      _ = rig.hear(2)
+      rig.update()
+    }
+    :no_order => {
+      _ = rig.hear(5)
+      rig.leader.restart(edit rig.events)
+    }
+  }
+
+  rig.tick(1s)
+  rig.leader.start_leaving()
+  expect rig.events.is_empty()
+  expect rig.hear(rig.leader.log.end, now: 1001ms) and rig.events == [:paused(0)]
+}
+
+test "only a report begins a pause once the announced time has been missed" {
+  var rig = Rig.new(pause_at: 1s)
+  _ = rig.hear(5)
+  rig.tick(1010ms)
+  expect rig.events.is_empty()
+}
+
+test "a crash before the announced time doesn't move the pause, once the order is repeated" {
+  var rig = Rig.new(pause_at: 1s)
+  _ = rig.hear(5)
+  rig.leader.restart(edit rig.events)
+  rig.leader.start_leaving()
+  if each(false, true) { expect not rig.hear(5, now: 999ms) }
+  expect rig.events.is_empty()
+
+  rig.tick(1s)
+  expect rig.events == [:paused(0)]
 }
