@@ -7,11 +7,13 @@ import ./faults { Faults, PerMinute }
 import ./leader { PauseLimits }
 import ./network { MessageFaults, Percent }
 import ./sample { RowCount }
-import ./simulation { Plan }
+import ./simulation { Plan, tick_ms }
 
 // An option's range is put on an Int, since the help and the errors would offer a u32's or a
 // Size's 0.
 type RunCount = Int where 1 <= it <= 4_294_967_295
+
+type TickTime = Duration where it == it.round_down(tick_ms * 1ms), "must be a multiple of 10ms"
 
 // `percent` is for each kind of message fault, and `outages` for both crashes and cuts.
 pub table FaultLevel | percent: Percent | outages: PerMinute | stray_writes: PerMinute {
@@ -28,6 +30,7 @@ pub data Options {
   rate: EditsPerSecond = 1000,  // edits a second
   max_backlog: Size = 20,  // only pause writes once at most this many changes are left to replay
   max_pause: Duration = 100ms,  // call off a pause that hasn't reached its handover by then
+  pause_at: TickTime?,  // pause writes this long into the run, and no sooner (a multiple of 10ms)
   retreat_after: Duration?,  // move back this long after the switch
   chunk_size: BatchSize = 100,  // rows to copy or compare at a time
   replay_size: BatchSize = 50,  // changes to replay at a time
@@ -58,7 +61,7 @@ pub Options is cli.Cli {
 }
 
 pub fn Options.plan(self) -> Plan {
-  limits = PauseLimits { max_backlog: @max_backlog, max_pause: @max_pause }
+  limits = PauseLimits { max_backlog: @max_backlog, max_pause: @max_pause, pause_at: @pause_at }
   Plan {
     settings: Settings { chunk_size: @chunk_size, replay_size: @replay_size, limits },
     rate: @rate,

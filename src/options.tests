@@ -15,8 +15,8 @@ fn faults(lose: Percent, repeat: Percent, delay: Percent, rates: [PerMinute; 3])
 test "each option reaches its own part of the plan" {
   line = "--rate 2 --max-backlog 3 --max-pause 4ms --retreat-after 5ms --chunk-size 6 "
     + "--replay-size 7 --lose 8 --repeat 9 --delay 10 --crashes 11 --cuts 12 --stray-writes 13 "
-    + "--time-limit 14s"
-  limits = PauseLimits { max_backlog: 3, max_pause: 4ms }
+    + "--time-limit 14s --pause-at 150ms"
+  limits = PauseLimits { max_backlog: 3, max_pause: 4ms, pause_at: 150ms }
   expect plan_for(line) == Plan {
     settings: Settings { chunk_size: 6, replay_size: 7, limits },
     rate: 2,

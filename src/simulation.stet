@@ -14,7 +14,7 @@ import ./referee { Pause, Referee, Violation }
 import ./schedule { Schedule, StepCounts }
 import ./tables { Key, Tables }
 
-const tick_ms = 10
+pub const tick_ms = 10
 
 // The customer's rows when the move starts, and the edits that arrive during it.
 pub data Workload { rows: Tables, edits: List<Edit> }
