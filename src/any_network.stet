@@ -52,11 +52,21 @@ pub type Pair {
       and pauses_within_limit(old @new_home, @new_home, @old_home)
   }
 
-  // Only a message from the other home begins a pause or a handover, and `deliver` times those.
-  claim every method except [deliver] {
+  // Only a tick or a message from the other home begins a pause, and `tick` and `deliver` time it.
+  claim every method except [deliver, tick] {
     @paused_at == old @paused_at
       and not (stopped_writes(old @old_home, @old_home) or stopped_writes(old @new_home, @new_home))
-      and not (handed_over(old @old_home, @old_home) or handed_over(old @new_home, @new_home))
+  }
+
+  // Only such a message begins a handover.
+  claim every method except [deliver] {
+    not (handed_over(old @old_home, @old_home) or handed_over(old @new_home, @new_home))
+  }
+
+  // Neither home ever stops accepting writes before the time that was announced.
+  claim every method {
+    keeps_announcement(old @old_home, @old_home, @paused_at)
+      and keeps_announcement(old @new_home, @new_home, @paused_at)
   }
 
   // A home that has cancelled the move accepts writes from then on, so it never pauses them or
@@ -173,6 +183,13 @@ pub spec fn pauses_within_limit(before: Database, after: Database, other: Databa
     or after.position() - other.position() <= before.settings.limits.max_backlog
 }
 
+pub spec fn keeps_announcement(before: Database, after: Database, paused_at: Duration) -> Bool {
+  after.settings == before.settings
+    and (not stopped_writes(before, after)
+      or before.settings.limits.pause_at is not some(announced)
+      or paused_at >= announced)
+}
+
 pub spec fn has_right_deadline(database: Database, paused_at: Duration) -> Bool {
   if database.role is :leading(leader) and leader.phase is :paused(deadline) {
     deadline == paused_at + database.settings.limits.max_pause
@@ -203,6 +220,7 @@ pub spec fn leads(first: Database, second: Database, history: History) -> Bool {
 pub fn Pair.new(take rows: Tables, settings: Settings) -> Pair {
   claim identical(result.history.initial, old rows) and result.history.changes.is_empty()
   claim result.spoiled.is_empty() and result.accepted.is_empty() and not result.had_collision
+  claim result.old_home.settings == settings and result.new_home.settings == settings
 
   history: ProofOnly<History> = proof_only(History { initial: rows, changes: [] })
   Pair {
@@ -301,8 +319,19 @@ pub fn Pair.ask(edit self, home: Home, term: Term, request: Request, now: Durati
 }
 
 pub fn Pair.tick(edit self, home: Home, now: Duration) {
+  claim @paused_at
+    == if stopped_writes(old @old_home, @old_home) or stopped_writes(old @new_home, @new_home) {
+      now
+    } else {
+      old @paused_at
+    }
+
   edit database = if home is :old_home { @old_home } else { @new_home }
   @sent.append(database.tick(now).sent)
+
+  spec has_paused =
+    stopped_writes(old @old_home, @old_home) or stopped_writes(old @new_home, @new_home)
+  @paused_at = proof_only(if has_paused { now } else { @paused_at })
 }
 
 pub fn Pair.restart(edit self, home: Home) {

@@ -24,9 +24,12 @@ pub type Database {
   claim (@role is :leading(_)) == (home_for(@term) == @home)
   claim if @role is :handing_over(handover) { @rows.checksum == handover.checksum }
   claim every method { @settings == old @settings }
+  claim every method except [receive, lead] {
+    if @trusts_follower() { (old self).trusts_follower() }
+  }
 
 pub fn Database.old_home(take rows: Tables, settings: Settings) -> Database {
-  claim result.settings == settings
+  claim result.settings == settings and not result.trusts_follower()
 
   Database { home: :old_home, settings, rows, role: :leading(Leader.new(0, Tally {})) }
 }
@@ -44,6 +47,10 @@ pub fn Database.accepts_writes(self) -> Bool {
 
 pub fn Database.has_cancelled(self) -> Bool {
   @role is :leading(leader) and leader.phase is :cancelled
+}
+
+pub spec fn Database.trusts_follower(self) -> Bool {
+  @role is :leading(leader) and leader.trusts_follower
 }
 
 // How many changes this home's rows have had.
@@ -108,8 +115,19 @@ pub spec fn Database.stands_by(self, message: Message) -> Bool {
 
 pub fn Database.tick(edit self, now: Duration) -> Output {
   claim every sent in result.sent { @is_source_of(sent.message) and @stands_by(sent.message) }
-  claim if (old self).accepts_writes() { @accepts_writes() }
   claim identical(@rows, old @rows)
+
+  // A tick stops writes just at the announced time, in a home that has been told to leave and isn't
+  // resting, if it trusts its follower and what that's known to lack fits the limit.
+  claim if (old self).accepts_writes() {
+    is_due = @settings.limits.pause_at == now
+      and old @role is :leading(leader)
+      and leader.phase is :leaving
+      and now >= leader.rests_until
+      and leader.trusts_follower
+      and leader.log.backlog() <= @settings.limits.max_backlog
+    @accepts_writes() == not is_due
+  }
 
   var output = Output {}
   if edit @role is :leading(leader) { leader.tick(@settings.limits, now, edit output.events) }
@@ -210,6 +228,15 @@ pub fn Database.receive(edit self, envelope: Envelope, now: Duration) -> Output 
       and progress.stage is :in_step
       and leader.log.end - max(leader.log.confirmed, progress.position)
         <= @settings.limits.max_backlog
+  }
+
+  // In each term, a home only trusts its follower after a report that the rows are compared.
+  claim if @trusts_follower() {
+    @term == old @term
+      and ((old self).trusts_follower()
+        or (envelope.term == @term
+          and envelope.message is :progress(progress)
+          and progress.stage is :in_step))
   }
 
   // A home only gives up its term to a follower that reports every change, and the same checksum.
@@ -328,7 +355,7 @@ fn Database.take_back(edit self, returned: Term, now: Duration, edit output: Out
 }
 
 fn Database.start_serving(edit self, term: Term, take leader: Leader, edit output: Output) {
-  proved require home_for(term) == @home
+  proved require home_for(term) == @home and not leader.trusts_follower
 
   @term = term
   @role = :leading(leader)

@@ -30,7 +30,7 @@ pub type Leader {
   pub readonly phase: Phase = :staying,
   pub readonly trusts_follower: Bool = false,  // By the latest report. A crash keeps this.
   latest_report: Duration = 0s,
-  rests_until: Duration = 0s,  // No pause begins before this. It's saved, so a crash keeps it.
+  pub readonly rests_until: Duration = 0s,  // No pause begins before this. A crash keeps it.
 }
 
 pub fn Leader.new(position: Position, tally: Tally) -> Leader {
@@ -152,6 +152,8 @@ pub fn Leader.hear_progress(
     progress.stage is :in_step and @log.backlog() <= limits.max_backlog
   }
 
+  claim if @trusts_follower { old @trusts_follower or progress.stage is :in_step }
+
   @log.confirm(progress.position)
 
   // A report that was overtaken could start a pause that's doomed, or call off a good one.
@@ -178,8 +180,11 @@ pub fn Leader.hear_progress(
 }
 
 pub fn Leader.tick(edit self, limits: PauseLimits, now: Duration, edit events: List<Event>) {
-  if @phase is :paused(deadline) and now >= deadline { @resume(:timed_out, now, edit events) }
-  if limits.pause_at == now { @pause_if_ready(limits, now, edit events) }
+  if @phase is :paused(deadline) and now >= deadline {
+    @resume(:timed_out, now, edit events)
+  } else if limits.pause_at == now {
+    @pause_if_ready(limits, now, edit events)
+  }
 }
 
 fn Leader.pause_if_ready(edit self, limits: PauseLimits, now: Duration, edit events: List<Event>) {
