@@ -75,8 +75,19 @@ type World {
   now: Duration = 0s,
   timeline: List<Happening> = [],
 }
+  // No crash for good is missed.
+  claim every happening in @timeline {
+    if happening.event is :crashed(:for_good) { @down_for_good.has(happening.node) }
+  }
 
 pub fn run(workload: Workload, plan: Plan, seed: Int) -> Run {
+  // A run only ends in a home that accepts writes, and that hasn't crashed for good.
+  claim if result.final_home is some(home) {
+    result.cluster.database(home).accepts_writes() and every happening in result.timeline {
+      not (happening.node == home and happening.event is :crashed(:for_good))
+    }
+  }
+
   World.new(workload, plan, seed).finish(workload, plan.time_limit)
 }
 
