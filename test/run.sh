@@ -62,3 +62,10 @@ awk 'BEGIN {
 }' > drill
 expect_run 0 'the new home serves' --drill drill
 grep -qx 'Drill        100,000 done, 100,000 never reached' out
+
+# An announced pause races with crashes, stray writes and a retreat.
+expect_run 0 '500 runs kept every rule' $storm --stray-writes 900 --pause-at 700ms
+
+# A large customer keeps editing through a long wait for the announced time.
+expect_run 0 'the new home serves' --faults off --rows 100000 --edits 100000 --pause-at 90s
+grep -q ' 90,000ms  the old home paused writes' out
