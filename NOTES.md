@@ -1,7 +1,7 @@
 # Notes
 
 ## Open questions
-- Should writes pause at `--pause-at` if the new home isn't ready? I took it that they shouldn't. Rule 4 outranks the announced time, so no pause begins then if the backlog that the old home knows of is over `--max-backlog`. Nor does one if the new home's latest report says that it's still copying or comparing, or shows that the checksums differ. The pause then comes later, as for any other missed time.
+- Should writes pause at `--pause-at` if the new home isn't ready? I took it that they shouldn't. Rule 4 outranks the announced time, so no pause begins then if the backlog that the old home knows of is over `--max-backlog`. Nor does one if the new home's latest report says that it's still copying or comparing, or shows that the checksums differ. The pause then comes later, as for any other missed time. That's common with the default limit of 20, and README.md has figures.
 - Does a cancelled run wait for `--pause-at`? I took it that it doesn't, since no pause is left to wait for. It ends when the edits are confirmed.
 
 ## Rules that must always hold

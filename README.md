@@ -7,6 +7,7 @@ Simulates moving one customer's linked tables to another database while they're 
     out/move-tenant --retreat-after 500ms --stray-writes 60   # move a made-up shop, and move it back
     out/move-tenant examples/bakery.txt --rate 100 --chunk-size 2 -v
     out/move-tenant --faults heavy --runs 100                 # sum up 100 seeds
+    out/move-tenant --faults off --pause-at 2s                # pause at a time that you announced
     out/move-tenant --faults off --drill examples/drill.txt   # rehearse a failure, and back out
 
 The first of those prints a timeline, and then this:
@@ -28,7 +29,17 @@ A single run that's `UNFINISHED` ends by saying where it stuck:
     Old home     handing over
     New home     following, 0 changes behind, down
 
-A home is `serving`, `paused`, `handing over`, `copying`, `comparing` or `following` (done comparing). The last three add the true backlog, and a crashed home adds `down`.
+A home is `serving`, `paused`, `handing over`, `copying`, `comparing` or `following` (done comparing). The last three add the true backlog, and a crashed home adds `down`. If the home that serves is down for good, the run is always `UNFINISHED`, even with nothing left to do.
+
+## Announcing the pause
+With `--pause-at TIME`, writes never pause before TIME, which counts from the start of the run and has to be a multiple of 10ms. The new home copies and compares as usual, and then keeps following. The old home pauses in its tick at exactly TIME, if all of these hold:
+- It's up, and has the coordinator's order.
+- The new home's latest report says that it's done comparing, and shows no difference in the checksums.
+- The backlog, as the old home knows it, fits `--max-backlog`.
+
+From there it's an ordinary pause. If it's called off, or doesn't begin at TIME, the next one begins as it would without the option, and so does a retreat's. The run waits for TIME even if the edits are done, unless the move is cancelled or `--time-limit` comes first.
+
+**Leave room in `--max-backlog`.** At a tick, the old home hasn't yet heard about the last 10 to 20ms of changes, or more if a message was lost. With `--pause-at 2s` and the other defaults, 48 of seeds 1 to 100 pause on time, and with `--max-backlog 100`, 92 do.
 
 ## Drills
 `--drill FILE` plans steps on top of the random faults. Each line is `WHEN: ACTION`, and comments, blank lines and line endings are as in a customer's file.
@@ -43,7 +54,7 @@ A home is `serving`, `paused`, `handing over`, `copying`, `comparing` or `follow
 A step happens once, after everything else in its millisecond, with ties in file order, and is always in the timeline. Until the first one, the run is the same as that seed's without the drill. A run never waits for a step, so look at the report's line `Drill        3 done, 2 never reached`. With `--runs`, every run gets the whole drill, that line has the totals, and `Cancelled` counts the runs that ended as cancelled.
 
 **`cancel`** is an order to the coordinator, which keeps it even if it's down. The homes only learn of it by messages.
-- If the old home learns before handing over, or after the new home has declined and given the turn back, it cancels the move and calls off any pause. The run ends once the edits are confirmed, even if the new home is dead: `Done at 3,003ms: the move was cancelled, and the old home holds 2,116 rows.`
+- If the old home learns before handing over, or after the new home has declined and given the turn back, it cancels the move and calls off any pause. The run ends once the edits are confirmed, even if the new home is dead, but not if the old one is: `Done at 3,003ms: the move was cancelled, and the old home holds 2,116 rows.`
 - If the new home takes over first, the coordinator orders a retreat when it next hears from it, whatever `--retreat-after` says. The run then ends like any retreat.
 - A second cancel, or one after a retreat was ordered, is only listed and counted.
 
@@ -52,7 +63,7 @@ There are four nodes: the old home, the new home, a coordinator that orders move
 
 1. **Copy.** The follower replays the leader's log of changes, and meanwhile fetches rows in chunks. Each chunk says where in the log it was read, and skips the keys that have changed since (src/chunks.stet).
 2. **Compare.** It goes through the rows again, and reports and repairs any that differ. From then on it watches a checksum of all the rows, and compares again if that's off (src/follower.stet).
-3. **Pause.** Once the backlog fits the limit, the leader stops accepting writes. It resumes if the checksums differ, or if the follower takes longer than `--max-pause` to catch up (src/leader.stet).
+3. **Pause.** Once the backlog fits the limit, and any announced time has come, the leader stops accepting writes. It resumes if the checksums differ, or if the follower takes longer than `--max-pause` to catch up (src/leader.stet).
 4. **Switch.** The leader gives up its turn for good, and offers the next one. The follower checks its checksum again, and either takes over or gives the turn back (src/database.stet).
 5. **Retreat.** The old home now follows the new one, so moving back is steps 2 to 4 in the other direction.
 
@@ -77,14 +88,16 @@ Rule 8 is proved there too: neither home hands over more than `--max-pause` afte
 
 Those proofs let a cancel reach either home at any time, and put no limit on an outage, so 2 and 5 hold in any drill, which is rule 10. Rule 9 is proved there as well: once the old home has cancelled the move, it accepts writes from then on, whenever it's up. It cancels just when it's told to in a turn in which it serves (src/database.stet). For rule 11, it's proved that the coordinator never drops a cancel, and that the nodes then never count as finished in the new home (src/coordinator.stet, src/cluster.stet). Passing a drill's cancel to the coordinator, and printing the verdict, are only tested.
 
+Rule 12 is proved of the two homes too: neither stops accepting writes before the announced time, whatever crashes. So is that the tick at that time does pause a home that's ready, and that no other tick does (src/database.stet). For rule 13, it's proved of the whole simulation that a run only ends in a home that accepts writes, and that has no crash for good in its timeline (src/simulation.stet). Passing `--pause-at` to the homes, that a tick falls on that time, and putting a drill's crash in the timeline are only tested.
+
 **Where those proofs stop:**
 - For a row that a stray write has ever hit, 1, 3 and 6 don't say that a home's copy is right, even once it's repaired. A switch then rests on the checksum, which is proved to be the sum of the rows' 64-bit hashes. The first sentence of 5 holds unless different rows have had the same checksum at a switch, which takes a stray write. That the hash covers every part of a row is only tested, and that a value can't be chosen to fool it rests on SHA-256.
 - They say what never goes wrong, and not that a move finishes, that the follower catches up or that nothing panics.
 - They take a crash to lose just what `Database.restart` drops, and no message to be altered on its way.
-- They're about the code of the homes and the application that the command runs, but not about the simulation that connects them.
+- Apart from rule 13's, they're about the code of the homes and the application that the command runs, but not about the simulation that connects them.
 
 **Checked on every run,** by a referee that sees both homes: that there's one writer at a time, that the rows are identical one by one at each switch, that the true backlog fits the limit at each pause, and that each difference found is just what a stray write left in that row of that home. If the run finishes, it also checks that both homes hold what one database would have after the same edits, or just the old home if the move was cancelled. Its comparison of rows is proved to miss none.
 
-**Only tested:** that a move, a retreat and a cancel finish, that the rows are compared one by one before a pause, that stray writes are found and repaired, that writes resume after a slow pause and the next one waits, that a handover exactly at the limit goes ahead, that an ordinary switch isn't called idle, the reported lengths of pauses, when a drill's steps happen, the coordinator's orders, the network, reading files, drills and options, and the report. Tests compare whole runs under random faults and drills with a plain model of the edits. They also check that each crash and cut that's reported really silences the node or the link, that a crash loses what it should, and that the referee reports a sabotaged run as broken.
+**Only tested:** that a move, a retreat and a cancel finish, that the rows are compared one by one before a pause, that stray writes are found and repaired, that writes resume after a slow pause and the next one waits, that a handover exactly at the limit goes ahead, that a pause still comes after an announced time is missed, that a run is still `Done` after a last-moment outage that rule 13 doesn't name, that an ordinary switch isn't called idle, the reported lengths of pauses, when a drill's steps happen, the coordinator's orders, the network, reading files, drills and options, and the report. Tests compare whole runs under random faults and drills with a plain model of the edits. They also check that each crash and cut that's reported really silences the node or the link, that a crash loses what it should, and that the referee reports a sabotaged run as broken.
 
 A million rows and a million edits take about 20 seconds to simulate.
