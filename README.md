@@ -76,25 +76,30 @@ There are four nodes: the old home, the new home, a coordinator that orders move
 - **Only the customer who moves is simulated.** Every row that you give is theirs, and nobody else puts load on the homes.
 
 ## How sure it is
-**Proved** of the two homes together, however messages are lost, repeated or reordered and whichever home crashes (src/any_network.stet). The numbers are those of the rules in [NOTES.md](NOTES.md).
-1. A chunk holds just the leader's rows in its range, at the position that it names. Weaving it in copies those rows and removes any others in the range, but leaves alone the rows that changed later and those outside the range. The follower replays just the leader's log, each change once and in order. So each row that it holds is what the leader held at that position, and after the first copy it lacks none.
-2. The two homes never both accept writes, and edits change no row in a home that isn't accepting them.
-3. At a switch, in either direction, the rows are identical and so are the checksums.
-4. A pause only begins when the changes that the follower really lacks fit the limit, and it has reported that it's done comparing.
-5. The home that serves holds what one database would, after making each accepted edit once and in order. The accepted edits are the start of the application's stream, and include all that it has seen confirmed (src/any_stream.stet). What an edit does is written out in src/one_database.stet, and never leaves a link to a missing row.
-6. After the switch, 1 holds with the old home as the follower, and it needs no new copy. The leader keeps each change that the follower lacks, and answers each report from the current turn with the next of them, until it hands over.
+The numbers are those of the rules in [NOTES.md](NOTES.md).
 
-Rule 8 is proved there too: neither home hands over more than `--max-pause` after it stopped accepting writes. For rule 7, it's proved that the referee never records a switch as an ordinary one if the start that it noted for the pause is after the last edit, of up to a trillion (src/referee.stet). Noting that start, and printing what was recorded, are only tested.
+**Proved** of the two homes together, however messages are lost, repeated or reordered, whichever home crashes and whenever a cancel arrives (src/any_network.stet, src/any_stream.stet):
+- **1. Copying.** A chunk never overwrites a newer edit or brings back a deleted row. Each row that the follower holds is what the leader held at the last change that the follower replayed, and after the first copy it lacks none.
+- **2. One writer.** The two homes never both accept writes, and edits change no row in a home that isn't accepting them.
+- **3. Switching.** At a switch, in either direction, the rows are identical and so are the checksums.
+- **4. Pausing.** A pause only begins when the changes that the follower really lacks fit `--max-backlog`, and it has reported that it's done comparing. That the pause waits if the follower goes back to comparing is only tested.
+- **5 and 10. Edits.** The home that serves holds what one database would, after making your edits once each and in order, up to at least the last one that was confirmed. That holds in any drill, and so does 2. No edit leaves a link to a missing row (src/one_database.stet).
+- **6. Going back.** After the switch, 1 holds with the old home as the follower, and it needs no new copy. The leader keeps each change that the follower lacks, and sends the next ones when it's asked.
+- **8. The handover.** Neither home hands over more than `--max-pause` after it paused writes.
+- **9. Cancelling.** A home cancels the move just when the order reaches it in a turn in which it serves. Once the old home has cancelled, it never pauses or hands over again.
+- **12. The announced time.** Neither home pauses writes before `--pause-at`. The tick at that time does pause them if the home counts itself ready, and no other tick does. That it counts itself ready just as [Announcing the pause](#announcing-the-pause) says, and that a tick falls on that time, are only tested.
 
-Those proofs let a cancel reach either home at any time, and put no limit on an outage, so 2 and 5 hold in any drill, which is rule 10. Rule 9 is proved there as well: once the old home has cancelled the move, it accepts writes from then on, whenever it's up. It cancels just when it's told to in a turn in which it serves (src/database.stet). For rule 11, it's proved that the coordinator never drops a cancel, and that the nodes then never count as finished in the new home (src/coordinator.stet, src/cluster.stet). Passing a drill's cancel to the coordinator, and printing the verdict, are only tested.
-
-Rule 12 is proved of the two homes too: neither stops accepting writes before the announced time, whatever crashes. So is that the tick at that time does pause a home that's ready, and that no other tick does (src/database.stet). For rule 13, it's proved of the whole simulation that a run only ends in a home that accepts writes, and that has no crash for good in its timeline (src/simulation.stet). Passing `--pause-at` to the homes, that a tick falls on that time, and putting a drill's crash in the timeline are only tested.
+**Proved** of how a run is judged:
+- **7. Idle switches.** A switch is never recorded as an ordinary one if its pause began after the last edit, for up to a trillion edits (src/referee.stet). Noting when the pause began is only tested.
+- **11. After a cancel.** The coordinator never forgets a cancel, and the nodes then never count as finished in the new home (src/coordinator.stet, src/cluster.stet). Passing a drill's cancel to the coordinator is only tested.
+- **13. A dead home.** A run is never `Done` in a home that's paused, or that has a crash `for good` in its timeline (src/simulation.stet). Putting a drill's crash in the timeline is only tested.
 
 **Where those proofs stop:**
-- For a row that a stray write has ever hit, 1, 3 and 6 don't say that a home's copy is right, even once it's repaired. A switch then rests on the checksum, which is proved to be the sum of the rows' 64-bit hashes. The first sentence of 5 holds unless different rows have had the same checksum at a switch, which takes a stray write. That the hash covers every part of a row is only tested, and that a value can't be chosen to fool it rests on SHA-256.
-- They say what never goes wrong, and not that a move finishes, that the follower catches up or that nothing panics.
-- They take a crash to lose just what `Database.restart` drops, and no message to be altered on its way.
-- Apart from rule 13's, they're about the code of the homes and the application that the command runs, but not about the simulation that connects them.
+- **A crash isn't a pause.** While the home that serves is down, writes wait, even before `--pause-at` or after a cancel. A run can be `Done` while that home is down, however long for, unless it's `for good`.
+- **A crash never loses what a home has saved,** as the proofs see it, and no message is altered on its way. If the home that serves dies for good, confirmed edits that the follower still lacks are on the dead home alone.
+- **Stray writes.** For a row that one has ever hit, 1, 3 and 6 don't say that a home's copy is right, even once it's repaired. Then 3 and 5 rest on different rows never having the same checksum at a switch. The checksum is proved to be the sum of the rows' 64-bit hashes. That the hash covers every part of a row is only tested, and that a value can't be chosen to fool it rests on SHA-256.
+- **They say what never goes wrong,** and not that a move finishes, that the follower catches up or that nothing panics.
+- **They're about the nodes' and the referee's own code.** Passing your options to them, the simulation that connects them (apart from 13) and printing the result are only tested.
 
 **Checked on every run,** by a referee that sees both homes: that there's one writer at a time, that the rows are identical one by one at each switch, that the true backlog fits the limit at each pause, and that each difference found is just what a stray write left in that row of that home. If the run finishes, it also checks that both homes hold what one database would have after the same edits, or just the old home if the move was cancelled. Its comparison of rows is proved to miss none.
 
