@@ -30,3 +30,37 @@ Each of these keeps to the notes or the README, but could hurt a user.
 - The README's examples, and its figures for `--pause-at`, which are right.
 
 I didn't try to craft stray writes whose hashes cancel out, since the command gives no way to choose their values.
+
+## 2027-01-07, a second review, at 46c92e5
+I looked where the review above didn't. I found no lost edit, wrong row or panic, and one small bug in the report. The code hasn't changed since that review, so its bug and its gaps still stand.
+
+### Bug: a stray write is reported that spoiled nothing, so it looks as if the comparison missed it
+Run this file with `--faults off --rate 1 --stray-writes 60 --seed 3 -v`:
+
+    table a
+    row a/1 = x
+    row a/2 = y
+    delete a/2
+    update a/1 = z
+
+The program prints `295ms  the old home was hit by a stray write to a/2`, counts `1 stray write`, and says `Differences  none`. The checksums never differ, and the run is `Done` at 1,006ms.
+
+It should either find that difference, or not report a hit. NOTES.md says that a stray write changes the follower's checksum, and only excuses one that a later edit or the first copy overwrites. Here the copy ended at 6ms, and no later edit touches a/2. Of seeds 1 to 2,000, 379 have a single stray write, to a/2 and after 50ms, and 191 of those find nothing. The final rows are right. The harm is to someone who injects stray writes to see whether the comparison catches them.
+
+### For the owner to decide
+Each of these keeps to the notes or the README, but could hurt a user. The numbers go on from those above.
+
+7. **The old home hands over to a home that has long been unable to hear it, and writes then stop for good.** With `--faults off --rate 1 --edits 20 --pause-at 1900ms --time-limit 60s` and `at 1100ms: cut old -> new for good`, it hands over at 1,901ms, 801ms after the cut. The pause is `58,100ms (still paused)`, 18 edits are never saved, and a cancel doesn't help. No row changed between the cut and the pause, so a quiet time is the risky one. A home that's already dead can be handed over to as well: with `--seed 97` and `15ms after compare: crash new for good`, the handover comes 77ms after the crash. The README only warns of a death just *after* a handover. Should the old home first need an answer to something that it sent during the pause?
+8. **A move that can't succeed goes on pausing writes.** With `--faults off --rate 1 --edits 10 --pause-at 2s` and `at 500ms: cut old -> new for good`, one announced pause becomes 11,607, and writes are paused for a third of the hour. With `--max-pause 5s`, it's 5s in every 5.2s. Should the rest grow, or the move give up after some tries?
+9. **`Differences  none` can follow a known mismatch.** With `--rows 5000 --stray-writes 60 --seed 55` and `at 2s: cancel`, the timeline says at 2,777ms that the checksums differ, and the run ends at 3,003ms, before the row is found. The line only counts repairs. Should it add that the copy was known to differ?
+10. **`UNFINISHED` can show two healthy homes, and no reason.** With `--faults off --time-limit 10s`, `0ms after takeover: crash coordinator for good` ends with `following, 0 changes behind` and `serving`. Only the timeline shows that the coordinator is dead. Should the ending say what the run was waiting for?
+
+### What I tried
+- 8,000 random sets of options and drills, each run in several ways and compared. Nothing disagreed:
+  - Each line of `--runs`, and its exit code, against the single runs of the same seeds.
+  - A seed run twice, and with and without `-v`, a drill and `--pause-at`, as far as the timelines should agree.
+  - The build from before `--pause-at`, which should print the same unless the home that serves is down for good.
+  - The time and order of each drill step, the `Drill` and `Faults` counts, and that the longest wait covers each pause.
+- Large files of other shapes: a chain of 500,000 self-links, 50,000 tables, a million updates of one row, a queue, values of 100KB and 2MB, ids that differ only in their high bits, and edits that are all refused. Each took under 2s.
+- The README's `stet release`, options in odd forms and orders, a full or closed output, and the program's output as its input. Terminal escapes in names and values are made harmless. A second `--drill` silently replaces the first, as with any option.
+- Huge chunks with many stray writes are slow: `--rows 200000 --chunk-size 200000 --stray-writes 6000 --edits 100000` took 205s. I don't count it as a bug, since that run really does compare every row about 20 times in each simulated second.
