@@ -26,6 +26,12 @@ pub type Pair {
 
   // When a home last stopped accepting writes.
   pub readonly paused_at: ProofOnly<Duration> = proof_only(0s),
+
+  // When each of `sent` was sent, and the latest of those times among the messages that each home
+  // has received from the other.
+  pub readonly sent_at: ProofOnly<List<Duration>> = proof_only([]),
+  pub readonly old_home_heard: ProofOnly<Duration?> = proof_only(none),
+  pub readonly new_home_heard: ProofOnly<Duration?> = proof_only(none),
 }
   // No home ever has a stale row or a deleted one, and only the first copy lacks any.
   claim every key: Key {
@@ -106,6 +112,13 @@ pub type Pair {
 
   claim every method except [stray_write] { @spoiled == old @spoiled }
 
+  // Each message keeps its time, and a home only hears what's delivered to it.
+  claim @sent_at.size == @sent.size
+  claim every method { (old @sent_at).is_prefix_of(@sent_at) }
+  claim every method except [deliver] {
+    @old_home_heard == old @old_home_heard and @new_home_heard == old @new_home_heard
+  }
+
   // The rest is why those hold.
   claim @old_home.home is :old_home and @new_home.home is :new_home
   claim has_right_deadline(@old_home, @paused_at) and has_right_deadline(@new_home, @paused_at)
@@ -143,6 +156,18 @@ pub spec fn stopped_writes(before: Database, after: Database) -> Bool {
 
 pub spec fn handed_over(before: Database, after: Database) -> Bool {
   before.role is :leading(_) and after.role is not :leading(_)
+}
+
+// True unless the home paused or handed over now, and all that the other has heard from it was sent
+// more than 50ms ago.
+pub spec fn acts_in_touch(
+  before: Database,
+  after: Database,
+  heard: Duration?,
+  now: Duration,
+) -> Bool {
+  not (stopped_writes(before, after) or handed_over(before, after))
+    or (heard is some(sent_at) and now <= sent_at + 50ms)
 }
 
 pub spec fn took_over(before: Database, after: Database) -> Bool {
@@ -217,6 +242,15 @@ pub spec fn leads(first: Database, second: Database, history: History) -> Bool {
   }
 }
 
+spec fn latest(earlier: Duration?, time: Duration) -> Duration { max(earlier else time, time) }
+
+spec fn filled_to(times: [Duration], size: Int, now: Duration) -> [Duration] {
+  claim result.size == max(size, times.size) and times.is_prefix_of(result)
+  claim every index in times.size..size { result[index] == now }
+
+  times + range_list(times.size, size).map(_ => now)
+}
+
 pub fn Pair.new(take rows: Tables, settings: Settings) -> Pair {
   claim identical(result.history.initial, old rows) and result.history.changes.is_empty()
   claim result.spoiled.is_empty() and result.accepted.is_empty() and not result.had_collision
@@ -249,12 +283,25 @@ pub fn Pair.deliver(edit self, index: Size, now: Duration) {
     now <= @paused_at + @new_home.settings.limits.max_pause
   }
 
+  // Writes are only paused or handed over if the other home has really received something that was
+  // sent in the last 50ms.
+  claim acts_in_touch(old @old_home, @old_home, @new_home_heard, now)
+  claim acts_in_touch(old @new_home, @new_home, @old_home_heard, now)
+
   envelope = copy @sent[index]
   match envelope.to {
-    :old_home => @sent.append(@old_home.receive(envelope, now).sent)
-    :new_home => @sent.append(@new_home.receive(envelope, now).sent)
+    :old_home => {
+      @old_home_heard = proof_only(latest(@old_home_heard, @sent_at[index]))
+      @sent.append(@old_home.receive(envelope, now).sent)
+    }
+    :new_home => {
+      @new_home_heard = proof_only(latest(@new_home_heard, @sent_at[index]))
+      @sent.append(@new_home.receive(envelope, now).sent)
+    }
     :coordinator | :application => {}
   }
+
+  @sent_at = proof_only(filled_to(@sent_at, @sent.size, now))
 
   @had_collision = proof_only(
     @had_collision or switched_to_other_rows(old @old_home, old @new_home, @old_home, @new_home)
@@ -314,6 +361,7 @@ pub fn Pair.ask(edit self, home: Home, term: Term, request: Request, now: Durati
   }
 
   @sent.append(output.sent)
+  @sent_at = proof_only(filled_to(@sent_at, @sent.size, now))
   @history = proof_only(after)
   @accepted = proof_only(@accepted + fresh)
 }
@@ -326,17 +374,22 @@ pub fn Pair.tick(edit self, home: Home, now: Duration) {
       old @paused_at
     }
 
+  claim acts_in_touch(old @old_home, @old_home, @new_home_heard, now)
+  claim acts_in_touch(old @new_home, @new_home, @old_home_heard, now)
+
   edit database = if home is :old_home { @old_home } else { @new_home }
   @sent.append(database.tick(now).sent)
+  @sent_at = proof_only(filled_to(@sent_at, @sent.size, now))
 
   spec has_paused =
     stopped_writes(old @old_home, @old_home) or stopped_writes(old @new_home, @new_home)
   @paused_at = proof_only(if has_paused { now } else { @paused_at })
 }
 
-pub fn Pair.restart(edit self, home: Home) {
+pub fn Pair.restart(edit self, home: Home, now: Duration) {
   edit database = if home is :old_home { @old_home } else { @new_home }
   @sent.append(database.restart().sent)
+  @sent_at = proof_only(filled_to(@sent_at, @sent.size, now))
 }
 
 pub fn Pair.stray_write(edit self, home: Home, change: Change) {

@@ -51,7 +51,7 @@ fn Rig.take_step(edit self, step: Step) {
       }
     }
     :leave => @pair.ask(home_for(term), term, :leave, @now)
-    :restart(home) => @pair.restart(home)
+    :restart(home) => @pair.restart(home, @now)
     :stray_write(home, id, word) => @pair.stray_write(home, put_or_delete(id, word))
   }
 

@@ -65,7 +65,7 @@ pub fn Move.take_step(edit self, step: Step, now: Duration) {
     :order_to_leave(home, term) => @pair.ask(home, term, :leave, now)
     :order_to_cancel(home, term) => @pair.ask(home, term, :cancel, now)
     :tick(home) => @pair.tick(home, now)
-    :restart(home) => @pair.restart(home)
+    :restart(home) => @pair.restart(home, now)
     :stray_write(home, change) => @pair.stray_write(home, change)
   }
 }

@@ -3,7 +3,7 @@ import ./faults { Outage }
 import ./follower { Follower }
 import ./helpers { SmallEdit, Word, key, put, put_or_delete }
 import ./leader { PauseLimits, Tally }
-import ./messages { Envelope }
+import ./messages { Envelope, other_home }
 import ./model { Model }
 import ./network { MessageFaults }
 import ./tables { Change, Row }
@@ -567,6 +567,37 @@ test "a crashed node neither answers its messages nor changes its rows" (seed: I
   }
 
   expect ignored > 0
+}
+
+// False if the reported outages kept the other home from all that this one has sent for 50ms.
+fn World.could_have_been_heard(self, home: Home, at: Duration) -> Bool {
+  other = other_home(home)
+  var has_sent = false
+  for ago in reverse 0..=50 {
+    time = at - ago * 1ms
+    if has_sent and not @reports_down(other, time) { return true }
+    if not @reports_down(home, time) and not @reports_cut(home, other, time) { has_sent = true }
+  }
+
+  false
+}
+
+test "whatever the outages, a home only pauses or hands over if the other could just hear it" (
+  drawn: List<DrawnStep>,
+  ticks: TickCount,
+  seed: Int,
+) {
+  // Edits are rare, so a follower that hears nothing still seems to be close behind.
+  faults = Faults { ..storm, cuts: 1200 }
+  plan = announced(Plan { ..drilled(drawn), rate: 2, faults }, ticks * 10ms)
+  var world = World.new(busy_workload(6), plan, seed)
+  while world.now < plan.time_limit { world.advance() }
+  for happening in world.timeline {
+    if happening.event is :paused(_) | :handed_over {
+      expect Home.of(happening.node) is some(home)
+        and world.could_have_been_heard(home, happening.at)
+    }
+  }
 }
 
 // Whether the home holds something that a crash loses: an order to leave, or a chunk that waits.
