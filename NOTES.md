@@ -1,8 +1,7 @@
 # Notes
 
 ## Open questions
-- Should writes pause at `--pause-at` if the new home isn't ready? I took it that they shouldn't. Rule 4 outranks the announced time, so no pause begins then if the backlog that the old home knows of is over `--max-backlog`. Nor does one if the new home's latest report says that it's still copying or comparing, or shows that the checksums differ. The pause then comes later, as for any other missed time. That's common with the default limit of 20, and README.md has figures.
-- Does a cancelled run wait for `--pause-at`? I took it that it doesn't, since no pause is left to wait for. It ends when the edits are confirmed.
+None.
 
 ## Rules that must always hold
 1. A copied chunk never overwrites a newer edit, or brings back a row that I deleted.
@@ -18,6 +17,7 @@
 11. After any cancel, a run is never `Done` in the new home.
 12. My writes are never paused before the time that I announced, whichever node crashes.
 13. A run is never `Done` while the home that serves is down for good.
+14. My writes are only paused or handed over if the other home really received something sent in the last 50ms, whatever crashes or turns up late.
 
 ## Other rules
 - For "identical rows", the checksum is enough during the pause, after a comparison row by row.
@@ -35,10 +35,11 @@
 - `--faults light` is 5% of each message fault, and 60 crashes and 60 cuts a minute. `heavy` is 20%, 240 of each, and 60 stray writes a minute.
 - A pause lasts from when one home stops accepting writes until either accepts them. The time that a crashed leader is down outside a pause only shows in the longest wait.
 - `--max-pause` is a hard limit on the handover, which may come exactly at it. Nothing limits a pause after that, since resuming after a handover could make two writers.
-- A slow pause is called off at the leader's first tick at or past `--max-pause`, or at the moment when it would hand over too late, if that comes first.
+- A slow pause is called off at the leader's first tick at or past `--max-pause`, or at the moment when it would hand over too late, if that comes first. A report that leaves it out of touch is no such moment.
 - After a pause is called off for being slow or for differing rows, the next one waits 200ms, even if the leader crashes meanwhile.
 - `--pause-at` has to be a multiple of 10ms. The old home pauses in its tick at that time, after the messages that arrive in that millisecond, and only hands over on a later report. So with `--max-pause 0ms`, that pause is always called off.
-- At `--pause-at`, the old home goes by the latest report that it has had from the new home, however old, and even if it has crashed since. A crash does lose the coordinator's order, until that's repeated.
+- The announced time never outranks the conditions for a pause. At `--pause-at`, the old home goes by the latest report that it has had from the new home, even if it has crashed since. A crash does lose the coordinator's order, until that's repeated.
+- A crash of either home doesn't end being in touch, until the 50ms are up. A home that takes over or gets its turn back starts out of touch.
 - After a switch, the old home compares every row once, and a retreat waits for that. Later it's the checksum that vouches for the rows.
 - A run ends when the plan and the edits are done, and the follower has compared its rows and caught up. Once the old home has cancelled the move, it ends when the edits are confirmed, and only the old home's rows are checked. It never waits for a drill's step, or for a crashed node to come back. But if the home that serves is down for good, the run goes on to its time limit and is `UNFINISHED`, after a cancel too.
 - Only an outage that's written `for good` is for good, and not one that merely outlasts the time limit.

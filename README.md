@@ -35,11 +35,17 @@ A home is `serving`, `paused`, `handing over`, `copying`, `comparing` or `follow
 With `--pause-at TIME`, writes never pause before TIME, which counts from the start of the run and has to be a multiple of 10ms. The new home copies and compares as usual, and then keeps following. The old home pauses in its tick at exactly TIME, if all of these hold:
 - It's up, and has the coordinator's order.
 - The new home's latest report says that it's done comparing, and shows no difference in the checksums.
+- It's [in touch](#staying-in-touch) with the new home.
 - The backlog, as the old home knows it, fits `--max-backlog`.
 
 From there it's an ordinary pause. If it's called off, or doesn't begin at TIME, the next one begins as it would without the option, and so does a retreat's. The run waits for TIME even if the edits are done, unless the move is cancelled or `--time-limit` comes first.
 
-**Leave room in `--max-backlog`.** At a tick, the old home hasn't yet heard about the last 10 to 20ms of changes, or more if a message was lost. With `--pause-at 2s` and the other defaults, 48 of seeds 1 to 100 pause on time, and with `--max-backlog 100`, 92 do.
+**Leave room in `--max-backlog`.** At a tick, the old home hasn't yet heard about the last 10 to 20ms of changes, or more if a message was lost. With `--pause-at 2s` and the other defaults, 48 of seeds 1 to 100 pause on time, and with `--max-backlog 100`, 85 do.
+
+## Staying in touch
+The home that serves answers each of the other's reports with a batch of changes, even an empty one. It's *in touch* while it has a report that was made after the other home received a batch sent at most 50ms ago.
+
+It only begins a pause, announced or not, and only hands over, while it's in touch. A retreat is the same. A pause that has begun waits to be in touch again, and is called off at `--max-pause`.
 
 ## Drills
 `--drill FILE` plans steps on top of the random faults. Each line is `WHEN: ACTION`, and comments, blank lines and line endings are as in a customer's file.
@@ -63,7 +69,7 @@ There are four nodes: the old home, the new home, a coordinator that orders move
 
 1. **Copy.** The follower replays the leader's log of changes, and meanwhile fetches rows in chunks. Each chunk says where in the log it was read, and skips the keys that have changed since (src/chunks.stet).
 2. **Compare.** It goes through the rows again, and reports and repairs any that differ. From then on it watches a checksum of all the rows, and compares again if that's off (src/follower.stet).
-3. **Pause.** Once the backlog fits the limit, and any announced time has come, the leader stops accepting writes. It resumes if the checksums differ, or if the follower takes longer than `--max-pause` to catch up (src/leader.stet).
+3. **Pause.** Once the backlog fits the limit, the leader is in touch and any announced time has come, it stops accepting writes. It resumes if the checksums differ, or if the follower takes longer than `--max-pause` to catch up (src/leader.stet).
 4. **Switch.** The leader gives up its turn for good, and offers the next one. The follower checks its checksum again, and either takes over or gives the turn back (src/database.stet).
 5. **Retreat.** The old home now follows the new one, so moving back is steps 2 to 4 in the other direction.
 
@@ -71,7 +77,8 @@ There are four nodes: the old home, the new home, a coordinator that orders move
 - **During the pause, only a checksum is compared.** The rows are compared one by one before it, so that the pause doesn't grow with the customer. The checksum adds up 64 bits of each row's SHA-256, and misses a stray write about once in 2^64. Someone who could foresee several stray writes could choose values that cancel out, with far less work.
 - **A move may not finish while stray writes go on,** since any one of them sends the follower back to compare every row. The simulation stops them with the edits, so `--rows 20000 --edits 100000 --faults heavy` does finish, with an idle switch.
 - **`--max-pause` is a hard limit on the handover, and not on the whole pause.** After the handover nothing limits it, and a crash, a cut or a lost message makes it longer. A pause that's called off can also last past the limit, until the leader's next tick or its restart.
-- **A cancel can't undo a handover by itself.** If the new home dies for good just after one, writes stay paused, since the old home can't tell whether the new one is serving.
+- **A home can still fail in the last 50ms before a pause or a handover,** and so can the link to it. The leader goes ahead, since it can't know yet.
+- **A cancel can't undo a handover by itself.** If the new home dies or is cut off for good in those 50ms, or just after the handover, writes stay paused, since the old home can't tell whether the new one is serving.
 - **The backlog counts changed rows,** and not edits. One delete can take thousands of linked rows with it.
 - **Only the customer who moves is simulated.** Every row that you give is theirs, and nobody else puts load on the homes.
 

@@ -3,6 +3,7 @@ import ./chunks { BatchSize, Position }
 import ./tables { Change, Checksum }
 
 pub data Batch {
+  sent_at: Duration,  // By the sender's clock.
   start: Position,
   changes: List<Change>,
   log_end: Position,   // The log may go on past this batch.
@@ -44,10 +45,10 @@ pub fn ChangeLog.confirm(edit self, position: Position) {
   }
 }
 
-pub fn ChangeLog.next_batch(self, size: BatchSize, checksum: Checksum) -> Batch {
+pub fn ChangeLog.next_batch(self, size: BatchSize, checksum: Checksum, now: Duration) -> Batch {
   claim result.start == @confirmed and result.changes == @changes()[..min(size, @backlog())]
-  claim result.log_end == @end and result.checksum == checksum
+  claim result.log_end == @end and result.checksum == checksum and result.sent_at == now
 
   changes = List.filled_by(min(size, @pending.size), index => @pending[index])
-  Batch { start: @confirmed, changes, log_end: @end, checksum }
+  Batch { sent_at: now, start: @confirmed, changes, log_end: @end, checksum }
 }

@@ -118,13 +118,14 @@ pub fn Database.tick(edit self, now: Duration) -> Output {
   claim identical(@rows, old @rows)
 
   // A tick stops writes just at the announced time, in a home that has been told to leave and isn't
-  // resting, if it trusts its follower and what that's known to lack fits the limit.
+  // resting, if it trusts its follower, is in touch, and what that's known to lack fits the limit.
   claim if (old self).accepts_writes() {
     is_due = @settings.limits.pause_at == now
       and old @role is :leading(leader)
       and leader.phase is :leaving
       and now >= leader.rests_until
       and leader.trusts_follower
+      and leader.is_in_touch(now)
       and leader.log.backlog() <= @settings.limits.max_backlog
     @accepts_writes() == not is_due
   }
@@ -291,7 +292,7 @@ fn Database.lead(edit self, message: Message, now: Duration, edit output: Output
         handover = Handover { position: leader.log.end, checksum, tally: leader.tally }
         @hand_over(handover, edit output)
       } else {
-        batch = leader.log.next_batch(@settings.replay_size, checksum)
+        batch = leader.log.next_batch(@settings.replay_size, checksum, now)
         @tell_peer(edit output, :batch(batch))
       }
     }

@@ -8,15 +8,21 @@ import ./tables { Change, Checksum, Key, Tables, is_past }
 
 pub type Stage = copying | comparing | in_step
 
-// `sent_at` is by the follower's clock, and is only compared with its other reports.
-pub data Progress { sent_at: Duration, position: Position, checksum: Checksum, stage: Stage }
+pub data Progress {
+  sent_at: Duration,  // By the follower's clock. It's only compared with its other reports.
+  position: Position,
+  checksum: Checksum,
+  stage: Stage,
+  latest_batch: Duration?,  // The latest `sent_at` of the batches that the follower has received.
+}
 
 pub data ChunkRequest { after: Key? }
 
 pub type Follower {
   pub readonly stage: Stage,
-  cursor: Key? = none,     // The last key that this stage has covered.
-  weaver: Weaver,          // A crash loses all of it but its position.
+  pub readonly latest_batch: Duration? = none,  // As in its reports. A crash keeps it.
+  cursor: Key? = none,  // The last key that this stage has covered.
+  weaver: Weaver,  // A crash loses all of it but its position.
   waiting: Chunk? = none,  // A chunk that's ahead of the replay. A crash loses it.
 }
   claim if @waiting is some(chunk) { chunk.after == @cursor and @stage is not :in_step }
@@ -38,13 +44,21 @@ pub fn Follower.new(position: Position, stage: Stage) -> Follower {
 pub fn Follower.position(self) -> Position { @weaver.position }
 
 pub fn Follower.progress(self, rows: Tables, now: Duration) -> Progress {
-  Progress { sent_at: now, position: @position(), checksum: rows.checksum, stage: @stage }
+  Progress {
+    sent_at: now,
+    position: @position(),
+    checksum: rows.checksum,
+    stage: @stage,
+    latest_batch: @latest_batch,
+  }
 }
 
 pub fn Follower.chunk_request(self) -> ChunkRequest? {
   if @stage is :in_step or @waiting is not none { return none }
   ChunkRequest { after: @cursor }
 }
+
+pub fn later_of(known: Duration?, time: Duration) -> Duration { max(known else time, time) }
 
 // How far a reader has got in a stream, once it's been given `count` items from `start` on.
 pub spec fn position_after(position: Int, start: Int, count: Int) -> Int {
@@ -85,6 +99,7 @@ pub fn Follower.receive_batch(
     if batch.start + index == @position() { @replay(edit rows, change) }
   }
 
+  @latest_batch = later_of(@latest_batch, batch.sent_at)
   @weave_waiting_chunk(edit rows, edit events)
   if @stage is :in_step {
     @weaver.forget()

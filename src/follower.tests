@@ -23,7 +23,7 @@ fn Rig.write(edit self, change: Change) {
 
 fn Rig.read_batch(edit self) -> Batch {
   @log.confirm(@follower.position())
-  @log.next_batch(2, @source.checksum)
+  @log.next_batch(2, @source.checksum, 0s)
 }
 
 fn Rig.read_chunk(self) -> Chunk { Chunk.read(@source, @log.end, @follower.cursor, 2) }
@@ -80,6 +80,15 @@ test "a stray write is noticed by the checksum, reported and repaired" {
   missing = Difference { key: key(2), expected: Row { value: "b" }, found: none }
   expect rig.events == [:checksums_differ, :found_difference(missing), :compared(3)]
   expect rig.rows.differences(rig.source).is_empty()
+}
+
+test "a report names the latest batch that was received, even after an older one or a crash" {
+  var rig = Rig.new()
+  expect rig.follower.progress(rig.rows, 1s).latest_batch is none
+
+  for sent_at in [30ms, 20ms] { rig.deliver_batch(Batch { ..rig.read_batch(), sent_at }) }
+  rig.follower.restart()
+  expect rig.follower.progress(rig.rows, 1s).latest_batch == 30ms
 }
 
 // A delivery names a message by its age, and may repeat one.

@@ -3,13 +3,16 @@ import ./change_log { ChangeLog }
 import ./chunks { Position }
 import ./edits { Edit }
 import ./events { Event, ResumeReason }
-import ./follower { Progress }
+import ./follower { Progress, later_of }
 import ./history { row_after, row_after_both }
 import ./one_database { after_edits, holds, refusals }
 import ./tables { Checksum, Key, Rows, Tables }
 
 // After a pause is called off, the application gets this long to catch up before the next one.
 const rest_between_pauses = 200ms
+
+// The leader is in touch for this long after it sent a batch that the follower says it received.
+const touch_lasts = 50ms
 
 pub data PauseLimits {
   max_backlog: Size = 20,
@@ -28,7 +31,8 @@ pub type Leader {
   pub readonly log: ChangeLog,
   pub readonly tally: Tally,
   pub readonly phase: Phase = :staying,
-  pub readonly trusts_follower: Bool = false,  // By the latest report. A crash keeps this.
+  pub readonly trusts_follower: Bool = false,   // By the latest report. A crash keeps this.
+  pub readonly latest_batch: Duration? = none,  // The latest in any report. A crash keeps this.
   latest_report: Duration = 0s,
   pub readonly rests_until: Duration = 0s,  // No pause begins before this. A crash keeps it.
 }
@@ -38,6 +42,11 @@ pub fn Leader.new(position: Position, tally: Tally) -> Leader {
 }
 
 pub fn Leader.is_paused(self) -> Bool { @phase is :paused(_) }
+
+// A report alone isn't enough, since it may be old, or from a home that can't hear this one.
+pub fn Leader.is_in_touch(self, now: Duration) -> Bool {
+  @latest_batch is some(sent_at) and now <= sent_at + touch_lasts
+}
 
 // True if the changes that have been added to the log since `before` turn `rows_before` into
 // `rows`.
@@ -152,9 +161,11 @@ pub fn Leader.hear_progress(
     progress.stage is :in_step and @log.backlog() <= limits.max_backlog
   }
 
+  claim if result or (@is_paused() and not (old self).is_paused()) { @is_in_touch(now) }
   claim if @trusts_follower { old @trusts_follower or progress.stage is :in_step }
 
   @log.confirm(progress.position)
+  if progress.latest_batch is some(sent_at) { @latest_batch = later_of(@latest_batch, sent_at) }
 
   // A report that was overtaken could start a pause that's doomed, or call off a good one.
   if progress.sent_at < @latest_report { return false }
@@ -172,11 +183,12 @@ pub fn Leader.hear_progress(
   if @is_paused() and not @trusts_follower { @resume(:rows_differ, now, edit events) }
 
   // The deadline may have passed since the last tick.
-  if @phase is :paused(deadline) and is_caught_up and now > deadline {
+  is_ready = is_caught_up and @is_in_touch(now)
+  if @phase is :paused(deadline) and is_ready and now > deadline {
     @resume(:timed_out, now, edit events)
   }
 
-  @is_paused() and is_caught_up
+  @is_paused() and is_ready
 }
 
 pub fn Leader.tick(edit self, limits: PauseLimits, now: Duration, edit events: List<Event>) {
@@ -189,7 +201,7 @@ pub fn Leader.tick(edit self, limits: PauseLimits, now: Duration, edit events: L
 
 fn Leader.pause_if_ready(edit self, limits: PauseLimits, now: Duration, edit events: List<Event>) {
   if @phase is :leaving and now >= @rests_until {
-    if @trusts_follower and @log.backlog() <= limits.max_backlog {
+    if @trusts_follower and @is_in_touch(now) and @log.backlog() <= limits.max_backlog {
       @phase = :paused(now + limits.max_pause)
       events.push(:paused(@log.backlog()))
     }
