@@ -6,6 +6,9 @@ import ./leader { PauseLimits, Tally }
 import ./messages { Envelope, other_home }
 import ./model { Model }
 import ./network { MessageFaults }
+import ./report
+import ./scenario { Scenario }
+import ./sweep { Sweep }
 import ./tables { Change, Row }
 
 // A customer with 30 rows, and a stream that keeps changing them.
@@ -341,6 +344,21 @@ test "a cancel that missed the handover takes effect if the handover is declined
   expect result.pauses is [pause] and pause.ending is :called_off
 }
 
+test "a declined handover is a mismatch, which is open until the rows are compared" {
+  workload = busy_workload(0)
+  var world = World.new(workload, Plan { settings: small_batches }, 1)
+  while world.timeline.last()?.event != :handed_over { world.advance() }
+  world.inject_stray_write(put(17, "stray write"))
+  while world.timeline.last()?.event != :resumed(:declined) { world.advance() }
+  while world.timeline.last()?.event is not some(:compared(_)) {
+    world.finish(workload, world.now).expect_differences_line(is_open: true)
+    world.advance()
+  }
+
+  expect world.finish(workload, world.now).differences() == [key(17)]
+  world.finish(workload, world.now).expect_differences_line(is_open: false)
+}
+
 test "a cancelled move is unfinished until the edits are confirmed" {
   result = run(busy_workload(500), plan_with("at 0ms: cancel\nat 100ms: crash old for good"), 1)
   expect result.count(:cancelled) == 1
@@ -655,6 +673,53 @@ test "whenever time runs out, the pauses add up to the time in which no home too
 
     pauses = world.finish(workload, world.now).pauses
     expect pauses.sum(pause => pause.lasted.ms()) == without_writer.ms()
+  }
+}
+
+test "whenever and however a run ends, its report says if a home is still comparing again" (
+  cancel_at: TickCount?,
+  seed: Int,
+) {
+  workload = busy_workload(120)
+  steps = if cancel_at is some(ticks) { "at {ticks * 10}ms: cancel" } else { "" }
+  faults = Faults { crashes: 300, stray_writes: 3000 }
+  plan = Plan { ..plan_with(steps), rate: 200, retreat_after: 50ms, faults }
+  var world = World.new(workload, plan, seed), open = Set<Node>()
+  while world.final_home() is none and world.now < 1s {
+    (terms, reported) = (homes.map(home => world.cluster.database(home).term), world.timeline.size)
+    world.advance()
+
+    // A home only skips a term when it declines a handover.
+    for index, home in homes {
+      if world.cluster.database(home).term == terms[index] + 2 { open.add(home) }
+    }
+
+    for happening in world.timeline[reported..] {
+      if happening.event is :checksums_differ { open.add(happening.node) }
+      if happening.event is :compared(_) | :took_over { open.swap_remove(happening.node) }
+    }
+
+    if world.now.ms() % 7 == 0 or world.final_home() is not none {
+      world.finish(workload, world.now).expect_differences_line(is_open: not open.is_empty())
+    }
+  }
+}
+
+fn Run.expect_differences_line(self, is_open: Bool) {
+  repaired = "{@differences().size} found and repaired"
+  expected = if is_open {
+    "{repaired}, 1 mismatch left open"
+  } else if @differences().is_empty() {
+    "none"
+  } else {
+    repaired
+  }
+
+  var sweep = Sweep {}
+  sweep.add(1, self)
+  customer = Scenario { table_names: ["a"], workload: busy_workload(0) }
+  for text in [report.of_run(customer, self, false), report.of_sweep(sweep)] {
+    expect text.lines().has("Differences  {expected}")
   }
 }
 
