@@ -18,6 +18,7 @@ None.
 12. My writes are never paused before the time that I announced, whichever node crashes.
 13. A run is never `Done` while the home that serves is down for good.
 14. My writes are only paused or handed over if the other home really received something sent in the last 50ms, whatever crashes or turns up late.
+15. I never read `Differences  none` while a mismatch is open.
 
 ## Other rules
 - For "identical rows", the checksum is enough during the pause, after a comparison row by row.
@@ -41,6 +42,7 @@ None.
 - The announced time never outranks the conditions for a pause. At `--pause-at`, the old home goes by the latest report that it has had from the new home, even if it has crashed since. A crash does lose the coordinator's order, until that's repeated.
 - A crash of either home doesn't end being in touch, until the 50ms are up. A home that takes over or gets its turn back starts out of touch.
 - After a switch, the old home compares every row once, and a retreat waits for that. Later it's the checksum that vouches for the rows.
+- A mismatch stays open until the follower has compared every row again, even if it has already repaired the spoiled one or is down. It also closes if that home takes over, since the checksums then match. One that only the leader has seen, or that nobody has yet, isn't counted.
 - A run ends when the plan and the edits are done, and the follower has compared its rows and caught up. Once the old home has cancelled the move, it ends when the edits are confirmed, and only the old home's rows are checked. It never waits for a drill's step, or for a crashed node to come back. But if the home that serves is down for good, the run goes on to its time limit and is `UNFINISHED`, after a cancel too.
 - Only an outage that's written `for good` is for good, and not one that merely outlasts the time limit.
 - A cancel that leads to a retreat ends like any retreat: it needs both homes, reads `the old home serves`, and isn't counted under `Cancelled`.

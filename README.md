@@ -24,6 +24,8 @@ Times are simulated, and a `--seed` repeats its run. `--max-backlog` is your lim
 
 A switch, in either direction, is *idle* if its pause began after the customer made the last edit, or there are no edits. Its length then says nothing about business hours. It reads `1ms (switched when idle)`, and `--runs` sums those up on a line `When idle`, and not under `Switches`. The last of N edits is made at (N - 1) / `--rate` seconds, whenever it's saved, and a pause that begins at that very moment isn't idle.
 
+If a run ends, in any way, while a home is comparing again because it found that the checksums differ or declined a handover, that's an *open mismatch*, and its copy can't be trusted. The report then reads `Differences  0 found and repaired, 1 mismatch left open`, and `--runs` adds them up. The ending and the exit code don't depend on it.
+
 A single run that's `UNFINISHED` ends by saying where it stuck:
 
     Old home     handing over

@@ -49,6 +49,10 @@ pub fn Database.has_cancelled(self) -> Bool {
   @role is :leading(leader) and leader.phase is :cancelled
 }
 
+pub fn Database.has_open_mismatch(self) -> Bool {
+  @role is :following(follower) and follower.stage is :comparing_again
+}
+
 pub spec fn Database.trusts_follower(self) -> Bool {
   @role is :leading(leader) and leader.trusts_follower
 }
@@ -327,7 +331,7 @@ fn Database.answer_handover(edit self, offered: Term, handover: Handover, edit o
       @start_serving(offered, Leader.new(handover.position, handover.tally), edit output)
     } else {
       @term = offered + 1
-      @role = :following(Follower.new(follower.position(), :comparing))
+      @role = :following(Follower.new(follower.position(), :comparing_again))
     }
   }
 

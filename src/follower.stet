@@ -6,7 +6,8 @@ import ./events { Event }
 import ./history { History, row_at_next }
 import ./tables { Change, Checksum, Key, Tables, is_past }
 
-pub type Stage = copying | comparing | in_step
+// It's `comparing_again` once it has found that its checksum isn't the leader's.
+pub type Stage = copying | comparing | comparing_again | in_step
 
 pub data Progress {
   sent_at: Duration,  // By the follower's clock. It's only compared with its other reports.
@@ -166,7 +167,7 @@ fn Follower.weave_waiting_chunk(edit self, edit rows: Tables, edit events: List<
   // The next chunk hasn't been asked for yet, so it will be newer than all that's forgotten here.
   @weaver.forget()
 
-  if @stage is :comparing {
+  if @stage is :comparing | :comparing_again {
     for difference in differences { events.push(:found_difference(difference)) }
   }
 
@@ -185,7 +186,7 @@ fn Follower.compare_again(edit self, edit events: List<Event>) {
   proved require @stage is :in_step
 
   events.push(:checksums_differ)
-  @stage = :comparing
+  @stage = :comparing_again
   @cursor = none
 }
 

@@ -45,7 +45,8 @@ test "writes pause when the backlog reaches the limit, and not before" {
 
 test "writes don't pause until the rows are compared" {
   var rig = Rig.new()
-  expect not rig.hear(5, each(Stage.copying, :comparing)) and rig.events.is_empty()
+  expect not rig.hear(5, each(Stage.copying, :comparing, :comparing_again))
+    and rig.events.is_empty()
 }
 
 test "writes don't pause unless the leader was told to leave" {
@@ -159,7 +160,7 @@ test "if the leader isn't ready at the announced time, a later report begins the
     :copying => _ = rig.hear(5, :copying, now: 990ms)
     :comparing_again => {
       _ = rig.hear(5, now: 970ms)
-      _ = rig.hear(5, :comparing, now: 990ms)
+      _ = rig.hear(5, each(Stage.comparing, :comparing_again), now: 990ms)
       _ = rig.hear(5, now: 980ms)  // This one was overtaken.
     }
     :other_checksum => _ = rig.deliver(Progress { ..rig.report(5, now: 990ms), checksum: 1 }, 990ms)

@@ -78,7 +78,7 @@ fn summary(run: Run, has_drill: Bool = false) -> Text {
   stray_writes = run.timeline.count(happening => happening.event is :stray_write(_))
 
   "Pauses       {if pauses.is_empty() { "none" } else { pauses.join(", ") }}\n"
-    + "Differences  {describe_repairs(run.difference_count())}\n"
+    + "Differences  {describe_differences(run.difference_count(), run.open_mismatch_count())}\n"
     + "Edits        {(tally.done - tally.refused).with_commas()} applied, "
     + "{tally.refused.with_commas()} refused, "
     + "longest wait {ms(run.cluster.application.longest_wait(run.ended_at))}\n"
@@ -138,9 +138,10 @@ fn describe_home(run: Run, home: Home) -> Text {
 }
 
 table describe_stage(stage: Stage) -> Str {
-  :copying   => "copying"
-  :comparing => "comparing"
-  :in_step   => "following"
+  :copying         => "copying"
+  :comparing       => "comparing"
+  :comparing_again => "comparing"
+  :in_step         => "following"
 }
 
 fn describe_violation(scenario: Scenario, violation: Violation) -> Text {
@@ -160,7 +161,7 @@ pub fn of_sweep(sweep: Sweep, has_drill: Bool = false) -> Text {
   }
 
   text.add("Called off   {describe_pauses(sweep.called_off)}\n")
-  text.add("Differences  {describe_repairs(sweep.differences)}\n")
+  text.add("Differences  {describe_differences(sweep.differences, sweep.open_mismatches)}\n")
   if has_drill { text.add(drill_line(sweep.steps)) }
   if sweep.cancelled > 0 { text.add("Cancelled    {count(sweep.cancelled, "run")}\n") }
 
@@ -180,8 +181,13 @@ fn describe_pauses(lengths: [Duration]) -> Text {
   "{count(in_order.size, "pause")}, median {ms(in_order[in_order.size / 2])}, longest {ms(longest)}"
 }
 
-fn describe_repairs(repairs: Size) -> Text {
-  if repairs == 0 { "none" } else { "{repairs.with_commas()} found and repaired" }
+fn describe_differences(repairs: Size, open: Size) -> Text {
+  repaired = "{repairs.with_commas()} found and repaired"
+  if open > 0 {
+    return "{repaired}, {open.with_noun("mismatch", "mismatches")} left open"
+  }
+
+  if repairs == 0 { "none" } else { repaired }
 }
 
 fn count(number: Int, noun: Str) -> Text { number.with_noun(noun, "{noun}s") }

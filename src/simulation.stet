@@ -64,6 +64,10 @@ pub fn Run.difference_count(self) -> Size {
   @timeline.count(happening => happening.event is :found_difference(_))
 }
 
+pub fn Run.open_mismatch_count(self) -> Size {
+  homes.count(home => @cluster.database(home).has_open_mismatch())
+}
+
 type World {
   cluster: Cluster,
   network: Network,

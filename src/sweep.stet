@@ -8,6 +8,7 @@ pub data Sweep {
   idle_switches: List<Duration> = [],
   called_off: List<Duration> = [],
   differences: Size = 0,
+  open_mismatches: Size = 0,
   steps: StepCounts = StepCounts {},
   cancelled: Size = 0,
   broken_seeds: List<Int> = [],
@@ -17,6 +18,7 @@ pub data Sweep {
 pub fn Sweep.add(edit self, seed: Int, run: Run) {
   @runs += 1
   @differences += run.difference_count()
+  @open_mismatches += run.open_mismatch_count()
   @steps.done += run.steps.done
   @steps.never_reached += run.steps.never_reached
   if run.ended_as_cancelled() { @cancelled += 1 }
