@@ -13,7 +13,7 @@ set_limit_by() {
 
 # Runs a drill, which has to reach its --time-limit within the real time that's allowed.
 expect_stuck() {
-  printf '%b\n' "$1" > drill
+  echo "$1" > drill
   shift
   code=0
   timeout "$limit" "$PROGRAM" "$@" --drill drill > out || code=$?
@@ -56,3 +56,22 @@ UNFINISHED: --seed 2 ran out of time.
 UNFINISHED: --seed 3 ran out of time.
 UNFINISHED: --seed 4 ran out of time.
 END
+
+# Any outage for good, at any stage. All that a message can carry is large, and edits go on for a
+# while, so a node's answers keep changing. The retreat is too late for any of these runs to end.
+awk 'BEGIN {
+  for (value = "x"; length(value) < 8000; ) value = value value
+  print "table files"
+  for (id = 0; id < 500; id++) print "row files/" id " = " value
+  for (n = 0; n < 1000; n++) print "update files/" n % 500 " = " n value
+}' > files
+large='files --rate 10 --chunk-size 1000 --replay-size 1000'
+set_limit_by $large --pause-at 599s
+for when in 'at 0ms' '0ms after compare' '0ms after handover' '0ms after takeover'; do
+  for outage in 'crash old' 'crash new' 'crash coordinator' 'cut old -> new' 'cut new -> old' \
+    'cut old -> application' 'cut application -> old' 'cut new -> application' \
+    'cut application -> new' 'cut old -> coordinator' 'cut coordinator -> old' \
+    'cut new -> coordinator' 'cut coordinator -> new'; do
+    expect_stuck "$when: $outage for good" $large --retreat-after 1h --time-limit 10m
+  done
+done
