@@ -7,6 +7,7 @@ part any_network_reasons
 
 import ./database { Database, Settings }
 import ./edits { Edit }
+import ./excerpt { Excerpt }
 import ./history { History, row_at_later }
 import ./leader { next_edits }
 import ./messages { Envelope, Home, Message, Term }
@@ -313,14 +314,12 @@ pub fn Pair.deliver(edit self, index: Size, now: Duration) {
 }
 
 // The application and the coordinator aren't trusted: they may ask anything of either home.
-pub type Request = edits(start: Size, List<Edit>) | leave | cancel
+pub type Request = edits(Excerpt) | leave | cancel
 
 pub fn Pair.ask(edit self, home: Home, term: Term, request: Request, now: Duration) {
   spec asked = if home is :old_home { old @old_home } else { old @new_home }
-  spec fresh = if request is :edits(start, edits)
-      and asked.accepts_writes()
-      and term == asked.term {
-    next_edits(old @accepted.size, start, edits)
+  spec fresh = if request is :edits(excerpt) and asked.accepts_writes() and term == asked.term {
+    next_edits(old @accepted.size, excerpt.start, excerpt.edits())
   } else {
     []
   }
@@ -328,9 +327,7 @@ pub fn Pair.ask(edit self, home: Home, term: Term, request: Request, now: Durati
   claim @accepted == old @accepted + fresh
 
   envelope = match request {
-    :edits(start, edits) => {
-      Envelope { from: :application, to: home, term, message: :edits(start, edits) }
-    }
+    :edits(excerpt) => Envelope { from: :application, to: home, term, message: :edits(excerpt) }
     :leave => Envelope { from: :coordinator, to: home, term, message: :leave }
     :cancel => Envelope { from: :coordinator, to: home, term, message: :cancel }
   }

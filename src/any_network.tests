@@ -1,4 +1,4 @@
-import ./helpers { SmallEdit, SmallId, Word, put, put_or_delete }
+import ./helpers { SmallEdit, SmallId, Word, edits_from, put, put_or_delete }
 import ./leader { PauseLimits }
 import ./messages { home_for }
 import ./model { Model }
@@ -44,7 +44,7 @@ fn Rig.take_step(edit self, step: Step) {
     :deliver(age) => if age < @pair.sent.size { @pair.deliver(@pair.sent.size - 1 - age, @now) }
     :write(small) => {
       is_accepted = @owner().accepts_writes()
-      @pair.ask(home_for(term), term, :edits(@edits_done, [small.full()]), @now)
+      @pair.ask(home_for(term), term, :edits(edits_from(@edits_done, [small.full()])), @now)
       if is_accepted {
         @model.apply(small.full())
         @edits_done += 1

@@ -14,12 +14,12 @@ pub type Move {
   pub readonly requests: List<Envelope> = [],  // All that the application has ever sent.
 }
   // The homes accept the stream in order, and nothing is confirmed before it's accepted.
-  claim @pair.accepted.is_prefix_of(@application.stream)
+  claim @pair.accepted.is_prefix_of(@application.stream.value)
   claim @application.confirmed <= @pair.accepted.size
 
   // Once the stream is confirmed, the home that serves has what one database would have.
   claim if @application.is_finished() and not @pair.had_collision {
-    expected = after_edits(@pair.history.initial.contents(), @application.stream)
+    expected = after_edits(@pair.history.initial.contents(), @application.stream.value)
     (not @pair.old_home.accepts_writes() or holds(@pair.old_home.rows, expected))
       and (not @pair.new_home.accepts_writes() or holds(@pair.new_home.rows, expected))
   }
@@ -33,7 +33,8 @@ pub fn Move.new(
   settings: Settings,
   rate: EditsPerSecond,
 ) -> Move {
-  claim identical(result.pair.history.initial, old rows) and result.application.stream == old stream
+  claim identical(result.pair.history.initial, old rows)
+    and result.application.stream.value == old stream
 
   Move { pair: Pair.new(rows, settings), application: Application.new(stream, rate) }
 }
@@ -53,8 +54,8 @@ pub fn Move.take_step(edit self, step: Step, now: Duration) {
     :send_edits => @requests.append(@application.tick(now).sent)
     :deliver_request(index) => {
       request = @requests[index]
-      if request.message is :edits(start, edits) and Home.of(request.to) is some(home) {
-        @pair.ask(home, request.term, :edits(start, edits), now)
+      if request.message is :edits(excerpt) and Home.of(request.to) is some(home) {
+        @pair.ask(home, request.term, :edits(excerpt), now)
       }
     }
     :deliver(index) => if @pair.sent[index].to is :application {

@@ -1,6 +1,7 @@
 // The customer's application. It makes edits at a steady rate, and sends each one to the home that
 // it last heard from, until that's confirmed.
 import ./edits { Edit }
+import ./excerpt { Excerpt }
 import ./messages { Envelope, Message, Output, Term, home_for }
 
 pub type EditsPerSecond = Int where 1 <= it <= 4_294_967_295
@@ -8,7 +9,7 @@ pub type EditsPerSecond = Int where 1 <= it <= 4_294_967_295
 const max_edits_per_message = 500
 
 pub type Application {
-  pub readonly stream: List<Edit>,
+  pub readonly stream: Frozen<List<Edit>>,
   rate: EditsPerSecond,
   term: Term = 0,
   pub readonly confirmed: Size = 0,
@@ -16,7 +17,7 @@ pub type Application {
 }
 
 pub fn Application.new(take stream: List<Edit>, rate: EditsPerSecond) -> Application {
-  Application { stream, rate }
+  Application { stream: Frozen.of(stream), rate }
 }
 
 pub fn Application.is_finished(self) -> Bool { @confirmed == @stream.size }
@@ -39,11 +40,9 @@ pub fn Application.longest_wait(self, now: Duration) -> Duration {
   max(@longest_finished_wait, now - @made_at(@confirmed))
 }
 
-// True if the message has a part of the stream, and says where that starts.
+// True if the message has a part of this stream.
 pub spec fn Application.could_send(self, message: Message) -> Bool {
-  message is :edits(start, requests)
-    and start + requests.size <= @stream.size
-    and requests == @stream[start..start + requests.size]
+  message is :edits(excerpt) and excerpt.stream == @stream
 }
 
 pub fn Application.tick(self, now: Duration) -> Output {
@@ -58,7 +57,7 @@ pub fn Application.tick(self, now: Duration) -> Output {
     from: :application,
     to: home_for(@term),
     term: @term,
-    message: :edits(@confirmed, @stream[@confirmed..end]),
+    message: :edits(Excerpt { stream: @stream, start: @confirmed, end }),
   }
 
   Output { sent: [envelope] }

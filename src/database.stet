@@ -112,7 +112,7 @@ pub spec fn Database.stands_by(self, message: Message) -> Bool {
     :progress(progress) =>
       progress.position <= @position() and (progress.stage is :copying or not @is_copying())
     :batch(batch) => batch.start + batch.changes.size <= @position()
-    :edits(_, _) | :leave | :cancel => false
+    :edits(_) | :leave | :cancel => false
     else => true
   }
 }
@@ -158,7 +158,7 @@ pub fn Database.receive(edit self, envelope: Envelope, now: Duration) -> Output 
     every key: Key {
       if (old self).agrees(history, key)
           and envelope.message.agrees(history, key)
-          and envelope.message is not :edits(_, _)
+          and envelope.message is not :edits(_)
           and not (envelope.message is :handover(_)
             and envelope.term == old @term + 1
             and (old self).is_copying()) {
@@ -168,11 +168,17 @@ pub fn Database.receive(edit self, envelope: Envelope, now: Duration) -> Output 
   }
 
   // A home that accepts writes makes the edits that come next, and confirms just what it has made.
-  claim if envelope.message is :edits(start, requests)
+  claim if envelope.message is :edits(excerpt)
       and envelope.term == old @term
       and (old self).accepts_writes() {
     before = (old self).tally()
-    has_made(next_edits(before.done, start, requests), before, old @rows, @tally(), @rows)
+    has_made(
+      next_edits(before.done, excerpt.start, excerpt.edits()),
+      before,
+      old @rows,
+      @tally(),
+      @rows,
+    )
   }
 
   claim every sent in result.sent {
@@ -180,7 +186,7 @@ pub fn Database.receive(edit self, envelope: Envelope, now: Duration) -> Output 
   }
 
   // A request changes no role, and whatever it does to the rows is logged.
-  claim if envelope.message is :edits(_, _) | :leave | :cancel {
+  claim if envelope.message is :edits(_) | :leave | :cancel {
     if old @role is :leading(before) {
       @term == old @term
         and @role is :leading(leader)
@@ -221,7 +227,7 @@ pub fn Database.receive(edit self, envelope: Envelope, now: Duration) -> Output 
   }
 
   // Edits change nothing in a home that isn't accepting writes.
-  claim if envelope.message is :edits(_, _) and not (old self).accepts_writes() {
+  claim if envelope.message is :edits(_) and not (old self).accepts_writes() {
     identical(@rows, old @rows)
   }
 
@@ -280,8 +286,8 @@ pub fn Database.receive(edit self, envelope: Envelope, now: Duration) -> Output 
 fn Database.lead(edit self, message: Message, now: Duration, edit output: Output) {
   :leading(leader) = edit @role else return
   match message {
-    :edits(start, requests) => {
-      leader.apply_edits(edit @rows, start, requests)
+    :edits(excerpt) => {
+      leader.apply_edits(edit @rows, excerpt.start, excerpt.edits())
       @tell(edit output, :application, :edits_done(leader.tally.done))
     }
     :leave => leader.start_leaving()

@@ -1,6 +1,6 @@
 import ./edits { Edit }
 import ./events { Event }
-import ./helpers { key, put }
+import ./helpers { edits_from, key, put }
 import ./messages { home_for }
 
 // Both homes, on a network that delivers only when a test says so.
@@ -42,7 +42,7 @@ fn Rig.run(edit self, ticks: Int) {
 }
 
 fn Rig.send_edits(edit self, term: Term, start: Size, requests: List<Edit>) {
-  message = Message.edits(start, requests)
+  message = Message.edits(edits_from(start, requests))
   @deliver(Envelope { from: :application, to: home_for(term), term, message })
 }
 
@@ -72,7 +72,7 @@ test "an edit that's sent again, or out of turn, isn't applied" {
 test "the follower doesn't accept edits" {
   var rig = Rig.new()
   rig.run(9)
-  message = Message.edits(0, [update(1, "x")])
+  message = Message.edits(edits_from(0, [update(1, "x")]))
   rig.deliver(Envelope { from: :application, to: :new_home, term: each(0, 1), message })
   expect rig.is_identical()
 }

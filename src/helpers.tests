@@ -1,4 +1,5 @@
 import ./edits { Edit }
+import ./excerpt { Excerpt }
 import ./tables { Change, Key, Row }
 
 // With so few ids and values, generated steps often meet at the same row.
@@ -13,6 +14,12 @@ pub fn delete(id: Int) -> Change { Change { key: key(id), row: none } }
 
 pub fn put_or_delete(id: Int, word: Word?) -> Change {
   if word is some(value) { put(id, value.name) } else { delete(id) }
+}
+
+// These edits, in a stream that has `start` others before them.
+pub fn edits_from(start: Size, requests: List<Edit>) -> Excerpt {
+  stream = List.filled(start, Edit.delete(key(1))) + requests
+  Excerpt { stream: Frozen.of(stream), start, end: start + requests.size }
 }
 
 pub type SmallEdit = insert(SmallId, List<SmallId>, Word) | update(SmallId, Word) | delete(SmallId)

@@ -2,8 +2,8 @@
 // so a node says what it needs again at each tick, until it no longer needs it.
 import ./change_log { Batch }
 import ./chunks { Chunk, Position }
-import ./edits { Edit }
 import ./events { Event }
+import ./excerpt { Excerpt }
 import ./follower { ChunkRequest, Progress }
 import ./history { History }
 import ./leader { Tally }
@@ -35,11 +35,11 @@ pub fn home_for(term: Term) -> Home {
 pub data Handover { position: Position, checksum: Checksum, tally: Tally }
 
 pub type Message =
-  | edits(start: Size, List<Edit>)  // A part of the application's stream of edits.
+  | edits(Excerpt)
   | edits_done(Size)  // How much of that stream is saved.
-  | serving  // The sender serves in this term.
-  | leave  // The home that serves in this term should hand over.
-  | cancel  // The old home, which serves in this term, should stay for good.
+  | serving           // The sender serves in this term.
+  | leave             // The home that serves in this term should hand over.
+  | cancel            // The old home, which serves in this term, should stay for good.
   | progress(Progress)
   | batch(Batch)
   | chunk_request(ChunkRequest)

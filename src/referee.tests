@@ -4,7 +4,7 @@ import ./chunks { Difference }
 import ./coordinator { Coordinator }
 import ./database { Database, Settings }
 import ./follower { Progress }
-import ./helpers { delete, key, put }
+import ./helpers { delete, edits_from, key, put }
 import ./messages { Envelope, Message }
 
 fn serving(value: Str) -> Database { Database.old_home(Tables.of([put(1, value)]), Settings {}) }
@@ -15,7 +15,7 @@ fn paused_with_two_changes() -> Database {
   var database = serving("a")
   update = Edit.update(key(1), "b")
   progress = Progress { sent_at: 0s, position: 0, checksum: 0, stage: :in_step, latest_batch: 0s }
-  for message in [Message.edits(0, [update, update]), :leave, :progress(progress)] {
+  for message in [Message.edits(edits_from(0, [update, update])), :leave, :progress(progress)] {
     _ = database.receive(Envelope { from: :new_home, to: :old_home, term: 0, message }, 0s)
   }
 
