@@ -293,11 +293,11 @@ pub fn Pair.deliver(edit self, index: Size, now: Duration) {
   match envelope.to {
     :old_home => {
       @old_home_heard = proof_only(latest(@old_home_heard, @sent_at[index]))
-      @sent.append(@old_home.receive(envelope, now).sent)
+      @sent.append(replies(edit @old_home, envelope, now))
     }
     :new_home => {
       @new_home_heard = proof_only(latest(@new_home_heard, @sent_at[index]))
-      @sent.append(@new_home.receive(envelope, now).sent)
+      @sent.append(replies(edit @new_home, envelope, now))
     }
     :coordinator | :application => {}
   }
@@ -311,6 +311,13 @@ pub fn Pair.deliver(edit self, index: Size, now: Duration) {
   spec has_paused =
     stopped_writes(old @old_home, @old_home) or stopped_writes(old @new_home, @new_home)
   @paused_at = proof_only(if has_paused { now } else { @paused_at })
+}
+
+// Has a home receive a message, and returns all that it sends.
+fn replies(edit database: Database, envelope: Envelope, now: Duration) -> List<Envelope> {
+  output = database.receive(envelope, now)
+  answer = output.answer else return output.sent
+  output.sent + [database.read_answer(answer, now)]
 }
 
 // The application and the coordinator aren't trusted: they may ask anything of either home.

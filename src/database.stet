@@ -3,7 +3,9 @@ import ./chunks { BatchSize, Chunk, Position }
 import ./follower { Follower, position_after }
 import ./history { History }
 import ./leader { Leader, PauseLimits, Tally, has_made, next_edits }
-import ./messages { Envelope, Handover, Home, Message, Node, Output, Term, home_for, other_home }
+import ./messages {
+  Answer, Envelope, Handover, Home, Message, Node, Output, Term, home_for, other_home,
+}
 import ./tables { Change, Key, Tables }
 
 pub data Settings {
@@ -203,12 +205,12 @@ pub fn Database.receive(edit self, envelope: Envelope, now: Duration) -> Output 
   claim if envelope.term == old @term
       and envelope.message is :progress(progress)
       and @role is :leading(leader) {
-    result.sent is [sent]
-      and sent.to == other_home(@home)
-      and sent.term == @term
-      and sent.message is :batch(batch)
-      and batch.start >= progress.position
-      and batch.changes.size == min(@settings.replay_size, leader.log.end - batch.start)
+    result.sent.is_empty() and result.answer == :batch and leader.log.confirmed >= progress.position
+  }
+
+  // Only a leader has an answer to read, and only for the other home.
+  claim if result.answer is not none {
+    @role is :leading(_) and envelope.message is :progress(_) | :chunk_request(_)
   }
 
   claim if envelope.term == old @term
@@ -283,6 +285,29 @@ pub fn Database.receive(edit self, envelope: Envelope, now: Duration) -> Output 
   output
 }
 
+// Reads what `receive` has just answered with, before the home takes another step.
+pub fn Database.read_answer(self, answer: Answer, now: Duration) -> Envelope {
+  claim @is_source_of(result.message) and @stands_by(result.message)
+  claim result.to == other_home(@home) and result.term == @term
+  claim if answer is :batch and @role is :leading(leader) {
+    result.message is :batch(batch)
+      and batch.start == leader.log.confirmed
+      and batch.changes.size == min(@settings.replay_size, leader.log.end - batch.start)
+      and batch.sent_at == now
+  }
+
+  claim if answer is :chunk(_) { result.message is :chunk(_) }
+
+  :leading(leader) = @role else panic("only a leader answers")
+  message: Message = match answer {
+    :batch => :batch(leader.log.next_batch(@settings.replay_size, @rows.checksum, now))
+    :chunk(request) =>
+      :chunk(Chunk.read(@rows, leader.log.end, request.after, @settings.chunk_size))
+  }
+
+  Envelope { from: @home, to: other_home(@home), term: @term, message }
+}
+
 fn Database.lead(edit self, message: Message, now: Duration, edit output: Output) {
   :leading(leader) = edit @role else return
   match message {
@@ -292,18 +317,14 @@ fn Database.lead(edit self, message: Message, now: Duration, edit output: Output
     }
     :leave => leader.start_leaving()
     :cancel => leader.cancel(edit output.events)
-    :chunk_request(request) => {
-      chunk = Chunk.read(@rows, leader.log.end, request.after, @settings.chunk_size)
-      @tell_peer(edit output, :chunk(chunk))
-    }
+    :chunk_request(request) => output.answer = :chunk(request)
     :progress(progress) => {
       checksum = @rows.checksum
       if leader.hear_progress(progress, checksum, @settings.limits, now, edit output.events) {
         handover = Handover { position: leader.log.end, checksum, tally: leader.tally }
         @hand_over(handover, edit output)
       } else {
-        batch = leader.log.next_batch(@settings.replay_size, checksum, now)
-        @tell_peer(edit output, :batch(batch))
+        output.answer = :batch
       }
     }
     else => {}

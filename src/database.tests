@@ -24,7 +24,8 @@ fn Rig.collect(edit self, output: Output) {
 
 fn Rig.deliver(edit self, envelope: Envelope) {
   edit database = if envelope.to is :old_home { @old_home } else { @new_home }
-  output = database.receive(envelope, @now)
+  var output = database.receive(envelope, @now)
+  if output.answer is some(answer) { output.sent.push(database.read_answer(answer, @now)) }
   @collect(output)
 }
 

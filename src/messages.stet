@@ -59,5 +59,9 @@ pub spec fn Message.agrees(self, history: History, key: Key) -> Bool {
 
 pub data Envelope { from: Node, to: Node, term: Term, message: Message }
 
+// A batch or a chunk that the leader sends to the other home. These can be large, and are asked for
+// at every tick, so `Database.read_answer` only has to fill in those that aren't lost.
+pub type Answer = batch | chunk(ChunkRequest)
+
 // All that comes of one step of a node. The step's changes are saved before anything is sent.
-pub data Output { sent: List<Envelope> = [], events: List<Event> = [] }
+pub data Output { sent: List<Envelope> = [], answer: Answer? = none, events: List<Event> = [] }

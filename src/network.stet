@@ -25,13 +25,24 @@ pub type Network {
 pub fn Network.new(faults: MessageFaults, rng: random.Rng) -> Network { Network { faults, rng } }
 
 pub fn Network.send(edit self, take envelope: Envelope, now: Duration) {
-  @traffic.sent += 1
-  is_cut = @cut_until.get((envelope.from, envelope.to)) is some(until) and now < until
-  if is_cut or @happens(@faults.lose) {
-    @traffic.lost += 1
-    return
-  }
+  if @lets_through(envelope.from, envelope.to, now) { @carry_and_repeat(envelope, now) }
+}
 
+// Like `send`, but only makes the message if it isn't lost.
+pub fn Network.send_with(edit self, from: Node, to: Node, now: Duration, make: fn() -> Envelope) {
+  if @lets_through(from, to, now) { @carry_and_repeat(make(), now) }
+}
+
+// Counts a message as sent, and decides whether it's lost.
+fn Network.lets_through(edit self, from: Node, to: Node, now: Duration) -> Bool {
+  @traffic.sent += 1
+  is_cut = @cut_until.get((from, to)) is some(until) and now < until
+  is_lost = is_cut or @happens(@faults.lose)
+  if is_lost { @traffic.lost += 1 }
+  not is_lost
+}
+
+fn Network.carry_and_repeat(edit self, take envelope: Envelope, now: Duration) {
   if @happens(@faults.repeat) {
     @traffic.repeated += 1
     @carry(envelope, now)

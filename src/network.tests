@@ -41,3 +41,22 @@ test "a cut loses the messages in one direction, until it ends" {
   network.cut(:new_home, :old_home, 1h)
   expect arrivals(edit network) == all_numbers()[30..]
 }
+
+test "a message that's made on demand fares like any other, and is only made if it isn't lost" (
+  faults: MessageFaults,
+  seed: Int,
+) {
+  var plain = Network.new(faults, random.new(seed)), made = 0
+  plain.cut(:old_home, :new_home, 300ms)
+  var lazy = copy plain
+  for step in 0..100 {
+    plain.send(numbered(step), step * 10ms)
+    lazy.send_with(:old_home, :new_home, step * 10ms, () => {
+      made += 1
+      numbered(step)
+    })
+  }
+
+  expect lazy.traffic == plain.traffic and made == 100 - lazy.traffic.lost
+  expect lazy.in_flight.unordered() == plain.in_flight.unordered()
+}

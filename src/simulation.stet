@@ -8,7 +8,7 @@ import ./drill { Step }
 import ./edits { Edit }
 import ./events { Event }
 import ./faults { Crash, Cut, Faults, Injector }
-import ./messages { Home, Node, Output, homes }
+import ./messages { Home, Node, Output, homes, other_home }
 import ./network { Network, Traffic }
 import ./referee { Pause, Referee, Violation }
 import ./schedule { Schedule, StepCounts }
@@ -207,8 +207,14 @@ fn World.cut(edit self, cut: Cut, is_planned: Bool = false) {
 }
 
 fn World.finish_step(edit self, node: Node, take output: Output) {
-  Output { sent, events } = take output
+  Output { sent, answer, events } = take output
   for envelope in take sent { @network.send(envelope, @now) }
+  if answer is some(unread) {
+    home = Home.of(node) else panic("only a home has batches and chunks")
+    database = @cluster.database(home)
+    @network.send_with(home, other_home(home), @now, () => database.read_answer(unread, @now))
+  }
+
   for event in take events { @record(node, event) }
   @referee.watch(@cluster, @now)
 }

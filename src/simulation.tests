@@ -3,7 +3,7 @@ import ./faults { Outage }
 import ./follower { Follower }
 import ./helpers { SmallEdit, Word, key, put, put_or_delete }
 import ./leader { PauseLimits, Tally }
-import ./messages { Envelope, other_home }
+import ./messages { Envelope }
 import ./model { Model }
 import ./network { MessageFaults }
 import ./report
