@@ -114,4 +114,4 @@ The numbers are those of the rules in [NOTES.md](NOTES.md).
 
 **Only tested:** that a move, a retreat and a cancel finish, that the rows are compared one by one before a pause, that stray writes are found and repaired, that writes resume after a slow pause and the next one waits, that a handover exactly at the limit goes ahead, that a pause still comes after an announced time is missed, that a run is still `Done` after a last-moment outage that rule 13 doesn't name, that an ordinary switch isn't called idle, the reported lengths of pauses, when a drill's steps happen, the coordinator's orders, the network, reading files, drills and options, and the report. Tests compare whole runs under random faults and drills with a plain model of the edits. They also check that each crash and cut that's reported really silences the node or the link, that a crash loses what it should, and that the referee reports a sabotaged run as broken.
 
-A million rows and a million edits take about 20 seconds to simulate.
+A million rows and a million edits take about 20 seconds to simulate. A run that a drill leaves stuck takes about as long as one that only waits, unless its edits are never confirmed and stray writes go on, since each of those has every row compared again.

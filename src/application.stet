@@ -48,8 +48,10 @@ pub spec fn Application.could_send(self, message: Message) -> Bool {
 pub fn Application.tick(self, now: Duration) -> Output {
   claim every sent in result.sent { @could_send(sent.message) }
 
-  var end = @confirmed
   last = min(@stream.size, @confirmed + max_edits_per_message)
+
+  // In a long outage they've all been made, which saves going through them at every tick.
+  var end = if last > @confirmed and @made_at(last - 1) <= now { last } else { @confirmed }
   while end < last and @made_at(end) <= now { end += 1 }
   if end == @confirmed { return Output {} }
 
