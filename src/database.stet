@@ -411,6 +411,8 @@ pub fn Database.restart(edit self) -> Output {
 
 // A fault: something writes to the follower's copy behind the log's back. Returns whether it did.
 pub fn Database.stray_write(edit self, change: Change) -> Bool {
+  claim result == (@rows.get(change.key) != (old @rows).get(change.key))
+
   if @role is not :following(_) { return false }
   @rows.write(change)
   true

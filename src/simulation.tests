@@ -643,17 +643,17 @@ test "a home comes back from a crash without what it only held in memory" {
   expect losses > 0
 }
 
-test "stray writes change the follower's rows, and each change is reported" (seed: Int) {
+test "stray writes change the follower's rows, and just the changes are reported" (seed: Int) {
   var world =
     endless_copy(Faults { messages: MessageFaults { lose: 100 }, stray_writes: 6000 }, seed)
   for _ in 0..500 {
     (before, reported) = (copy world.cluster.new_home.rows, world.timeline.size)
     world.advance()
-    for changed in world.cluster.new_home.rows.differences(before) {
-      change = Change { key: changed, row: world.cluster.new_home.rows.get(changed) }
-      expect world.timeline[reported..].map(fault => (fault.node, fault.event))
-        == [(:new_home, :stray_write(change))]
-    }
+    rows = world.cluster.new_home.rows
+    changes =
+      rows.differences(before).map(changed => Change { key: changed, row: rows.get(changed) })
+    expect world.timeline[reported..].map(fault => (fault.node, fault.event))
+      == changes.map(change => (Node.new_home, Event.stray_write(change)))
   }
 
   expect world.cluster.new_home.rows.size() > 0
