@@ -19,6 +19,7 @@ None.
 13. A run is never `Done` while the home that serves is down for good.
 14. My writes are only paused or handed over if the other home really received something sent in the last 50ms, whatever crashes or turns up late.
 15. I never read `Differences  none` while a mismatch is open.
+16. Every stray write that's reported changed its row.
 
 ## Other rules
 - For "identical rows", the checksum is enough during the pause, after a comparison row by row.
@@ -32,7 +33,7 @@ None.
 - Nodes act every 10ms, and a message takes 1 to 4ms, or up to 200ms more if it's delayed. On each tick a follower asks for one chunk and one batch of changes, and the application sends up to 500 edits.
 - A random crash or cut link lasts 20 to 200ms. A cut is in one direction, and loses what's sent while it lasts. A message that reaches a crashed node is dropped, and isn't counted as lost. The application never crashes, and a random crash skips a node that's down, so a run has somewhat fewer crashes than `--crashes` says.
 - A crash never loses what a node has saved, and a node saves each step whole before it sends anything.
-- A stray write only hits the follower's copy, and goes through its database, so its checksum changes. It may land while the follower is down. Stray writes stop once the application hears that its last edit is saved. One that a later edit or the first copy overwrites isn't reported as a difference.
+- A stray write only hits the follower's copy, and goes through its database, so its checksum changes. One that leaves the row as it was, present or absent, is neither listed nor counted. A stray write may land while the follower is down. Stray writes stop once the application hears that its last edit is saved. One that a later edit or the first copy overwrites isn't reported as a difference.
 - `--faults light` is 5% of each message fault, and 60 crashes and 60 cuts a minute. `heavy` is 20%, 240 of each, and 60 stray writes a minute.
 - A pause lasts from when one home stops accepting writes until either accepts them. The time that a crashed leader is down outside a pause only shows in the longest wait.
 - `--max-pause` is a hard limit on the handover, which may come exactly at it. Nothing limits a pause after that, since resuming after a handover could make two writers.

@@ -409,11 +409,12 @@ pub fn Database.restart(edit self) -> Output {
   output
 }
 
-// A fault: something writes to the follower's copy behind the log's back. Returns whether it did.
+// A fault: something writes to the follower's copy behind the log's back. Returns whether the row
+// changed.
 pub fn Database.stray_write(edit self, change: Change) -> Bool {
   claim result == (@rows.get(change.key) != (old @rows).get(change.key))
 
-  if @role is not :following(_) { return false }
+  if @role is not :following(_) or @rows.get(change.key) == change.row { return false }
   @rows.write(change)
   true
 }

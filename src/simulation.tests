@@ -774,6 +774,7 @@ test "a difference is only put down to a stray write that left just that, in tha
 ) {
   workload = busy_workload(0)
   var world = World.new(workload, Plan { settings: small_batches }, 1)
+  world.inject_stray_write(put(17, "something to delete"))
   world.inject_stray_write(put_or_delete(17, stray))
   home = each(homes)
   while world.cluster.database(home).role is not :following(Follower { stage: :comparing, .. }) {
