@@ -123,6 +123,20 @@ pub type Pair {
   // The rest is why those hold.
   claim @old_home.home is :old_home and @new_home.home is :new_home
   claim has_right_deadline(@old_home, @paused_at) and has_right_deadline(@new_home, @paused_at)
+  claim knows_no_more(@old_home, @old_home_heard, @new_home_heard)
+  claim knows_no_more(@new_home, @new_home_heard, @old_home_heard)
+  claim every index in 0..@sent.size {
+    @sent[index].message is not :batch(batch) or batch.sent_at == @sent_at[index]
+  }
+
+  claim every envelope in @sent {
+    envelope.message is not :progress(progress)
+      or is_covered(
+        progress.latest_batch,
+        if envelope.to is :old_home { @new_home_heard } else { @old_home_heard },
+      )
+  }
+
   claim every envelope in @sent {
     (envelope.to is not :new_home or is_true_of(envelope, @old_home, @new_home.term))
       and (envelope.to is not :old_home or is_true_of(envelope, @new_home, @old_home.term))

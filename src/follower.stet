@@ -75,6 +75,7 @@ pub fn Follower.receive_batch(
   // It replays the rest of a batch that reaches its position, and none of any other.
   claim @position() == position_after(old @weaver.position, batch.start, batch.changes.size)
   claim if @stage is :copying { old @stage is :copying }
+  claim @latest_batch == later_of(old @latest_batch, batch.sent_at)
 
   // So each change of the log is applied once and in order, whichever part of it a batch has.
   claim every history: History {
@@ -131,7 +132,7 @@ pub fn Follower.receive_chunk(
   chunk: Chunk,
   edit events: List<Event>,
 ) {
-  claim @position() == old @weaver.position
+  claim @position() == old @weaver.position and @latest_batch == old @latest_batch
   claim if @stage is :copying { old @stage is :copying }
 
   // However late a chunk is, it never takes a row back in time or ahead of the replay.
