@@ -80,7 +80,7 @@ There are four nodes: the old home, the new home, a coordinator that orders move
 - **A move may not finish while stray writes go on,** since any one of them sends the follower back to compare every row. The simulation stops them with the edits, so `--rows 20000 --edits 100000 --faults heavy` does finish, with an idle switch.
 - **`--max-pause` is a hard limit on the handover, and not on the whole pause.** After the handover nothing limits it, and a crash, a cut or a lost message makes it longer. A pause that's called off can also last past the limit, until the leader's next tick or its restart.
 - **A home can still fail in the last 50ms before a pause or a handover,** and so can the link to it. The leader goes ahead, since it can't know yet.
-- **A cancel can't undo a handover by itself.** If the new home dies or is cut off for good in those 50ms, or just after the handover, writes stay paused, since the old home can't tell whether the new one is serving.
+- **A cancel can't undo a handover by itself.** If the new home dies or is cut off for good in those 50ms, or before it gets the handover, writes stay paused, since the old home can't tell whether the new one is serving.
 - **The backlog counts changed rows,** and not edits. One delete can take thousands of linked rows with it.
 - **Only the customer who moves is simulated.** Every row that you give is theirs, and nobody else puts load on the homes.
 
@@ -97,6 +97,8 @@ The numbers are those of the rules in [NOTES.md](NOTES.md).
 - **8. The handover.** Neither home hands over more than `--max-pause` after it paused writes.
 - **9. Cancelling.** A home cancels the move just when the order reaches it in a turn in which it serves. Once the old home has cancelled, it never pauses or hands over again.
 - **12. The announced time.** Neither home pauses writes before `--pause-at`. The tick at that time does pause them if the home counts itself ready, and no other tick does. That it counts itself ready just as [Announcing the pause](#announcing-the-pause) says, and that a tick falls on that time, are only tested.
+- **14. Staying in touch.** Neither home pauses writes or hands over unless the other has really received a message that it sent in the last 50ms.
+- **16. Stray writes.** A stray write counts as a hit just when it changes its row (src/database.stet). That the report has just those hits is only tested.
 
 **Proved** of how a run is judged:
 - **7. Idle switches.** A switch is never recorded as an ordinary one if its pause began after the last edit, for up to a trillion edits (src/referee.stet). Noting when the pause began is only tested.
@@ -112,6 +114,6 @@ The numbers are those of the rules in [NOTES.md](NOTES.md).
 
 **Checked on every run,** by a referee that sees both homes: that there's one writer at a time, that the rows are identical one by one at each switch, that the true backlog fits the limit at each pause, and that each difference found is just what a stray write left in that row of that home. If the run finishes, it also checks that both homes hold what one database would have after the same edits, or just the old home if the move was cancelled. Its comparison of rows is proved to miss none.
 
-**Only tested:** that a move, a retreat and a cancel finish, that the rows are compared one by one before a pause, that stray writes are found and repaired, that writes resume after a slow pause and the next one waits, that a handover exactly at the limit goes ahead, that a pause still comes after an announced time is missed, that a run is still `Done` after a last-moment outage that rule 13 doesn't name, that an ordinary switch isn't called idle, the reported lengths of pauses, when a drill's steps happen, the coordinator's orders, the network, reading files, drills and options, and the report. Tests compare whole runs under random faults and drills with a plain model of the edits. They also check that each crash and cut that's reported really silences the node or the link, that a crash loses what it should, and that the referee reports a sabotaged run as broken.
+**Only tested:** that a move, a retreat and a cancel finish, that the rows are compared one by one before a pause, that stray writes are found and repaired, that writes resume after a slow pause and the next one waits, that a handover exactly at the limit goes ahead, that a home is in touch for the full 50ms and a pause waits for it to be so again, that an open mismatch is reported (15), how long a stuck run takes, that a pause still comes after an announced time is missed, that a run is still `Done` after a last-moment outage that rule 13 doesn't name, that an ordinary switch isn't called idle, the reported lengths of pauses, when a drill's steps happen, the coordinator's orders, the network, reading files, drills and options, and the report. Tests compare whole runs under random faults and drills with a plain model of the edits. They also check that each crash and cut that's reported really silences the node or the link, that a crash loses what it should, and that the referee reports a sabotaged run as broken.
 
 A million rows and a million edits take about 20 seconds to simulate. A run that a drill leaves stuck takes about as long as one that only waits, unless its edits are never confirmed and stray writes go on, since each of those has every row compared again.
