@@ -56,14 +56,14 @@ It only begins a pause, announced or not, and only hands over, while it's in tou
     5ms after handover 2: cut old -> application for good
     at 1s: cancel
 
-- **WHEN** is `at TIME` or `TIME after EVENT [N]`. EVENT is `copy` or `compare` (finishing one), `pause`, `handover` or `takeover`, and means the Nth in the run, by either home, or else the first. TIME is written as in options, in whole milliseconds.
+- **WHEN** is `at TIME` or `TIME after EVENT [N]`. EVENT is `copy` or `compare` (finishing one), `pause`, `handover` or `takeover`, and means the Nth in the run, by either home, or else the first. TIME is written as in options, such as `250ms` or `1m 30s`, in whole milliseconds.
 - **ACTION** is `crash NODE for TIME`, `cut NODE -> NODE for TIME` or `cancel`. A node is `old`, `new`, `coordinator` or `application`. The application can't crash. A cut loses what the first node sends to the second, and is between a home and another node. An outage lasts at least 1ms, or `for good`.
 
 A step happens once, after everything else in its millisecond, with ties in file order, and is always in the timeline. Until the first one, the run is the same as that seed's without the drill. A run never waits for a step, so look at the report's line `Drill        3 done, 2 never reached`. With `--runs`, every run gets the whole drill, that line has the totals, and `Cancelled` counts the runs that ended as cancelled.
 
 **`cancel`** is an order to the coordinator, which keeps it even if it's down. The homes only learn of it by messages.
 - If the old home learns before handing over, or after the new home has declined and given the turn back, it cancels the move and calls off any pause. The run ends once the edits are confirmed, even if the new home is dead, but not if the old one is: `Done at 3,003ms: the move was cancelled, and the old home holds 2,116 rows.`
-- If the new home takes over first, the coordinator orders a retreat when it next hears from it, whatever `--retreat-after` says. The run then ends like any retreat.
+- If the new home takes over first, the coordinator orders a retreat when it next hears from it, whatever `--retreat-after` says. The run then ends like any retreat, so it needs both homes and isn't counted under `Cancelled`.
 - A second cancel, or one after a retreat was ordered, is only listed and counted.
 
 ## How a move works
@@ -73,15 +73,15 @@ There are four nodes: the old home, the new home, a coordinator that orders move
 2. **Compare.** It goes through the rows again, and reports and repairs any that differ. From then on it watches a checksum of all the rows, and compares again if that's off (src/follower.stet).
 3. **Pause.** Once the backlog fits the limit, the leader is in touch and any announced time has come, it stops accepting writes. It resumes if the checksums differ, or if the follower takes longer than `--max-pause` to catch up (src/leader.stet).
 4. **Switch.** The leader gives up its turn for good, and offers the next one. The follower checks its checksum again, and either takes over or gives the turn back (src/database.stet).
-5. **Retreat.** The old home now follows the new one, so moving back is steps 2 to 4 in the other direction.
+5. **Retreat.** The old home now follows the new one, and compares every row once. Moving back waits for that, and is then steps 3 and 4 in the other direction.
 
 ## Limits
 - **During the pause, only a checksum is compared.** The rows are compared one by one before it, so that the pause doesn't grow with the customer. The checksum adds up 64 bits of each row's SHA-256, and misses a stray write about once in 2^64. Someone who could foresee several stray writes could choose values that cancel out, with far less work.
 - **A move may not finish while stray writes go on,** since any one of them sends the follower back to compare every row. The simulation stops them with the edits, so `--rows 20000 --edits 100000 --faults heavy` does finish, with an idle switch.
-- **`--max-pause` is a hard limit on the handover, and not on the whole pause.** After the handover nothing limits it, and a crash, a cut or a lost message makes it longer. A pause that's called off can also last past the limit, until the leader's next tick or its restart.
+- **`--max-pause` is a hard limit on the handover, and not on the whole pause.** The handover may come exactly at the limit. After it nothing limits the pause, since resuming could make two writers, and a crash, a cut or a lost message makes it longer. A pause that's called off can also last past the limit, until the leader's next tick or its restart.
 - **A home can still fail in the last 50ms before a pause or a handover,** and so can the link to it. The leader goes ahead, since it can't know yet.
 - **A cancel can't undo a handover by itself.** If the new home dies or is cut off for good in those 50ms, or before it gets the handover, writes stay paused, since the old home can't tell whether the new one is serving.
-- **The backlog counts changed rows,** and not edits. One delete can take thousands of linked rows with it.
+- **The backlog counts changed rows,** and not edits, and counts a row again each time that it changes. One delete can take thousands of linked rows with it.
 - **Only the customer who moves is simulated.** Every row that you give is theirs, and nobody else puts load on the homes.
 
 ## How sure it is
@@ -92,28 +92,28 @@ The numbers are those of the rules in [NOTES.md](NOTES.md).
 - **2. One writer.** The two homes never both accept writes, and edits change no row in a home that isn't accepting them.
 - **3. Switching.** At a switch, in either direction, the rows are identical and so are the checksums.
 - **4. Pausing.** A pause only begins when the changes that the follower really lacks fit `--max-backlog`, and it has reported that it's done comparing. That the pause waits if the follower goes back to comparing is only tested.
-- **5 and 10. Edits.** The home that serves holds what one database would, after making your edits once each and in order, up to at least the last one that was confirmed. That holds in any drill, and so does 2. No edit leaves a link to a missing row (src/one_database.stet).
+- **5. Edits.** The home that serves holds what one database would, after making your edits once each and in order, up to at least the last one that was confirmed. That holds in any drill, and so does 2. No edit leaves a link to a missing row (src/one_database.stet).
 - **6. Going back.** After the switch, 1 holds with the old home as the follower, and it needs no new copy. The leader keeps each change that the follower lacks, and sends the next ones when it's asked.
 - **8. The handover.** Neither home hands over more than `--max-pause` after it paused writes.
 - **9. Cancelling.** A home cancels the move just when the order reaches it in a turn in which it serves. Once the old home has cancelled, it never pauses or hands over again.
-- **12. The announced time.** Neither home pauses writes before `--pause-at`. The tick at that time does pause them if the home counts itself ready, and no other tick does. That it counts itself ready just as [Announcing the pause](#announcing-the-pause) says, and that a tick falls on that time, are only tested.
-- **14. Staying in touch.** Neither home pauses writes or hands over unless the other has really received a message that it sent in the last 50ms.
-- **16. Stray writes.** A stray write counts as a hit just when it changes its row (src/database.stet). That the report has just those hits is only tested.
+- **11. The announced time.** Neither home pauses writes before `--pause-at`. The tick at that time does pause them if the home counts itself ready, and no other tick does. That it counts itself ready just as [Announcing the pause](#announcing-the-pause) says, and that a tick falls on that time, are only tested.
+- **13. Staying in touch.** Neither home pauses writes or hands over unless the other has really received a message that it sent in the last 50ms.
+- **15. Stray writes.** A stray write counts as a hit just when it changes its row (src/database.stet). That the report has just those hits is only tested.
 
 **Proved** of how a run is judged:
 - **7. Idle switches.** A switch is never recorded as an ordinary one if its pause began after the last edit, for up to a trillion edits (src/referee.stet). Noting when the pause began is only tested.
-- **11. After a cancel.** The coordinator never forgets a cancel, and the nodes then never count as finished in the new home (src/coordinator.stet, src/cluster.stet). Passing a drill's cancel to the coordinator is only tested.
-- **13. A dead home.** A run is never `Done` in a home that's paused, or that has a crash `for good` in its timeline (src/simulation.stet). Putting a drill's crash in the timeline is only tested.
+- **10. After a cancel.** The coordinator never forgets a cancel, and the nodes then never count as finished in the new home (src/coordinator.stet, src/cluster.stet). Passing a drill's cancel to the coordinator is only tested.
+- **12. A dead home.** A run is never `Done` in a home that's paused, or that has a crash `for good` in its timeline (src/simulation.stet). Putting a drill's crash in the timeline is only tested.
 
 **Where those proofs stop:**
 - **A crash isn't a pause.** While the home that serves is down, writes wait, even before `--pause-at` or after a cancel. A run can be `Done` while that home is down, however long for, unless it's `for good`.
 - **A crash never loses what a home has saved,** as the proofs see it, and no message is altered on its way. If the home that serves dies for good, confirmed edits that the follower still lacks are on the dead home alone.
 - **Stray writes.** For a row that one has ever hit, 1, 3 and 6 don't say that a home's copy is right, even once it's repaired. Then 3 and 5 rest on different rows never having the same checksum at a switch. The checksum is proved to be the sum of the rows' 64-bit hashes. That the hash covers every part of a row is only tested, and that a value can't be chosen to fool it rests on SHA-256.
 - **They say what never goes wrong,** and not that a move finishes, that the follower catches up or that nothing panics.
-- **They're about the nodes' and the referee's own code.** Passing your options to them, the simulation that connects them (apart from 13) and printing the result are only tested.
+- **They're about the nodes' and the referee's own code.** Passing your options to them, the simulation that connects them (apart from 12) and printing the result are only tested.
 
 **Checked on every run,** by a referee that sees both homes: that there's one writer at a time, that the rows are identical one by one at each switch, that the true backlog fits the limit at each pause, and that each difference found is just what a stray write left in that row of that home. If the run finishes, it also checks that both homes hold what one database would have after the same edits, or just the old home if the move was cancelled. Its comparison of rows is proved to miss none.
 
-**Only tested:** that a move, a retreat and a cancel finish, that the rows are compared one by one before a pause, that stray writes are found and repaired, that writes resume after a slow pause and the next one waits, that a handover exactly at the limit goes ahead, that a home is in touch for the full 50ms and a pause waits for it to be so again, that an open mismatch is reported (15), how long a stuck run takes, that a pause still comes after an announced time is missed, that a run is still `Done` after a last-moment outage that rule 13 doesn't name, that an ordinary switch isn't called idle, the reported lengths of pauses, when a drill's steps happen, the coordinator's orders, the network, reading files, drills and options, and the report. Tests compare whole runs under random faults and drills with a plain model of the edits. They also check that each crash and cut that's reported really silences the node or the link, that a crash loses what it should, and that the referee reports a sabotaged run as broken.
+**Only tested:** that a move, a retreat and a cancel finish, that the rows are compared one by one before a pause, that stray writes are found and repaired, that writes resume after a slow pause and the next one waits, that a handover exactly at the limit goes ahead, that a home is in touch for the full 50ms and a pause waits for it to be so again, that an open mismatch is reported (14), how long a stuck run takes, that a pause still comes after an announced time is missed, that a run is still `Done` after a last-moment outage that rule 12 doesn't name, that an ordinary switch isn't called idle, the reported lengths of pauses, when a drill's steps happen, the coordinator's orders, the network, reading files, drills and options, and the report. Tests compare whole runs under random faults and drills with a plain model of the edits. They also check that each crash and cut that's reported really silences the node or the link, that a crash loses what it should, and that the referee reports a sabotaged run as broken.
 
 A million rows and a million edits take about 20 seconds to simulate. A run that a drill leaves stuck takes about as long as one that only waits, unless its edits are never confirmed and stray writes go on, since each of those has every row compared again.
