@@ -15,11 +15,9 @@ type Step =
 type Rig { pair: Pair, model: Model, edits_done: Size = 0, now: Duration = 0s }
 
 fn Rig.new() -> Rig {
-  initial = [put(1, "a"), put(2, "b"), put(3, "c")]
+  rows = Tables.of([put(1, "a"), put(2, "b"), put(3, "c")])
   settings = Settings { chunk_size: 2, replay_size: 1, limits: PauseLimits { max_backlog: 2 } }
-  var model = Model {}
-  for change in initial { model.apply(:insert(change.key, change.row else continue)) }
-  Rig { pair: Pair.new(Tables.of(initial), settings), model }
+  Rig { pair: Pair.new(rows, settings), model: Model.of(rows) }
 }
 
 fn Rig.term(self) -> Term { max(@pair.old_home.term, @pair.new_home.term) }

@@ -29,7 +29,8 @@ fn Move.exchange(edit self, now: Duration) {
 // The claims would also hold of a Move in which nothing ever happened.
 test "a stream gets through a move and a retreat" (stream: List<SmallEdit>) {
   requests = stream.first_items(20).map(small => small.full())
-  var move = Move.new(Tables.of([put(1, "red")]), requests, Settings {}, 100)
+  rows = Tables.of([put(1, "red")])
+  var move = Move.new(rows, requests, Settings {}, 100)
   for round in 0..60 {
     for term in 0..2 {
       move.take_step(:order_to_leave(home_for(term), term), round * 10ms)
@@ -38,9 +39,7 @@ test "a stream gets through a move and a retreat" (stream: List<SmallEdit>) {
     move.exchange(round * 10ms)
   }
 
-  var model = Model {}
-  model.apply(SmallEdit.insert(1, [], :red).full())
-  for request in requests { model.apply(request) }
+  model = Model.of(rows, requests)
   expect move.application.is_finished()
   expect move.pair.old_home.term == 2 and move.pair.old_home.accepts_writes()
   expect model.matches(move.pair.old_home.rows) and model.matches(move.pair.new_home.rows)

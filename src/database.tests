@@ -51,6 +51,26 @@ fn Rig.is_identical(self) -> Bool { @old_home.rows.differences(@new_home.rows).i
 
 fn update(id: Int, value: Str) -> Edit { :update(key(id), value) }
 
+fn Rig.order_to_leave(edit self, term: Term) {
+  @deliver(Envelope { from: :coordinator, to: home_for(term), term, message: :leave })
+}
+
+fn Rig.order_to_cancel(edit self, term: Term) {
+  @deliver(Envelope { from: :coordinator, to: :old_home, term, message: :cancel })
+}
+
+// Returns a rig whose old home has just sent its handover.
+fn at_handover() -> Rig {
+  var rig = Rig.new()
+  rig.run(9)
+  rig.order_to_leave(0)
+  rig.events.clear()
+  rig.tick()
+  rig.deliver(rig.in_flight.remove(0))
+  expect rig.events == [:paused(0), :handed_over]
+  rig
+}
+
 test "the new home gets the rows, and the edits that are made meanwhile" {
   var rig = Rig.new()
   rig.run(1)
@@ -76,22 +96,6 @@ test "the follower doesn't accept edits" {
   message = Message.edits(edits_from(0, [update(1, "x")]))
   rig.deliver(Envelope { from: :application, to: :new_home, term: each(0, 1), message })
   expect rig.is_identical()
-}
-
-fn Rig.order_to_leave(edit self, term: Term) {
-  @deliver(Envelope { from: :coordinator, to: home_for(term), term, message: :leave })
-}
-
-// Returns a rig whose old home has just sent its handover.
-fn at_handover() -> Rig {
-  var rig = Rig.new()
-  rig.run(9)
-  rig.order_to_leave(0)
-  rig.events.clear()
-  rig.tick()
-  rig.deliver(rig.in_flight.remove(0))
-  expect rig.events == [:paused(0), :handed_over]
-  rig
 }
 
 test "after a switch, edits flow back to the old home, which can take over again" {
@@ -155,7 +159,8 @@ test "an old handover or order that turns up after a retreat does nothing" {
   expect rig.old_home.accepts_writes() and rig.old_home.term == 2 and rig.new_home.term == 2
 }
 
-// This value was worked out to make its row's xxHash zero, so that it adds nothing to a sum.
+// With a hash that can be run backward, a customer could choose a value that adds nothing to the
+// checksum. This value did that to a weaker hash, and is kept in case that one is put back.
 test "a row that the follower has lost is repaired before a switch, even if it's crafted to hide" {
   var rig = Rig.new()
   rig.send_edits(0, 0, [update(1, "wuzEepjNVg2RAcKG")])
@@ -178,10 +183,6 @@ test "after a handover is declined, the next pause waits 200ms" {
   expect rig.old_home.accepts_writes()
   rig.run(1)
   expect rig.new_home.accepts_writes()
-}
-
-fn Rig.order_to_cancel(edit self, term: Term) {
-  @deliver(Envelope { from: :coordinator, to: :old_home, term, message: :cancel })
 }
 
 test "a move is cancelled once, and neither a crash nor a late order starts it again" {

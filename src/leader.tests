@@ -30,6 +30,11 @@ fn Rig.hear(edit self, position: Position, stage: Stage = :in_step, now: Duratio
   @deliver(@report(position, stage, now), now)
 }
 
+// A new report that has every change, from a follower whose latest batch was sent at this time.
+fn Rig.hear_of_batch(edit self, latest_batch: Duration?, now: Duration) -> Bool {
+  @deliver(Progress { ..@report(5, now: now), latest_batch }, now)
+}
+
 fn Rig.tick(edit self, now: Duration) { @leader.tick(@limits, now, edit @events) }
 
 test "writes pause when the backlog reaches the limit, and not before" {
@@ -198,11 +203,6 @@ test "a crash before the announced time doesn't move the pause, once the order i
 
   rig.tick(1s)
   expect rig.events == [:paused(0)]
-}
-
-// A new report that has every change, from a follower whose latest batch was sent at this time.
-fn Rig.hear_of_batch(edit self, latest_batch: Duration?, now: Duration) -> Bool {
-  @deliver(Progress { ..@report(5, now: now), latest_batch }, now)
 }
 
 test "a pause needs word of a batch that was sent at most 50ms ago" {

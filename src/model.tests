@@ -4,6 +4,14 @@ import ./tables { Key, Row, Tables }
 
 pub data Model { rows: Map<Key, Row> = Map(), refused: Int = 0 }
 
+// Inserts the rows in the order of their keys, and then makes the edits.
+pub fn Model.of(rows: Tables, requests: [Edit] = []) -> Model {
+  var model = Model {}
+  for entry in rows.rows_after(none) { model.apply(:insert(entry.key, entry.value)) }
+  for request in requests { model.apply(request) }
+  model
+}
+
 pub fn Model.apply(edit self, request: Edit) {
   match request {
     :insert(key, row) if not @rows.has(key) and row.links.all(link => @rows.has(link)) => {

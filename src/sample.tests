@@ -7,11 +7,7 @@ test "a sample has the sizes that were asked for, and its edits all succeed" (
 ) {
   workload = generate(Int(more_rows) + 1, edit_count, seed).workload
   expect workload.rows.size() == Int(more_rows) + 1 and workload.edits.size == edit_count
-
-  var model = Model {}
-  for entry in workload.rows.rows_after(none) { model.apply(:insert(entry.key, entry.value)) }
-  for request in workload.edits { model.apply(request) }
-  expect model.refused == 0
+  expect Model.of(workload.rows, workload.edits).refused == 0
 }
 
 test "a sample has cascading deletes, and deleted rows that come back" {

@@ -36,16 +36,9 @@ fn Run.differences(self) -> List<Key> {
 
 fn Run.count(self, wanted: Event) -> Int { @timeline.count(happening => happening.event == wanted) }
 
-fn model_of(workload: Workload) -> Model {
-  var model = Model {}
-  for entry in workload.rows.rows_after(none) { model.rows[entry.key] = entry.value }
-  for request in workload.edits { model.apply(request) }
-  model
-}
-
 fn expect_nothing_went_wrong(workload: Workload, result: Run) {
   expect result.violations.is_empty()
-  model = model_of(workload)
+  model = Model.of(workload.rows, workload.edits)
   expect result.cluster.tally() == Tally { done: workload.edits.size, refused: model.refused }
   expect model.matches(result.cluster.old_home.rows) and model.matches(result.cluster.new_home.rows)
 }
@@ -283,7 +276,7 @@ test "no drill breaks a rule or loses an edit, whether or not the run finishes" 
   expect result.violations.is_empty()
 
   saved = result.cluster.tally().done
-  model = model_of(Workload { ..workload, edits: workload.edits[..saved] })
+  model = Model.of(workload.rows, workload.edits[..saved])
   expect saved >= result.cluster.application.confirmed
   expect homes.any(home => {
     database = result.cluster.database(home)
@@ -315,7 +308,7 @@ test "once every outage is over, a cancel keeps the customer in the old home or 
   if result.ended_as_cancelled() {
     expect counts == (1, 0, 0) and result.events_after(:told_to_cancel).has(:cancelled)
     expect not result.events_after(:cancelled).any(event => event is :paused(_) | :handed_over)
-    expect model_of(workload).matches(result.cluster.old_home.rows)
+    expect Model.of(workload.rows, workload.edits).matches(result.cluster.old_home.rows)
   } else {
     expect counts == if result.final_home == :old_home { (0, 1, 2) } else { (0, 0, 1) }
     expect_nothing_went_wrong(workload, result)
