@@ -20,6 +20,39 @@ fn busy_workload(edit_count: Size) -> Workload {
   }
 }
 
+// A run that a test takes a millisecond at a time.
+pub type Rig { world: World, workload: Workload }
+
+pub fn Rig.new(workload: Workload, plan: Plan, seed: Int) -> Rig {
+  Rig { world: World.new(workload, plan, seed), workload }
+}
+
+pub fn Rig.now(self) -> Duration { @world.now }
+
+pub fn Rig.timeline(self) -> [Happening] { @world.timeline }
+
+pub fn Rig.database(self, home: Home) -> edit Database { @world.cluster.database(home) }
+
+pub fn Rig.is_done(self) -> Bool { @world.final_home() is not none }
+
+pub fn Rig.advance(edit self) { @world.advance() }
+
+// Stops after the first millisecond that ends with this event.
+pub fn Rig.advance_until(edit self, event: Event) {
+  while @timeline().last()?.event != event { @advance() }
+}
+
+// Spoils the new home's copy, and tells the referee.
+pub fn Rig.inject_stray_write(edit self, change: Change) {
+  expect @database(:new_home).stray_write(change)
+  @world.record(:new_home, :stray_write(change))
+}
+
+pub fn Rig.finish(take self, time_limit: Duration) -> Run { @world.finish(@workload, time_limit) }
+
+// The run, as it would be if time ran out now.
+pub fn Rig.so_far(self) -> Run { @finish(@now()) }
+
 const small_batches = Settings { chunk_size: 4, replay_size: 20 }
 
 const storm = Faults {
@@ -328,28 +361,26 @@ test "the old home only learns of a cancel once a message can get through" {
 }
 
 test "a cancel that missed the handover takes effect if the handover is declined" {
-  workload = busy_workload(800)
-  var world = World.new(workload, plan_with("0ms after handover: cancel"), 1)
-  while world.timeline.last()?.event != :told_to_cancel { world.advance() }
-  world.inject_stray_write(put(17, "stray write"))
-  result = world.finish(workload, 2s)
+  var rig = Rig.new(busy_workload(800), plan_with("0ms after handover: cancel"), 1)
+  rig.advance_until(:told_to_cancel)
+  rig.inject_stray_write(put(17, "stray write"))
+  result = rig.finish(2s)
   expect result.ended_as_cancelled() and result.events_after(:resumed(:declined)).has(:cancelled)
   expect result.pauses is [pause] and pause.ending is :called_off
 }
 
 test "a declined handover is a mismatch, which is open until the rows are compared" {
-  workload = busy_workload(0)
-  var world = World.new(workload, Plan { settings: small_batches }, 1)
-  while world.timeline.last()?.event != :handed_over { world.advance() }
-  world.inject_stray_write(put(17, "stray write"))
-  while world.timeline.last()?.event != :resumed(:declined) { world.advance() }
-  while world.timeline.last()?.event is not some(:compared(_)) {
-    world.finish(workload, world.now).expect_differences_line(is_open: true)
-    world.advance()
+  var rig = Rig.new(busy_workload(0), Plan { settings: small_batches }, 1)
+  rig.advance_until(:handed_over)
+  rig.inject_stray_write(put(17, "stray write"))
+  rig.advance_until(:resumed(:declined))
+  while rig.timeline().last()?.event is not some(:compared(_)) {
+    rig.so_far().expect_differences_line(is_open: true)
+    rig.advance()
   }
 
-  expect world.finish(workload, world.now).differences() == [key(17)]
-  world.finish(workload, world.now).expect_differences_line(is_open: false)
+  expect rig.so_far().differences() == [key(17)]
+  rig.so_far().expect_differences_line(is_open: false)
 }
 
 test "a cancelled move is unfinished until the edits are confirmed" {
@@ -484,19 +515,17 @@ test "any other outage in a run's last moment leaves its ending alone" {
   expect result.final_home == plain.final_home and result.ended_at == plain.ended_at
 }
 
-// The tests below take a run a millisecond at a time, and hold the timeline to what really happens.
-
 // The replay is too slow for this copy to end, so neither home changes its role. No message is
 // held up, so each one arrives within 4ms.
-fn endless_copy(faults: Faults, seed: Int) -> World {
+fn endless_copy(faults: Faults, seed: Int) -> Rig {
   plan = Plan { settings: Settings { chunk_size: 1, replay_size: 1 }, rate: 200, faults }
-  World.new(busy_workload(1000), plan, seed)
+  Rig.new(busy_workload(1000), plan, seed)
 }
 
 // Simulates one millisecond, and returns the messages that arrived in it.
-fn World.advance_and_listen(edit self) -> List<Envelope> {
-  var network = copy @network, arrivals = List<Envelope>()
-  while network.next_arrival(@now) is some(envelope) { arrivals.push(envelope) }
+fn Rig.advance_and_listen(edit self) -> List<Envelope> {
+  var network = copy @world.network, arrivals = List<Envelope>()
+  while network.next_arrival(@now()) is some(envelope) { arrivals.push(envelope) }
   @advance()
   arrivals
 }
@@ -507,14 +536,14 @@ fn Happening.covers(self, outage: Outage, time: Duration) -> Bool {
   has_begun and (outage is not :lasting(length) or time < @at + length)
 }
 
-fn World.reports_down(self, node: Node, at: Duration) -> Bool {
-  @timeline.any(fault => {
+fn Rig.reports_down(self, node: Node, at: Duration) -> Bool {
+  @timeline().any(fault => {
     fault.node == node and fault.event is :crashed(lasts) and fault.covers(lasts, at)
   })
 }
 
-fn World.reports_cut(self, from: Node, to: Node, at: Duration) -> Bool {
-  @timeline.any(fault => {
+fn Rig.reports_cut(self, from: Node, to: Node, at: Duration) -> Bool {
+  @timeline().any(fault => {
     fault.node == to
       and fault.event is :cut_off(sender, lasts)
       and sender == from
@@ -522,10 +551,10 @@ fn World.reports_cut(self, from: Node, to: Node, at: Duration) -> Bool {
   })
 }
 
-fn World.expect_silence_just_when_reported(edit self) {
+fn Rig.expect_silence_just_when_reported(edit self) {
   links = [(Node.old_home, Node.coordinator), (:old_home, :application), (:new_home, :old_home)]
   for _ in 0..300 {
-    tick = @now
+    tick = @now()
     var heard = Set<(Node, Node)>()
     for _ in 0..tick_ms {
       for envelope in @advance_and_listen() {
@@ -543,9 +572,9 @@ fn World.expect_silence_just_when_reported(edit self) {
 test "a node is heard at every tick, except during the crashes and cuts that are reported" (
   seed: Int,
 ) {
-  var world = endless_copy(Faults { crashes: 600, cuts: 1800 }, seed)
-  world.expect_silence_just_when_reported()
-  expect world.network.traffic.lost > 0
+  var rig = endless_copy(Faults { crashes: 600, cuts: 1800 }, seed)
+  rig.expect_silence_just_when_reported()
+  expect rig.world.network.traffic.lost > 0
 }
 
 test "planned and random outages each last their time, however they overlap" (
@@ -556,24 +585,22 @@ test "planned and random outages each last their time, however they overlap" (
   workload = Workload { rows: Tables.of(List.filled_by(300, id => put(id, "a"))), edits: [] }
   faults = Faults { crashes: 600, cuts: 1800 }
   plan = Plan { settings: Settings { chunk_size: 1 }, faults, drill: drill_of(drawn) }
-  var world = World.new(workload, plan, seed)
-  world.expect_silence_just_when_reported()
+  var rig = Rig.new(workload, plan, seed)
+  rig.expect_silence_just_when_reported()
 }
 
 test "a crashed node neither answers its messages nor changes its rows" (seed: Int) {
-  var world = endless_copy(Faults { crashes: 1200 }, seed), ignored = 0
+  var rig = endless_copy(Faults { crashes: 1200 }, seed), ignored = 0
   for _ in 0..3000 {
-    now = world.now
-    before = homes.map(home => world.cluster.database(home).rows.checksum)
-    for envelope in world.advance_and_listen() {
-      expect [1, 2, 3, 4].any(ms => not world.reports_down(envelope.from, now - ms * 1ms))
-      if world.reports_down(envelope.to, now) { ignored += 1 }
+    now = rig.now()
+    before = homes.map(home => rig.database(home).rows.checksum)
+    for envelope in rig.advance_and_listen() {
+      expect [1, 2, 3, 4].any(ms => not rig.reports_down(envelope.from, now - ms * 1ms))
+      if rig.reports_down(envelope.to, now) { ignored += 1 }
     }
 
     for index, home in homes {
-      if world.reports_down(home, now) {
-        expect world.cluster.database(home).rows.checksum == before[index]
-      }
+      if rig.reports_down(home, now) { expect rig.database(home).rows.checksum == before[index] }
     }
   }
 
@@ -581,7 +608,7 @@ test "a crashed node neither answers its messages nor changes its rows" (seed: I
 }
 
 // False if the reported outages kept the other home from all that this one has sent for 50ms.
-fn World.could_have_been_heard(self, home: Home, at: Duration) -> Bool {
+fn Rig.could_have_been_heard(self, home: Home, at: Duration) -> Bool {
   other = other_home(home)
   var has_sent = false
   for ago in reverse 0..=50 {
@@ -601,19 +628,18 @@ test "whatever the outages, a home only pauses or hands over if the other could 
   // Edits are rare, so a follower that hears nothing still seems to be close behind.
   faults = Faults { ..storm, cuts: 1200 }
   plan = announced(Plan { ..drilled(drawn), rate: 2, faults }, ticks * 10ms)
-  var world = World.new(busy_workload(6), plan, seed)
-  while world.now < plan.time_limit { world.advance() }
-  for happening in world.timeline {
+  var rig = Rig.new(busy_workload(6), plan, seed)
+  while rig.now() < plan.time_limit { rig.advance() }
+  for happening in rig.timeline() {
     if happening.event is :paused(_) | :handed_over {
-      expect Home.of(happening.node) is some(home)
-        and world.could_have_been_heard(home, happening.at)
+      expect Home.of(happening.node) is some(home) and rig.could_have_been_heard(home, happening.at)
     }
   }
 }
 
 // Whether the home holds something that a crash loses: an order to leave, or a chunk that waits.
-fn World.has_unsaved_state(self, home: Home) -> Bool {
-  match @cluster.database(home).role {
+fn Rig.has_unsaved_state(self, home: Home) -> Bool {
+  match @database(home).role {
     :leading(leader) => leader.phase is not :staying
     :handing_over(_) => false
     :following(follower) => follower.chunk_request() is none
@@ -622,13 +648,13 @@ fn World.has_unsaved_state(self, home: Home) -> Bool {
 
 test "a home comes back from a crash without what it only held in memory" {
   home = each(homes)
-  var world = endless_copy(Faults { crashes: 300 }, 1), losses = 0
+  var rig = endless_copy(Faults { crashes: 300 }, 1), losses = 0
   for _ in 0..4000 {
-    now = world.now
-    had_unsaved_state = world.has_unsaved_state(home)
-    world.advance()
-    if world.reports_down(home, now - 1ms) and not world.reports_down(home, now) {
-      expect not world.has_unsaved_state(home)
+    now = rig.now()
+    had_unsaved_state = rig.has_unsaved_state(home)
+    rig.advance()
+    if rig.reports_down(home, now - 1ms) and not rig.reports_down(home, now) {
+      expect not rig.has_unsaved_state(home)
       if had_unsaved_state { losses += 1 }
     }
   }
@@ -637,34 +663,30 @@ test "a home comes back from a crash without what it only held in memory" {
 }
 
 test "stray writes change the follower's rows, and just the changes are reported" (seed: Int) {
-  var world =
-    endless_copy(Faults { messages: MessageFaults { lose: 100 }, stray_writes: 6000 }, seed)
+  var rig = endless_copy(Faults { messages: MessageFaults { lose: 100 }, stray_writes: 6000 }, seed)
   for _ in 0..500 {
-    (before, reported) = (copy world.cluster.new_home.rows, world.timeline.size)
-    world.advance()
-    rows = world.cluster.new_home.rows
+    (before, reported) = (copy rig.database(:new_home).rows, rig.timeline().size)
+    rig.advance()
+    rows = rig.database(:new_home).rows
     changes =
       rows.differences(before).map(changed => Change { key: changed, row: rows.get(changed) })
-    expect world.timeline[reported..].map(fault => (fault.node, fault.event))
+    expect rig.timeline()[reported..].map(fault => (fault.node, fault.event))
       == changes.map(change => (Node.new_home, Event.stray_write(change)))
   }
 
-  expect world.cluster.new_home.rows.size() > 0
-  expect world.cluster.old_home.rows.differences(busy_workload(0).rows).is_empty()
+  expect rig.database(:new_home).rows.size() > 0
+  expect rig.database(:old_home).rows.differences(busy_workload(0).rows).is_empty()
 }
 
 test "whenever time runs out, the pauses add up to the time in which no home took writes" (
   seed: Int,
 ) {
-  workload = busy_workload(30)
-  var world = World.new(workload, jittery, seed), without_writer = 0s
+  var rig = Rig.new(busy_workload(30), jittery, seed), without_writer = 0s
   for _ in 0..300 {
-    world.advance()
-    if not homes.any(home => world.cluster.database(home).accepts_writes()) {
-      without_writer += 1ms
-    }
+    rig.advance()
+    if not homes.any(home => rig.database(home).accepts_writes()) { without_writer += 1ms }
 
-    pauses = world.finish(workload, world.now).pauses
+    pauses = rig.so_far().pauses
     expect pauses.sum(pause => pause.lasted.ms()) == without_writer.ms()
   }
 }
@@ -673,27 +695,26 @@ test "whenever and however a run ends, its report says if a home is still compar
   cancel_at: TickCount?,
   seed: Int,
 ) {
-  workload = busy_workload(120)
   steps = if cancel_at is some(ticks) { "at {ticks * 10}ms: cancel" } else { "" }
   faults = Faults { crashes: 300, stray_writes: 3000 }
   plan = Plan { ..plan_with(steps), rate: 200, retreat_after: 50ms, faults }
-  var world = World.new(workload, plan, seed), open = Set<Node>()
-  while world.final_home() is none and world.now < 1s {
-    (terms, reported) = (homes.map(home => world.cluster.database(home).term), world.timeline.size)
-    world.advance()
+  var rig = Rig.new(busy_workload(120), plan, seed), open = Set<Node>()
+  while not rig.is_done() and rig.now() < 1s {
+    (terms, reported) = (homes.map(home => rig.database(home).term), rig.timeline().size)
+    rig.advance()
 
     // A home only skips a term when it declines a handover.
     for index, home in homes {
-      if world.cluster.database(home).term == terms[index] + 2 { open.add(home) }
+      if rig.database(home).term == terms[index] + 2 { open.add(home) }
     }
 
-    for happening in world.timeline[reported..] {
+    for happening in rig.timeline()[reported..] {
       if happening.event is :checksums_differ { open.add(happening.node) }
       if happening.event is :compared(_) | :took_over { open.swap_remove(happening.node) }
     }
 
-    if world.now.ms() % 7 == 0 or world.final_home() is not none {
-      world.finish(workload, world.now).expect_differences_line(is_open: not open.is_empty())
+    if rig.now().ms() % 7 == 0 or rig.is_done() {
+      rig.so_far().expect_differences_line(is_open: not open.is_empty())
     }
   }
 }
@@ -732,66 +753,56 @@ test "each kind of message fault in the plan reaches the network" {
 
 // Correct nodes never break a rule, so these tests sabotage a run, and expect its result to say so.
 
-fn World.violations_by(take self, workload: Workload) -> List<Violation> {
-  result = @finish(workload, 5s)
+fn Rig.violations(take self) -> List<Violation> {
+  result = @finish(5s)
   expect result.outcome() == :broken
   result.violations
 }
 
 test "a run in which the copy goes wrong by itself is broken" {
-  workload = busy_workload(0)
-  var world = World.new(workload, Plan { settings: small_batches }, 1)
-  while world.timeline.is_empty() { world.advance() }
-  expect world.timeline[0].event == :copied(30)
-  expect world.cluster.new_home.stray_write(put(17, "never reported"))
-  expect world.violations_by(workload) == [:unexplained_difference(key(17))]
-}
-
-fn World.inject_stray_write(edit self, change: Change) {
-  expect @cluster.new_home.stray_write(change)
-  @record(:new_home, :stray_write(change))
+  var rig = Rig.new(busy_workload(0), Plan { settings: small_batches }, 1)
+  rig.advance_until(:copied(30))
+  expect rig.timeline().size == 1
+  expect rig.database(:new_home).stray_write(put(17, "never reported"))
+  expect rig.violations() == [:unexplained_difference(key(17))]
 }
 
 test "a stray write that the first copy overwrote doesn't excuse a later fault in its row" {
-  workload = busy_workload(0)
-  var world = World.new(workload, Plan { settings: small_batches }, 1)
-  world.inject_stray_write(put(17, "stray write"))
-  while world.timeline.last()?.event != :copied(30) { world.advance() }
-  expect world.cluster.new_home.stray_write(put(17, "never reported"))
-  expect world.violations_by(workload) == [:unexplained_difference(key(17))]
+  var rig = Rig.new(busy_workload(0), Plan { settings: small_batches }, 1)
+  rig.inject_stray_write(put(17, "stray write"))
+  rig.advance_until(:copied(30))
+  expect rig.database(:new_home).stray_write(put(17, "never reported"))
+  expect rig.violations() == [:unexplained_difference(key(17))]
 }
 
 test "a difference is only put down to a stray write that left just that, in that home" (
   stray: Word?,
   damage: Word?,
 ) {
-  workload = busy_workload(0)
-  var world = World.new(workload, Plan { settings: small_batches }, 1)
-  world.inject_stray_write(put(17, "something to delete"))
-  world.inject_stray_write(put_or_delete(17, stray))
+  var rig = Rig.new(busy_workload(0), Plan { settings: small_batches }, 1)
+  rig.inject_stray_write(put(17, "something to delete"))
+  rig.inject_stray_write(put_or_delete(17, stray))
   home = each(homes)
-  while world.cluster.database(home).role is not :following(Follower { stage: :comparing, .. }) {
-    world.advance()
+  while rig.database(home).role is not :following(Follower { stage: :comparing, .. }) {
+    rig.advance()
   }
 
-  expect world.cluster.database(home).stray_write(put_or_delete(17, damage))
+  expect rig.database(home).stray_write(put_or_delete(17, damage))
   is_explained = home is :new_home and damage == stray
-  expect world.finish(workload, 5s).violations
+  expect rig.finish(5s).violations
     == if is_explained { [] } else { [:unexplained_difference(key(17))] }
 }
 
 test "a run that loses an edit is broken" {
-  var world = World.new(busy_workload(10), Plan {}, 1)
-  world.cluster.application = Application.new(busy_workload(9).edits, 1000)
-  expect world.violations_by(busy_workload(10))
-    == [:wrong_final_rows(:old_home, 1), :wrong_final_rows(:new_home, 1)]
+  var rig = Rig.new(busy_workload(10), Plan {}, 1)
+  rig.world.cluster.application = Application.new(busy_workload(9).edits, 1000)
+  expect rig.violations() == [:wrong_final_rows(:old_home, 1), :wrong_final_rows(:new_home, 1)]
 }
 
 test "a cancelled run that loses an edit is broken" {
-  var world =
-    World.new(busy_workload(10), plan_with("at 0ms: cancel\nat 0ms: crash new for good"), 1)
-  world.cluster.application = Application.new(busy_workload(9).edits, 1000)
-  expect world.violations_by(busy_workload(10)) == [:wrong_final_rows(:old_home, 1)]
+  var rig = Rig.new(busy_workload(10), plan_with("at 0ms: cancel\nat 0ms: crash new for good"), 1)
+  rig.world.cluster.application = Application.new(busy_workload(9).edits, 1000)
+  expect rig.violations() == [:wrong_final_rows(:old_home, 1)]
 }
 
 test "a run is broken just when it pauses with more backlog than its plan allows" {
@@ -801,15 +812,13 @@ test "a run is broken just when it pauses with more backlog than its plan allows
   limit = each(backlog - 1, backlog)
 
   settings = Settings { ..lax, limits: PauseLimits { max_backlog: limit } }
-  var world = World.new(workload, Plan { settings }, 1)
-  world.cluster.old_home = Database.old_home(workload.rows, lax)
-  expect world.finish(workload, 5s).violations
-    == if limit < backlog { [:paused_early(backlog)] } else { [] }
+  var rig = Rig.new(workload, Plan { settings }, 1)
+  rig.database(:old_home) = Database.old_home(workload.rows, lax)
+  expect rig.finish(5s).violations == if limit < backlog { [:paused_early(backlog)] } else { [] }
 }
 
 test "a run with two writers is broken, even if it never finishes" {
-  workload = busy_workload(0)
-  var world = World.new(workload, Plan {}, 1)
-  world.cluster.new_home = world.cluster.old_home
-  expect world.violations_by(workload) == [:two_writers]
+  var rig = Rig.new(busy_workload(0), Plan {}, 1)
+  rig.database(:new_home) = rig.database(:old_home)
+  expect rig.violations() == [:two_writers]
 }
