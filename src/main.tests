@@ -3,9 +3,16 @@ import server/scenarios { CommandResult, run_command, write_file }
 const bakery: [u8] = embed "../examples/bakery.txt"
 const example_drill: [u8] = embed "../examples/drill.txt"
 
-fn with_tool(scene: fn()) {
+pub fn with_tool(scene: fn()) {
   files: [(Str, [u8])] = [("bakery", bakery), ("bad", "table a\nrow b/1 = x\n")]
   scenarios.run(main, autostart: false, files: files, scene)
+}
+
+// What a command prints. It has to exit with this code, and without an error.
+pub fn output_of(command: Str, code: Int = 0) -> Text {
+  result = run_command(command)
+  expect result.exit_code == code and result.stderr == ""
+  result.stdout
 }
 
 test "the bakery moves, and can retreat" with scenarios {
@@ -81,12 +88,6 @@ test "bad input is refused" with scenarios {
 
 // No command line breaks a rule, so the tests above never see this code.
 expect exit_code(:broken) == 1
-
-fn output_of(command: Str, code: Int = 0) -> Text {
-  result = run_command(command)
-  expect result.exit_code == code and result.stderr == ""
-  result.stdout
-}
 
 test "a switch whose pause began after the last edit is idle" with scenarios {
   with_tool(() => {

@@ -10,14 +10,9 @@ import ./report
 import ./scenario { Scenario }
 import ./sweep { Sweep }
 import ./tables { Change, Row }
-
-// A customer with 30 rows, and a stream that keeps changing them.
-fn busy_workload(edit_count: Size) -> Workload {
-  rows = Tables.of(List.filled_by(30, id => put(id, "initial")))
-  Workload {
-    rows,
-    edits: List.filled_by(edit_count, n => Edit.update(key(n * 7 % 30), "edit {n}")),
-  }
+import ./run_helpers {
+  DrawnStep, Span, TickCount, announced, busy_workload, count_of, differences_in, drill_of, drilled,
+  expect_nothing_went_wrong, jittery, plan_with, small_batches, storm, was_cut, was_down,
 }
 
 // A run that a test takes a millisecond at a time.
@@ -53,33 +48,10 @@ pub fn Rig.finish(take self, time_limit: Duration) -> Run { @world.finish(@workl
 // The run, as it would be if time ran out now.
 pub fn Rig.so_far(self) -> Run { @finish(@now()) }
 
-const small_batches = Settings { chunk_size: 4, replay_size: 20 }
-
-const storm = Faults {
-  messages: MessageFaults { lose: 20, repeat: 20, delay: 20 },
-  crashes: 300,
-  cuts: 300,
-}
-
-fn Run.differences(self) -> List<Key> {
-  @timeline.filter_map(happening => {
-    if happening.event is :found_difference(difference) { difference.key } else { none }
-  })
-}
-
-fn Run.count(self, wanted: Event) -> Int { @timeline.count(happening => happening.event == wanted) }
-
-fn expect_nothing_went_wrong(workload: Workload, result: Run) {
-  expect result.violations.is_empty()
-  model = Model.of(workload.rows, workload.edits)
-  expect result.cluster.tally() == Tally { done: workload.edits.size, refused: model.refused }
-  expect model.matches(result.cluster.old_home.rows) and model.matches(result.cluster.new_home.rows)
-}
-
 test "a customer moves while edits arrive, and the old home is kept current" {
   workload = busy_workload(800)
   result = run(workload, Plan { settings: small_batches }, 1)
-  expect result.final_home == :new_home and result.count(:took_over) == 1
+  expect result.final_home == :new_home and count_of(result, :took_over) == 1
   expect result.timeline.any(happening => happening.event is :took_over and happening.at < 500ms)
   expect_nothing_went_wrong(workload, result)
 }
@@ -87,7 +59,7 @@ test "a customer moves while edits arrive, and the old home is kept current" {
 test "a retreat brings back the edits that the new home took" {
   workload = busy_workload(1200)
   result = run(workload, Plan { settings: small_batches, retreat_after: 200ms }, 1)
-  expect result.final_home == :old_home and result.count(:took_over) == 2
+  expect result.final_home == :old_home and count_of(result, :took_over) == 2
   expect_nothing_went_wrong(workload, result)
 }
 
@@ -122,7 +94,7 @@ test "crashes and message faults alone never make the copy differ" (seed: Int) {
   workload = busy_workload(600)
   plan = Plan { settings: small_batches, rate: 100, retreat_after: 100ms, faults: storm }
   result = run(workload, plan, seed)
-  expect result.final_home == :old_home and result.differences().is_empty()
+  expect result.final_home == :old_home and differences_in(result).is_empty()
   expect result.timeline.any(happening => happening.event is :crashed(_))
   expect_nothing_went_wrong(workload, result)
 }
@@ -132,20 +104,12 @@ test "stray writes are found and repaired, and never reach the customer" (seed: 
   faults = Faults { ..storm, stray_writes: 300 }
   plan = Plan { settings: small_batches, rate: 10, retreat_after: 100ms, faults }
   result = run(workload, plan, seed)
-  expect result.final_home == :old_home and not result.differences().is_empty()
-  expect result.differences().all(at => {
+  expect result.final_home == :old_home and not differences_in(result).is_empty()
+  expect differences_in(result).all(at => {
     result.timeline.any(fault => fault.event is :stray_write(change) and change.key == at)
   })
 
   expect_nothing_went_wrong(workload, result)
-}
-
-// Pauses are often called off here, and for each of the reasons.
-const jittery = Plan {
-  settings: Settings { limits: PauseLimits { max_pause: 8ms } },
-  rate: 300,
-  retreat_after: 50ms,
-  faults: Faults { crashes: 600, stray_writes: 3000 },
 }
 
 test "after a pause is called off, unless by a crash, the next one waits 200ms" (seed: Int) {
@@ -200,54 +164,6 @@ test "without faults, the pause doesn't grow with the customer" {
     and pause.ending is :switched
     and pause.backlog > 0
     and pause.lasted <= 20ms
-}
-
-// With so few times to choose from, drawn steps often tie or overlap.
-table Span | length: Duration {
-  zero     | 0ms
-  instant  | 1ms
-  latency  | 4ms
-  tick     | 10ms
-  short    | 150ms
-  long     | 400ms
-}
-
-type Crashable = Node where it is not :application
-
-type Link { from: Node, to: Node }
-  where from != to and (Home.of(from) is not none or Home.of(to) is not none)
-
-type Length = Span where it is not :zero
-type DrawnAction = crash(Crashable, Length?) | cut(Link, Length?) | cancel
-type Ordinal = Int where 1 <= it <= 3
-type DrawnStep { time: Span, after: (Milestone, Ordinal)?, action: DrawnAction }
-
-fn outage_of(span: Length?) -> Outage { :lasting((span else return :for_good).length) }
-
-fn drill_of(drawn: [DrawnStep]) -> List<Step> {
-  drawn.map(step => Step {
-    when: match step.after {
-      some((milestone, number)) => :after(step.time.length, milestone, number)
-      none => :at(step.time.length)
-    },
-    action: match step.action {
-      :crash(node, span) => :crash(Crash { node, lasts: outage_of(span) })
-      :cut(link, span) => :cut(Cut { from: link.from, to: link.to, lasts: outage_of(span) })
-      :cancel => :cancel
-    },
-  })
-}
-
-// A move and a retreat, with pauses that are called off and handovers that are declined.
-fn drilled(drawn: [DrawnStep]) -> Plan {
-  faults = Faults {
-    messages: MessageFaults { lose: 10, repeat: 10, delay: 10 },
-    crashes: 120,
-    cuts: 120,
-    stray_writes: 1200,
-  }
-
-  Plan { rate: 300, retreat_after: 200ms, faults, drill: drill_of(drawn), time_limit: 3s }
 }
 
 // Works out from the whole timeline when a step was due, without a Schedule.
@@ -335,9 +251,10 @@ test "once every outage is over, a cancel keeps the customer in the old home or 
   workload = busy_workload(200)
   result = run(workload, plan, seed)
   expect result.outcome() == :done
-  if result.count(:told_to_cancel) > 0 { expect result.final_home == :old_home }
+  if count_of(result, :told_to_cancel) > 0 { expect result.final_home == :old_home }
 
-  counts = (result.count(:cancelled), result.count(:retreat_ordered), result.count(:took_over))
+  counts =
+    (count_of(result, :cancelled), count_of(result, :retreat_ordered), count_of(result, :took_over))
   if result.ended_as_cancelled() {
     expect counts == (1, 0, 0) and result.events_after(:told_to_cancel).has(:cancelled)
     expect not result.events_after(:cancelled).any(event => event is :paused(_) | :handed_over)
@@ -347,8 +264,6 @@ test "once every outage is over, a cancel keeps the customer in the old home or 
     expect_nothing_went_wrong(workload, result)
   }
 }
-
-fn plan_with(steps: Str) -> Plan { Plan { drill: drill.parse(steps), time_limit: 2s } }
 
 test "the old home only learns of a cancel once a message can get through" {
   outage = each("crash coordinator", "crash old", "cut coordinator -> old")
@@ -379,22 +294,15 @@ test "a declined handover is a mismatch, which is open until the rows are compar
     rig.advance()
   }
 
-  expect rig.so_far().differences() == [key(17)]
+  expect differences_in(rig.so_far()) == [key(17)]
   rig.so_far().expect_differences_line(is_open: false)
 }
 
 test "a cancelled move is unfinished until the edits are confirmed" {
   result = run(busy_workload(500), plan_with("at 0ms: cancel\nat 100ms: crash old for good"), 1)
-  expect result.count(:cancelled) == 1
+  expect count_of(result, :cancelled) == 1
   expect result.outcome() == :unfinished and not result.ended_as_cancelled()
 }
-
-fn announced(plan: Plan, pause_at: Duration) -> Plan {
-  limits = PauseLimits { ..plan.settings.limits, pause_at }
-  Plan { ..plan, settings: Settings { ..plan.settings, limits } }
-}
-
-type TickCount = Int where 0 <= it <= 80
 
 test "no drill pauses writes before the announced time, or breaks another rule" (
   drawn: List<DrawnStep>,
@@ -413,7 +321,7 @@ test "whether or not faults spoil the announced pause, a move and a retreat fini
 ) {
   workload = busy_workload(200)
   result = run(workload, announced(Plan { ..drilled([]), time_limit: 1m }, ticks * 10ms), seed)
-  expect result.final_home == :old_home and result.count(:took_over) == 2
+  expect result.final_home == :old_home and count_of(result, :took_over) == 2
   expect_nothing_went_wrong(workload, result)
 }
 
@@ -530,27 +438,6 @@ fn Rig.advance_and_listen(edit self) -> List<Envelope> {
   arrivals
 }
 
-// A planned outage begins at the end of its millisecond.
-fn Happening.covers(self, outage: Outage, time: Duration) -> Bool {
-  has_begun = if @is_planned { @at < time } else { @at <= time }
-  has_begun and (outage is not :lasting(length) or time < @at + length)
-}
-
-fn Rig.reports_down(self, node: Node, at: Duration) -> Bool {
-  @timeline().any(fault => {
-    fault.node == node and fault.event is :crashed(lasts) and fault.covers(lasts, at)
-  })
-}
-
-fn Rig.reports_cut(self, from: Node, to: Node, at: Duration) -> Bool {
-  @timeline().any(fault => {
-    fault.node == to
-      and fault.event is :cut_off(sender, lasts)
-      and sender == from
-      and fault.covers(lasts, at)
-  })
-}
-
 fn Rig.expect_silence_just_when_reported(edit self) {
   links = [(Node.old_home, Node.coordinator), (:old_home, :application), (:new_home, :old_home)]
   for _ in 0..300 {
@@ -563,7 +450,7 @@ fn Rig.expect_silence_just_when_reported(edit self) {
     }
 
     for (from, to) in links {
-      is_silenced = @reports_down(from, tick) or @reports_cut(from, to, tick)
+      is_silenced = was_down(@timeline(), from, tick) or was_cut(@timeline(), from, to, tick)
       expect heard.has((from, to)) == not is_silenced
     }
   }
@@ -595,12 +482,14 @@ test "a crashed node neither answers its messages nor changes its rows" (seed: I
     now = rig.now()
     before = homes.map(home => rig.database(home).rows.checksum)
     for envelope in rig.advance_and_listen() {
-      expect [1, 2, 3, 4].any(ms => not rig.reports_down(envelope.from, now - ms * 1ms))
-      if rig.reports_down(envelope.to, now) { ignored += 1 }
+      expect [1, 2, 3, 4].any(ms => not was_down(rig.timeline(), envelope.from, now - ms * 1ms))
+      if was_down(rig.timeline(), envelope.to, now) { ignored += 1 }
     }
 
     for index, home in homes {
-      if rig.reports_down(home, now) { expect rig.database(home).rows.checksum == before[index] }
+      if was_down(rig.timeline(), home, now) {
+        expect rig.database(home).rows.checksum == before[index]
+      }
     }
   }
 
@@ -613,8 +502,10 @@ fn Rig.could_have_been_heard(self, home: Home, at: Duration) -> Bool {
   var has_sent = false
   for ago in reverse 0..=50 {
     time = at - ago * 1ms
-    if has_sent and not @reports_down(other, time) { return true }
-    if not @reports_down(home, time) and not @reports_cut(home, other, time) { has_sent = true }
+    if has_sent and not was_down(@timeline(), other, time) { return true }
+    if not was_down(@timeline(), home, time) and not was_cut(@timeline(), home, other, time) {
+      has_sent = true
+    }
   }
 
   false
@@ -653,7 +544,7 @@ test "a home comes back from a crash without what it only held in memory" {
     now = rig.now()
     had_unsaved_state = rig.has_unsaved_state(home)
     rig.advance()
-    if rig.reports_down(home, now - 1ms) and not rig.reports_down(home, now) {
+    if was_down(rig.timeline(), home, now - 1ms) and not was_down(rig.timeline(), home, now) {
       expect not rig.has_unsaved_state(home)
       if had_unsaved_state { losses += 1 }
     }
@@ -720,10 +611,10 @@ test "whenever and however a run ends, its report says if a home is still compar
 }
 
 fn Run.expect_differences_line(self, is_open: Bool) {
-  repaired = "{@differences().size} found and repaired"
+  repaired = "{differences_in(self).size} found and repaired"
   expected = if is_open {
     "{repaired}, 1 mismatch left open"
-  } else if @differences().is_empty() {
+  } else if differences_in(self).is_empty() {
     "none"
   } else {
     repaired
