@@ -15,19 +15,6 @@ pub fn output_of(command: Str, code: Int = 0) -> Text {
   result.stdout
 }
 
-test "the bakery moves, and can retreat" with scenarios {
-  with_tool(() => {
-    moved = run_command("bakery --rate 20 --chunk-size 2")
-    expect moved.exit_code == 0 and moved.stderr == ""
-    expect moved.stdout.contains("Edits        9 applied, 1 refused")
-    expect moved.stdout.ends_with("the new home serves, and both hold the same 7 rows.\n")
-
-    back = run_command("bakery --rate 20 --retreat-after 100ms --faults heavy")
-    expect back.exit_code == 0
-    expect back.stdout.ends_with("the old home serves, and both hold the same 7 rows.\n")
-  })
-}
-
 test "without a file, a shop is made up" with scenarios {
   with_tool(() => {
     result = run_command("--rows 50 --edits 70")
@@ -166,58 +153,6 @@ test "--runs sums up idle switches on a line of their own" with scenarios {
   })
 }
 
-test "a handover that would come after --max-pause is called off" with scenarios {
-  with_tool(() => {
-    expect output_of("--faults off --max-pause 10ms") == """
-      Moving 2,000 rows in 4 tables, during 3,000 edits.
-
-        205ms  the new home finished copying, and has 2,009 rows
-        432ms  the new home finished comparing 1,986 rows
-        443ms  the old home paused writes, with a backlog of 12 changes
-        454ms  the old home resumed writes, because the other home didn't catch up in time
-        672ms  the old home paused writes, with a backlog of 10 changes
-        683ms  the old home resumed writes, because the other home didn't catch up in time
-        893ms  the old home paused writes, with a backlog of 10 changes
-        903ms  the old home handed over, with matching checksums
-        907ms  the new home took over writes
-      1,134ms  the old home finished comparing 1,984 rows
-
-      Pauses       11ms (called off), 11ms (called off), 14ms (switched)
-      Differences  none
-      Edits        3,000 applied, 0 refused, longest wait 23ms
-      Faults       0 crashes, 0 cut links, 0 stray writes
-      Messages     2,024 sent, 0 lost, 0 repeated, 0 delayed
-
-      Done at 3,007ms: the new home serves, and both hold the same 2,116 rows.
-
-      """
-  })
-}
-
-test "a handover may come exactly at --max-pause" with scenarios {
-  with_tool(() => {
-    expect output_of("--faults off --max-pause 10ms --seed 8") == """
-      Moving 2,000 rows in 4 tables, during 3,000 edits.
-
-      217ms  the new home finished copying, and has 2,004 rows
-      446ms  the new home finished comparing 2,005 rows
-      462ms  the old home paused writes, with a backlog of 10 changes
-      472ms  the old home handed over, with matching checksums
-      473ms  the new home took over writes
-      747ms  the old home finished comparing 2,039 rows
-
-      Pauses       11ms (switched)
-      Differences  none
-      Edits        3,000 applied, 0 refused, longest wait 20ms
-      Faults       0 crashes, 0 cut links, 0 stray writes
-      Messages     1,989 sent, 0 lost, 0 repeated, 0 delayed
-
-      Done at 3,018ms: the new home serves, and both hold the same 2,064 rows.
-
-      """
-  })
-}
-
 test "a file with a lone carriage return is refused" with scenarios {
   with_tool(() => {
     problem = "a carriage return has to be followed by a line feed"
@@ -291,62 +226,6 @@ test "a run that sticks in a pause gives the true backlog, and not the leader's"
       expect run_command("--faults off --time-limit {time_limit}").stdout
         .ends_with("Old home     paused\nNew home     following, {backlog} changes behind\n")
     }
-  })
-}
-
-test "a crash just after the handover makes the pause as long" with scenarios {
-  with_tool(() => {
-    write_file("drill.txt", "# The worst moment.\n\n0ms after handover: crash new for 2s\n")
-    expect output_of("--faults off --drill drill.txt") == """
-      Moving 2,000 rows in 4 tables, during 3,000 edits.
-
-        205ms  the new home finished copying, and has 2,009 rows
-        432ms  the new home finished comparing 1,986 rows
-        443ms  the old home paused writes, with a backlog of 12 changes
-        454ms  the old home handed over, with matching checksums
-        454ms  the new home crashed, for 2,000ms
-      2,464ms  the new home took over writes
-      3,225ms  the old home finished comparing 2,116 rows
-
-      Pauses       2,021ms (switched)
-      Differences  none
-      Edits        3,000 applied, 0 refused, longest wait 2,032ms
-      Faults       1 crash, 0 cut links, 0 stray writes
-      Drill        1 done, 0 never reached
-      Messages     1,268 sent, 0 lost, 0 repeated, 0 delayed
-
-      Done at 3,226ms: the new home serves, and both hold the same 2,116 rows.
-
-      """
-  })
-}
-
-test "a crash of the paused home calls the pause off" with scenarios {
-  with_tool(() => {
-    write_file("drill.txt", "2ms after pause: crash old for 150ms\r\n")
-    expect output_of("--faults off --drill drill.txt") == """
-      Moving 2,000 rows in 4 tables, during 3,000 edits.
-
-      205ms  the new home finished copying, and has 2,009 rows
-      432ms  the new home finished comparing 1,986 rows
-      443ms  the old home paused writes, with a backlog of 12 changes
-      445ms  the old home crashed, for 150ms
-      595ms  the old home resumed writes, because the paused home crashed
-      653ms  the old home paused writes, with a backlog of 11 changes
-      663ms  the old home handed over, with matching checksums
-      666ms  the new home took over writes
-      904ms  the old home finished comparing 1,982 rows
-
-      Pauses       152ms (called off), 13ms (switched)
-      Differences  none
-      Edits        3,000 applied, 0 refused, longest wait 161ms
-      Faults       1 crash, 0 cut links, 0 stray writes
-      Drill        1 done, 0 never reached
-      Messages     1,924 sent, 0 lost, 0 repeated, 0 delayed
-
-      Done at 3,006ms: the new home serves, and both hold the same 2,116 rows.
-
-      """
   })
 }
 

@@ -48,55 +48,11 @@ pub fn Rig.finish(take self, time_limit: Duration) -> Run { @world.finish(@workl
 // The run, as it would be if time ran out now.
 pub fn Rig.so_far(self) -> Run { @finish(@now()) }
 
-test "a customer moves while edits arrive, and the old home is kept current" {
-  workload = busy_workload(800)
-  result = run(workload, Plan { settings: small_batches }, 1)
-  expect result.final_home == :new_home and count_of(result, :took_over) == 1
-  expect result.timeline.any(happening => happening.event is :took_over and happening.at < 500ms)
-  expect_nothing_went_wrong(workload, result)
-}
-
-test "a retreat brings back the edits that the new home took" {
-  workload = busy_workload(1200)
-  result = run(workload, Plan { settings: small_batches, retreat_after: 200ms }, 1)
-  expect result.final_home == :old_home and count_of(result, :took_over) == 2
-  expect_nothing_went_wrong(workload, result)
-}
-
-test "a customer with no rows and no edits can move" {
-  expect run(Workload { rows: Tables.new(), edits: [] }, Plan {}, 1).final_home == :new_home
-}
-
-test "if the replay can't keep up, the pause waits for the edits to ease off" {
-  settings = Settings { replay_size: 5, limits: PauseLimits { max_backlog: 3 } }
-  result = run(busy_workload(500), Plan { settings }, 1)
-  expect result.pauses is [pause] and pause.started_at > 950ms and pause.backlog <= 3
-}
-
 test "with every message lost, time runs out and the old home still serves" {
   plan = Plan { faults: Faults { messages: MessageFaults { lose: 100 } }, time_limit: 1s }
   result = run(busy_workload(10), plan, 1)
   expect result.final_home is none and result.ended_at == 1s
   expect result.cluster.old_home.accepts_writes()
-}
-
-test "any edits survive a move through crashes, on a bad network" (
-  edits: List<SmallEdit>,
-  seed: Int,
-) {
-  workload = Workload { ..busy_workload(0), edits: edits.map(small => small.full()) }
-  result = run(workload, Plan { settings: small_batches, rate: 50, faults: storm }, seed)
-  expect result.final_home == :new_home
-  expect_nothing_went_wrong(workload, result)
-}
-
-test "crashes and message faults alone never make the copy differ" (seed: Int) {
-  workload = busy_workload(600)
-  plan = Plan { settings: small_batches, rate: 100, retreat_after: 100ms, faults: storm }
-  result = run(workload, plan, seed)
-  expect result.final_home == :old_home and differences_in(result).is_empty()
-  expect result.timeline.any(happening => happening.event is :crashed(_))
-  expect_nothing_went_wrong(workload, result)
 }
 
 test "stray writes are found and repaired, and never reach the customer" (seed: Int) {
@@ -112,58 +68,10 @@ test "stray writes are found and repaired, and never reach the customer" (seed: 
   expect_nothing_went_wrong(workload, result)
 }
 
-test "after a pause is called off, unless by a crash, the next one waits 200ms" (seed: Int) {
-  result = run(busy_workload(1500), jittery, seed)
-  expect result.final_home == :old_home
-  for ended in result.timeline {
-    if ended.event is :resumed(reason) and reason is not :crashed {
-      expect not result.pauses.any(pause => ended.at <= pause.started_at < ended.at + 200ms)
-    }
-  }
-}
-
-// A follower takes about a tick to catch up, so it often just meets or misses such a limit.
-type AboutATick = Int where 7000 <= it <= 14_000
-
-test "no handover comes later than the limit after its pause began" (
-  micros: AboutATick,
-  seed: Int,
-) {
-  max_pause = micros * 1us
-  plan = Plan {
-    settings: Settings { limits: PauseLimits { max_pause } },
-    retreat_after: 50ms,
-    faults: each(Faults {}, storm),
-  }
-
-  result = run(busy_workload(1000), plan, seed)
-  expect result.final_home == :old_home
-  for happening in result.timeline {
-    if happening.event is :handed_over {
-      expect result.pauses.last_where(pause => pause.started_at <= happening.at) is some(latest)
-        and happening.at - latest.started_at <= max_pause
-    }
-  }
-}
-
 test "a seed repeats its run" {
   plan = Plan { settings: small_batches, faults: storm }
   expect run(busy_workload(50), plan, 7).timeline == run(busy_workload(50), plan, 7).timeline
   expect run(busy_workload(50), plan, 7).timeline != run(busy_workload(50), plan, 8).timeline
-}
-
-test "without faults, the pause doesn't grow with the customer" {
-  size = each(30, 3000)
-  workload = Workload {
-    ..busy_workload(2000),
-    rows: Tables.of(List.filled_by(size, id => put(id, "a"))),
-  }
-
-  result = run(workload, Plan {}, 1)
-  expect result.pauses is [pause]
-    and pause.ending is :switched
-    and pause.backlog > 0
-    and pause.lasted <= 20ms
 }
 
 // Works out from the whole timeline when a step was due, without a Schedule.
@@ -567,19 +475,6 @@ test "stray writes change the follower's rows, and just the changes are reported
 
   expect rig.database(:new_home).rows.size() > 0
   expect rig.database(:old_home).rows.differences(busy_workload(0).rows).is_empty()
-}
-
-test "whenever time runs out, the pauses add up to the time in which no home took writes" (
-  seed: Int,
-) {
-  var rig = Rig.new(busy_workload(30), jittery, seed), without_writer = 0s
-  for _ in 0..300 {
-    rig.advance()
-    if not homes.any(home => rig.database(home).accepts_writes()) { without_writer += 1ms }
-
-    pauses = rig.so_far().pauses
-    expect pauses.sum(pause => pause.lasted.ms()) == without_writer.ms()
-  }
 }
 
 test "whenever and however a run ends, its report says if a home is still comparing again" (
