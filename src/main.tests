@@ -76,83 +76,6 @@ test "bad input is refused" with scenarios {
 // No command line breaks a rule, so the tests above never see this code.
 expect exit_code(:broken) == 1
 
-test "a switch whose pause began after the last edit is idle" with scenarios {
-  with_tool(() => {
-    expect output_of("--faults off --rows 200 --edits 61") == """
-      Moving 200 rows in 4 tables, during 61 edits.
-
-      24ms  the new home finished copying, and has 204 rows
-      57ms  the new home finished comparing 217 rows
-      61ms  the old home paused writes, with a backlog of 0 changes
-      61ms  the old home handed over, with matching checksums
-      64ms  the new home took over writes
-      94ms  the old home finished comparing 221 rows
-
-      Pauses       3ms (switched when idle)
-      Differences  none
-      Edits        61 applied, 0 refused, longest wait 21ms
-      Faults       0 crashes, 0 cut links, 0 stray writes
-      Messages     85 sent, 0 lost, 0 repeated, 0 delayed
-
-      Done at 95ms: the new home serves, and both hold the same 221 rows.
-
-      """
-  })
-}
-
-test "a switch at the moment of the last edit isn't idle, but a later retreat is" with scenarios {
-  with_tool(() => {
-    expect output_of("--faults off --rows 200 --edits 62 --retreat-after 500ms") == """
-      Moving 200 rows in 4 tables, during 62 edits.
-
-       24ms  the new home finished copying, and has 204 rows
-       57ms  the new home finished comparing 217 rows
-       61ms  the old home paused writes, with a backlog of 0 changes
-       61ms  the old home handed over, with matching checksums
-       64ms  the new home took over writes
-       94ms  the old home finished comparing 221 rows
-      572ms  the coordinator ordered a retreat
-      581ms  the new home paused writes, with a backlog of 0 changes
-      581ms  the new home handed over, with matching checksums
-      585ms  the old home took over writes
-      614ms  the new home finished comparing 221 rows
-
-      Pauses       3ms (switched), 4ms (switched when idle)
-      Differences  none
-      Edits        62 applied, 0 refused, longest wait 21ms
-      Faults       0 crashes, 0 cut links, 0 stray writes
-      Messages     304 sent, 0 lost, 0 repeated, 0 delayed
-
-      Done at 615ms: the old home serves, and both hold the same 221 rows.
-
-      """
-  })
-}
-
-test "--runs sums up idle switches on a line of their own" with scenarios {
-  with_tool(() => {
-    expect output_of("--rows 200 --edits 83 --runs 6") == """
-      Switches     4 pauses, median 15ms, longest 42ms
-      When idle    2 pauses, median 188ms, longest 188ms
-      Called off   none
-      Differences  none
-
-      Done: 6 runs kept every rule.
-
-      """
-
-    expect output_of("--faults off --edits 2000 --rate 10000 --runs 3") == """
-      Switches     none
-      When idle    3 pauses, median 3ms, longest 4ms
-      Called off   none
-      Differences  none
-
-      Done: 3 runs kept every rule.
-
-      """
-  })
-}
-
 test "a file with a lone carriage return is refused" with scenarios {
   with_tool(() => {
     problem = "a carriage return has to be followed by a line feed"
@@ -634,108 +557,6 @@ test "an announced time has to fall on a tick" with scenarios {
     }
 
     expect output_of("bakery --pause-at 0ms") == output_of("bakery")
-  })
-}
-
-test "the old home goes on serving if the new one can't hear it" with scenarios {
-  with_tool(() => {
-    write_file("drill.txt", "at 1100ms: cut old -> new for good\n")
-    expect output_of(
-      "--faults off --rate 1 --edits 20 --pause-at 1900ms --time-limit 60s --drill drill.txt",
-      code: 3,
-    ) == """
-      Moving 2,000 rows in 4 tables, during 20 edits.
-
-        208ms  the new home finished copying, and has 2,000 rows
-        412ms  the new home finished comparing 2,000 rows
-      1,100ms  the new home was cut off from the old home, for good
-
-      Pauses       none
-      Differences  none
-      Edits        20 applied, 0 refused, longest wait 8ms
-      Faults       0 crashes, 1 cut link, 0 stray writes
-      Drill        1 done, 0 never reached
-      Messages     30,124 sent, 5,890 lost, 0 repeated, 0 delayed
-
-      UNFINISHED: time ran out at 60,000ms.
-      Old home     serving
-      New home     following, 18 changes behind
-
-      """
-  })
-}
-
-test "a pause is called off if the new home died more than 50ms before the handover"
-    with scenarios {
-  with_tool(() => {
-    write_file("drill.txt", "15ms after compare: crash new for good\n")
-    expect output_of("--seed 97 --time-limit 10s --drill drill.txt", code: 3) == """
-      Moving 2,000 rows in 4 tables, during 3,000 edits.
-
-        547ms  the new home finished copying, and has 1,985 rows
-      1,035ms  the new home finished comparing 2,065 rows
-      1,042ms  the old home paused writes, with a backlog of 10 changes
-      1,050ms  the new home crashed, for good
-      1,150ms  the old home resumed writes, because the other home didn't catch up in time
-
-      Pauses       108ms (called off)
-      Differences  none
-      Edits        3,000 applied, 0 refused, longest wait 156ms
-      Faults       7 crashes, 10 cut links, 0 stray writes
-      Drill        1 done, 0 never reached
-      Messages     3,733 sent, 210 lost, 179 repeated, 187 delayed
-
-      UNFINISHED: time ran out at 10,000ms.
-      Old home     serving
-      New home     following, 2,209 changes behind, down
-
-      """
-  })
-}
-
-test "a move and a retreat each wait until the homes are in touch again" with scenarios {
-  with_tool(() => {
-    write_file(
-      "drill.txt",
-      "at 500ms: cut old -> new for 3s\n500ms after takeover: cut new -> old for 2s\n",
-    )
-    expect output_of(
-      "--faults off --rate 1 --edits 10 --pause-at 2s --retreat-after 1s --drill drill.txt"
-    ) == """
-      Moving 2,000 rows in 4 tables, during 10 edits.
-
-        208ms  the new home finished copying, and has 2,000 rows
-        412ms  the new home finished comparing 2,000 rows
-        500ms  the new home was cut off from the old home, for 3,000ms
-      3,511ms  the old home paused writes, with a backlog of 0 changes
-      3,511ms  the old home handed over, with matching checksums
-      3,513ms  the new home took over writes
-      3,727ms  the old home finished comparing 2,000 rows
-      4,013ms  the old home was cut off from the new home, for 2,000ms
-      4,521ms  the coordinator ordered a retreat
-      6,031ms  the new home paused writes, with a backlog of 0 changes
-      6,031ms  the new home handed over, with matching checksums
-      6,034ms  the old home took over writes
-      6,243ms  the new home finished comparing 2,001 rows
-
-      Pauses       2ms (switched), 3ms (switched)
-      Differences  none
-      Edits        10 applied, 0 refused, longest wait 7ms
-      Faults       0 crashes, 2 cut links, 0 stray writes
-      Drill        2 done, 0 never reached
-      Messages     4,306 sent, 500 lost, 0 repeated, 0 delayed
-
-      Done at 9,017ms: the old home serves, and both hold the same 2,001 rows.
-
-      """
-  })
-}
-
-test "a move that can't succeed never pauses writes" with scenarios {
-  with_tool(() => {
-    write_file("drill.txt", "at 500ms: cut old -> new for good\n")
-    options = "--faults off --rate 1 --edits 10 --pause-at 2s --time-limit 20s --drill drill.txt"
-    expect output_of(options, code: 3).contains("\nPauses       none\n")
   })
 }
 

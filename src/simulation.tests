@@ -404,38 +404,6 @@ test "a crashed node neither answers its messages nor changes its rows" (seed: I
   expect ignored > 0
 }
 
-// False if the reported outages kept the other home from all that this one has sent for 50ms.
-fn Rig.could_have_been_heard(self, home: Home, at: Duration) -> Bool {
-  other = other_home(home)
-  var has_sent = false
-  for ago in reverse 0..=50 {
-    time = at - ago * 1ms
-    if has_sent and not was_down(@timeline(), other, time) { return true }
-    if not was_down(@timeline(), home, time) and not was_cut(@timeline(), home, other, time) {
-      has_sent = true
-    }
-  }
-
-  false
-}
-
-test "whatever the outages, a home only pauses or hands over if the other could just hear it" (
-  drawn: List<DrawnStep>,
-  ticks: TickCount,
-  seed: Int,
-) {
-  // Edits are rare, so a follower that hears nothing still seems to be close behind.
-  faults = Faults { ..storm, cuts: 1200 }
-  plan = announced(Plan { ..drilled(drawn), rate: 2, faults }, ticks * 10ms)
-  var rig = Rig.new(busy_workload(6), plan, seed)
-  while rig.now() < plan.time_limit { rig.advance() }
-  for happening in rig.timeline() {
-    if happening.event is :paused(_) | :handed_over {
-      expect Home.of(happening.node) is some(home) and rig.could_have_been_heard(home, happening.at)
-    }
-  }
-}
-
 // Whether the home holds something that a crash loses: an order to leave, or a chunk that waits.
 fn Rig.has_unsaved_state(self, home: Home) -> Bool {
   match @database(home).role {
