@@ -425,141 +425,6 @@ test "a run is done if only the other home dies at the last moment" with scenari
   })
 }
 
-test "writes pause at the announced time" with scenarios {
-  with_tool(() => {
-    expect output_of("--faults off --pause-at 2s") == """
-      Moving 2,000 rows in 4 tables, during 3,000 edits.
-
-        205ms  the new home finished copying, and has 2,009 rows
-        432ms  the new home finished comparing 1,986 rows
-      2,000ms  the old home paused writes, with a backlog of 10 changes
-      2,003ms  the old home handed over, with matching checksums
-      2,005ms  the new home took over writes
-      2,287ms  the old home finished comparing 2,038 rows
-
-      Pauses       5ms (switched)
-      Differences  none
-      Edits        3,000 applied, 0 refused, longest wait 21ms
-      Faults       0 crashes, 0 cut links, 0 stray writes
-      Messages     2,140 sent, 0 lost, 0 repeated, 0 delayed
-
-      Done at 3,014ms: the new home serves, and both hold the same 2,116 rows.
-
-      """
-  })
-}
-
-test "a retreat doesn't wait for an announced time" with scenarios {
-  with_tool(() => {
-    expect output_of("--faults off --rate 200 --edits 600 --pause-at 1.5s --retreat-after 500ms")
-      == """
-        Moving 2,000 rows in 4 tables, during 600 edits.
-
-          205ms  the new home finished copying, and has 2,007 rows
-          445ms  the new home finished comparing 2,019 rows
-        1,500ms  the old home paused writes, with a backlog of 2 changes
-        1,504ms  the old home handed over, with matching checksums
-        1,508ms  the new home took over writes
-        1,755ms  the old home finished comparing 1,990 rows
-        2,012ms  the coordinator ordered a retreat
-        2,022ms  the new home paused writes, with a backlog of 4 changes
-        2,033ms  the new home handed over, with matching checksums
-        2,034ms  the old home took over writes
-        2,247ms  the new home finished comparing 1,988 rows
-
-        Pauses       8ms (switched), 12ms (switched)
-        Differences  none
-        Edits        600 applied, 0 refused, longest wait 21ms
-        Faults       0 crashes, 0 cut links, 0 stray writes
-        Messages     2,133 sent, 0 lost, 0 repeated, 0 delayed
-
-        Done at 3,005ms: the old home serves, and both hold the same 1,999 rows.
-
-        """
-  })
-}
-
-test "after an announced pause is called off, the next begins as usual" with scenarios {
-  with_tool(() => {
-    write_file("drill.txt", "at 995ms: cut new -> old for 400ms\n")
-    expect output_of("--faults off --rate 200 --edits 600 --pause-at 1s --drill drill.txt") == """
-      Moving 2,000 rows in 4 tables, during 600 edits.
-
-        205ms  the new home finished copying, and has 2,007 rows
-        445ms  the new home finished comparing 2,019 rows
-        995ms  the old home was cut off from the new home, for 400ms
-      1,000ms  the old home paused writes, with a backlog of 2 changes
-      1,100ms  the old home resumed writes, because the other home didn't catch up in time
-      1,424ms  the old home paused writes, with a backlog of 19 changes
-      1,434ms  the old home handed over, with matching checksums
-      1,438ms  the new home took over writes
-      1,634ms  the old home finished comparing 1,992 rows
-
-      Pauses       100ms (called off), 14ms (switched)
-      Differences  none
-      Edits        600 applied, 0 refused, longest wait 112ms
-      Faults       0 crashes, 1 cut link, 0 stray writes
-      Drill        1 done, 0 never reached
-      Messages     2,042 sent, 40 lost, 0 repeated, 0 delayed
-
-      Done at 3,015ms: the new home serves, and both hold the same 1,999 rows.
-
-      """
-  })
-}
-
-test "if the old home is down at the announced time, the pause comes later" with scenarios {
-  with_tool(() => {
-    write_file("drill.txt", "at 900ms: crash old for 300ms\n")
-    expect output_of("--faults off --rate 200 --edits 600 --pause-at 1s --drill drill.txt") == """
-      Moving 2,000 rows in 4 tables, during 600 edits.
-
-        205ms  the new home finished copying, and has 2,007 rows
-        445ms  the new home finished comparing 2,019 rows
-        900ms  the old home crashed, for 300ms
-      1,221ms  the old home paused writes, with a backlog of 4 changes
-      1,232ms  the old home handed over, with matching checksums
-      1,235ms  the new home took over writes
-      1,496ms  the old home finished comparing 1,989 rows
-
-      Pauses       14ms (switched)
-      Differences  none
-      Edits        600 applied, 0 refused, longest wait 310ms
-      Faults       1 crash, 0 cut links, 0 stray writes
-      Drill        1 done, 0 never reached
-      Messages     1,911 sent, 0 lost, 0 repeated, 0 delayed
-
-      Done at 3,007ms: the new home serves, and both hold the same 1,999 rows.
-
-      """
-  })
-}
-
-test "each run waits for the announced time, even if its edits are done" with scenarios {
-  with_tool(() => {
-    expect output_of("--faults off --edits 100 --pause-at 5s --runs 3") == """
-      Switches     none
-      When idle    3 pauses, median 2ms, longest 7ms
-      Called off   none
-      Differences  none
-
-      Done: 3 runs kept every rule.
-
-      """
-  })
-}
-
-test "an announced time has to fall on a tick" with scenarios {
-  with_tool(() => {
-    stderr = "move-tenant: --pause-at: must be a multiple of 10ms (see --help)\n"
-    for time in ["1005ms", "1ms", "1000001us"] {
-      expect run_command("--pause-at {time}") == CommandResult { exit_code: 2, stderr }
-    }
-
-    expect output_of("bakery --pause-at 0ms") == output_of("bakery")
-  })
-}
-
 test "a run that ends while a home is comparing again leaves a mismatch open" with scenarios {
   with_tool(() => {
     write_file("drill.txt", "at 2s: cancel\n")

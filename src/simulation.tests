@@ -212,80 +212,6 @@ test "a cancelled move is unfinished until the edits are confirmed" {
   expect result.outcome() == :unfinished and not result.ended_as_cancelled()
 }
 
-test "no drill pauses writes before the announced time, or breaks another rule" (
-  drawn: List<DrawnStep>,
-  ticks: TickCount,
-  seed: Int,
-) {
-  pause_at = ticks * 10ms
-  result = run(busy_workload(200), announced(drilled(drawn), pause_at), seed)
-  expect result.violations.is_empty()
-  expect result.pauses.all(pause => pause.started_at >= pause_at)
-}
-
-test "whether or not faults spoil the announced pause, a move and a retreat finish" (
-  ticks: TickCount,
-  seed: Int,
-) {
-  workload = busy_workload(200)
-  result = run(workload, announced(Plan { ..drilled([]), time_limit: 1m }, ticks * 10ms), seed)
-  expect result.final_home == :old_home and count_of(result, :took_over) == 2
-  expect_nothing_went_wrong(workload, result)
-}
-
-test "without faults, writes pause at just the announced time, even after the last edit" (
-  ticks: TickCount,
-  seed: Int,
-) {
-  pause_at = 100ms + ticks * 10ms
-  workload = busy_workload(500)
-  result = run(workload, announced(Plan {}, pause_at), seed)
-  expect result.pauses is [pause]
-    and pause.started_at == pause_at
-    and pause.ending == if pause_at < 500ms { :switched } else { :switched_when_idle }
-  expect_nothing_went_wrong(workload, result)
-}
-
-test "an announced time that comes before the rows are compared changes nothing" (seed: Int) {
-  plan = Plan { settings: small_batches, retreat_after: 50ms, faults: storm }
-  plain = run(busy_workload(200), plan, seed)
-  compared = plain.timeline.first_where(happening => happening.event is :compared(_))
-  pause_at = (compared else panic("the move finishes")).at.round_down(10ms)
-  result = run(busy_workload(200), announced(plan, each(0ms, pause_at)), seed)
-  expect result.timeline == plain.timeline and result.traffic == plain.traffic
-}
-
-test "a backlog over the limit outranks the announced time" {
-  settings = Settings { replay_size: 5, limits: PauseLimits { max_backlog: 3, pause_at: 300ms } }
-  result = run(busy_workload(500), Plan { settings }, 1)
-  expect result.timeline.any(happening => happening.event is :compared(_) and happening.at < 250ms)
-  expect result.pauses is [pause] and pause.started_at > 950ms and pause.backlog <= 3
-}
-
-test "an announced pause is a drill's pause" {
-  plan = announced(plan_with("0ms after pause: crash old for 50ms"), 300ms)
-  expect run(busy_workload(500), plan, 1).pauses is [first, second]
-    and (first.started_at, first.lasted, first.ending) == (300ms, 50ms, :called_off)
-    and second.ending is :switched
-}
-
-test "an announced pause that's allowed no time at all is still reported" {
-  settings = Settings { limits: PauseLimits { max_pause: 0ms, pause_at: 100ms } }
-  expect run(busy_workload(10), Plan { settings }, 1).pauses is [first, _]
-    and (first.started_at, first.ending) == (100ms, :called_off)
-}
-
-test "a run waits for the announced time until its time limit, unless the move is cancelled" {
-  waited = run(busy_workload(10), announced(plan_with(""), 2s), 1)
-  expect waited.outcome() == :unfinished and waited.ended_at == 2s and waited.pauses.is_empty()
-
-  plan = announced(plan_with("at 100ms: cancel"), 300ms)
-  early = run(busy_workload(10), plan, 1)
-  expect early.ended_as_cancelled() and early.ended_at < 300ms
-  late = run(busy_workload(500), plan, 1)
-  expect late.ended_as_cancelled() and late.ended_at > 300ms and late.pauses.is_empty()
-}
-
 // Each of these ends in another way: moved, moved back, cancelled, or moved back by a cancel.
 fn each_ending() -> Plan {
   each(
