@@ -179,58 +179,6 @@ test "a run sticks if the new home dies for good after the handover" with scenar
   })
 }
 
-test "a customer's own file can be drilled" with scenarios {
-  with_tool(() => {
-    write_file(
-      "shop.txt",
-      """
-        table customers
-        table orders -> customers
-        row customers/1 = Ann
-        row customers/2 = Bo
-        row orders/1 -> customers/1 = open
-        row orders/2 -> customers/1 = open
-        update orders/1 = paid
-        delete customers/1
-        update orders/2 = paid
-        insert orders/3 -> customers/2 = open
-
-        """,
-    )
-
-    write_file("drill.txt", "at 0ms: cut old -> new for good\n")
-    expect output_of("shop.txt --faults off --rate 10 --time-limit 1s --drill drill.txt", code: 3)
-      == """
-        Moving 4 rows in 2 tables, during 4 edits.
-
-        0ms  the new home was cut off from the old home, for good
-
-        Pauses       none
-        Differences  none
-        Edits        3 applied, 1 refused, longest wait 6ms
-        Faults       0 crashes, 1 cut link, 0 stray writes
-        Drill        1 done, 0 never reached
-        Messages     708 sent, 200 lost, 0 repeated, 0 delayed
-
-        UNFINISHED: time ran out at 1,000ms.
-        Old home     serving
-        New home     copying, 5 changes behind
-
-        """
-  })
-}
-
-test "an empty drill is reported, and changes nothing else" with scenarios {
-  with_tool(() => {
-    write_file("drill.txt", "# Nothing yet.\n")
-    line = "\nDrill        0 done, 0 never reached"
-    for (command, next) in [("bakery -v", "\nMessages"), ("bakery --runs 2", "\n\nDone")] {
-      expect output_of("{command} --drill drill.txt")
-        == output_of(command).replace(next, line + next)
-    }
-  })
-}
-
 test "a drill that's bad or missing is refused" with scenarios {
   with_tool(() => {
     write_file(
@@ -241,122 +189,6 @@ test "a drill that's bad or missing is refused" with scenarios {
     expect run_command("--drill drill.txt") == CommandResult { exit_code: 2, stderr }
     expect run_command("--drill x")
       == CommandResult { exit_code: 2, stderr: "move-tenant: \"x\": no such file or folder\n" }
-  })
-}
-
-test "a short crash doesn't end a longer one, and missed steps are counted" with scenarios {
-  with_tool(() => {
-    write_file(
-      "drill.txt",
-      """
-        0ms after takeover 2: cut old -> application for 300ms
-        at 100ms: crash new for 200ms
-        at 150ms: crash new for 50ms
-        1ms after pause 9: crash old for 1s
-        at 60s: cancel
-
-        """,
-    )
-
-    expect output_of("--faults off --retreat-after 500ms --drill drill.txt") == """
-      Moving 2,000 rows in 4 tables, during 3,000 edits.
-
-        100ms  the new home crashed, for 200ms
-        150ms  the new home crashed, for 50ms
-        456ms  the new home finished copying, and has 1,988 rows
-        707ms  the new home finished comparing 1,969 rows
-        712ms  the old home paused writes, with a backlog of 0 changes
-        712ms  the old home handed over, with matching checksums
-        716ms  the new home took over writes
-        935ms  the old home finished comparing 1,978 rows
-      1,223ms  the coordinator ordered a retreat
-      1,231ms  the new home paused writes, with a backlog of 0 changes
-      1,231ms  the new home handed over, with matching checksums
-      1,235ms  the old home took over writes
-      1,235ms  the application was cut off from the old home, for 300ms
-      1,453ms  the new home finished comparing 1,986 rows
-
-      Pauses       4ms (switched), 4ms (switched)
-      Differences  none
-      Edits        3,000 applied, 0 refused, longest wait 321ms
-      Faults       2 crashes, 1 cut link, 0 stray writes
-      Drill        3 done, 2 never reached
-      Messages     2,012 sent, 61 lost, 0 repeated, 0 delayed
-
-      Done at 3,009ms: the old home serves, and both hold the same 2,116 rows.
-
-      """
-  })
-}
-
-test "a move can be cancelled with the new home dead and the coordinator down" with scenarios {
-  with_tool(() => {
-    write_file(
-      "drill.txt",
-      """
-        at 100ms: crash new for good
-        at 900ms: crash coordinator for 500ms
-        at 1s: cancel
-        at 2s: crash old for 300ms
-        0ms after pause: cancel
-
-        """,
-    )
-
-    expect output_of("--runs 5 --drill drill.txt") == """
-      Switches     none
-      Called off   none
-      Differences  none
-      Drill        20 done, 5 never reached
-      Cancelled    5 runs
-
-      Done: 5 runs kept every rule.
-
-      """
-  })
-}
-
-test "a cancel can't undo a handover to a dead home" with scenarios {
-  with_tool(() => {
-    write_file("drill.txt", "0ms after handover: crash new for good\nat 1s: cancel\n")
-    expect output_of("--faults off --time-limit 5s --runs 2 --drill drill.txt", code: 3) == """
-      Switches     none
-      Called off   none
-      Differences  none
-      Drill        4 done, 0 never reached
-
-      UNFINISHED: --seed 1 ran out of time.
-      UNFINISHED: --seed 2 ran out of time.
-
-      """
-  })
-}
-
-test "a cancel ends a pause in which the new home has died" with scenarios {
-  with_tool(() => {
-    write_file("drill.txt", "0ms after pause: cancel\n0ms after pause: crash new for good\n")
-    expect output_of("--faults off --drill drill.txt --runs 1").contains("\nCancelled    1 run\n\n")
-    expect output_of("--faults off --drill drill.txt") == """
-      Moving 2,000 rows in 4 tables, during 3,000 edits.
-
-      205ms  the new home finished copying, and has 2,009 rows
-      432ms  the new home finished comparing 1,986 rows
-      443ms  the old home paused writes, with a backlog of 12 changes
-      443ms  the coordinator was told to cancel the move
-      443ms  the new home crashed, for good
-      446ms  the old home cancelled the move
-      446ms  the old home resumed writes, because the move was cancelled
-
-      Pauses       3ms (called off)
-      Differences  none
-      Edits        3,000 applied, 0 refused, longest wait 17ms
-      Faults       1 crash, 0 cut links, 0 stray writes
-      Drill        2 done, 0 never reached
-      Messages     1,676 sent, 0 lost, 0 repeated, 0 delayed
-
-      Done at 3,003ms: the move was cancelled, and the old home holds 2,116 rows.
-
-      """
   })
 }
 

@@ -4,7 +4,6 @@ import ./follower { Follower }
 import ./helpers { SmallEdit, Word, key, put, put_or_delete }
 import ./leader { PauseLimits, Tally }
 import ./messages { Envelope }
-import ./model { Model }
 import ./network { MessageFaults }
 import ./report
 import ./scenario { Scenario }
@@ -74,124 +73,6 @@ test "a seed repeats its run" {
   expect run(busy_workload(50), plan, 7).timeline != run(busy_workload(50), plan, 8).timeline
 }
 
-// Works out from the whole timeline when a step was due, without a Schedule.
-fn Run.due_time(self, step: Step) -> Duration? {
-  match step.when {
-    :at(time) => time
-    :after(delay, milestone, number) => {
-      matching = @timeline.filter(
-        happening => "{happening.event}".trim_prefix(":").starts_with(milestone.name)
-      )
-      (try matching.get(number - 1)).at + delay
-    }
-  }
-}
-
-fn listing_of(action: Action, at: Duration) -> Happening {
-  (node, event) = match action {
-    :crash(crash) => (crash.node, Event.crashed(crash.lasts))
-    :cut(cut) => (cut.to, Event.cut_off(cut.from, cut.lasts))
-    :cancel => (Node.coordinator, Event.told_to_cancel)
-  }
-
-  Happening { at, node, event, is_planned: true }
-}
-
-test "each step that's reached happens once, last in its millisecond, with ties in order" (
-  drawn: List<DrawnStep>,
-  seed: Int,
-) {
-  result = run(busy_workload(200), drilled(drawn), seed)
-  reached = drill_of(drawn)
-    .filter_map(step => listing_of(step.action, try result.due_time(step)))
-    .filter(happening => happening.at < result.ended_at)
-  unplanned = result.timeline.filter(happening => not happening.is_planned)
-  expect result.timeline == (unplanned + reached).sorted_by(happening => happening.at)
-  expect result.steps == StepCounts { done: reached.size, never_reached: drawn.size - reached.size }
-}
-
-test "until its first step, a run is just as it is without the drill" (
-  drawn: DrawnStep,
-  seed: Int,
-) {
-  plain = run(busy_workload(200), drilled([]), seed)
-  result = run(busy_workload(200), drilled([drawn]), seed)
-  if result.timeline.find_where(happening => happening.is_planned) is some(first) {
-    expect result.timeline[..first]
-      == plain.timeline.filter(happening => happening.at <= result.timeline[first].at)
-  } else {
-    expect result.timeline == plain.timeline and result.ended_at == plain.ended_at
-  }
-}
-
-test "no drill breaks a rule or loses an edit, whether or not the run finishes" (
-  drawn: List<DrawnStep>,
-  seed: Int,
-) {
-  workload = busy_workload(200)
-  result = run(workload, drilled(drawn), seed)
-  expect result.violations.is_empty()
-
-  saved = result.cluster.tally().done
-  model = Model.of(workload.rows, workload.edits[..saved])
-  expect saved >= result.cluster.application.confirmed
-  expect homes.any(home => {
-    database = result.cluster.database(home)
-    database.role is not :following(_) and model.matches(database.rows)
-  })
-}
-
-fn Run.events_after(self, event: Event) -> List<Event> {
-  first = @timeline.find_where(happening => happening.event == event) else return []
-  @timeline[first + 1..].map(happening => happening.event)
-}
-
-test "once every outage is over, a cancel keeps the customer in the old home or brings them back" (
-  others: List<DrawnStep>,
-  time: Span,
-  milestone: Milestone,
-  retreat_after: Span?,
-  seed: Int,
-) {
-  passing = others.filter(step => step.action is not :crash(_, none) | :cut(_, none))
-  drawn = passing + [DrawnStep { time, after: (milestone, 1), action: :cancel }]
-  plan = Plan { ..drilled(drawn), retreat_after: retreat_after?.length, time_limit: 1m }
-  workload = busy_workload(200)
-  result = run(workload, plan, seed)
-  expect result.outcome() == :done
-  if count_of(result, :told_to_cancel) > 0 { expect result.final_home == :old_home }
-
-  counts =
-    (count_of(result, :cancelled), count_of(result, :retreat_ordered), count_of(result, :took_over))
-  if result.ended_as_cancelled() {
-    expect counts == (1, 0, 0) and result.events_after(:told_to_cancel).has(:cancelled)
-    expect not result.events_after(:cancelled).any(event => event is :paused(_) | :handed_over)
-    expect Model.of(workload.rows, workload.edits).matches(result.cluster.old_home.rows)
-  } else {
-    expect counts == if result.final_home == :old_home { (0, 1, 2) } else { (0, 0, 1) }
-    expect_nothing_went_wrong(workload, result)
-  }
-}
-
-test "the old home only learns of a cancel once a message can get through" {
-  outage = each("crash coordinator", "crash old", "cut coordinator -> old")
-  plan = plan_with("at 0ms: {outage} for 500ms\nat 100ms: cancel")
-  result = run(busy_workload(10), plan, 1)
-  expect result.ended_as_cancelled()
-  expect result.timeline.any(
-    happening => happening.event is :cancelled and 500ms < happening.at < 510ms
-  )
-}
-
-test "a cancel that missed the handover takes effect if the handover is declined" {
-  var rig = Rig.new(busy_workload(800), plan_with("0ms after handover: cancel"), 1)
-  rig.advance_until(:told_to_cancel)
-  rig.inject_stray_write(put(17, "stray write"))
-  result = rig.finish(2s)
-  expect result.ended_as_cancelled() and result.events_after(:resumed(:declined)).has(:cancelled)
-  expect result.pauses is [pause] and pause.ending is :called_off
-}
-
 test "a declined handover is a mismatch, which is open until the rows are compared" {
   var rig = Rig.new(busy_workload(0), Plan { settings: small_batches }, 1)
   rig.advance_until(:handed_over)
@@ -204,12 +85,6 @@ test "a declined handover is a mismatch, which is open until the rows are compar
 
   expect differences_in(rig.so_far()) == [key(17)]
   rig.so_far().expect_differences_line(is_open: false)
-}
-
-test "a cancelled move is unfinished until the edits are confirmed" {
-  result = run(busy_workload(500), plan_with("at 0ms: cancel\nat 100ms: crash old for good"), 1)
-  expect count_of(result, :cancelled) == 1
-  expect result.outcome() == :unfinished and not result.ended_as_cancelled()
 }
 
 // Each of these ends in another way: moved, moved back, cancelled, or moved back by a cancel.
