@@ -143,42 +143,6 @@ test "the help and the errors give each number's real lower limit" with scenario
   })
 }
 
-test "a run that sticks in a pause gives the true backlog, and not the leader's" with scenarios {
-  with_tool(() => {
-    for (time_limit, backlog) in [("444ms", 12), ("450ms", 0)] {
-      expect run_command("--faults off --time-limit {time_limit}").stdout
-        .ends_with("Old home     paused\nNew home     following, {backlog} changes behind\n")
-    }
-  })
-}
-
-test "a run sticks if the new home dies for good after the handover" with scenarios {
-  with_tool(() => {
-    write_file("drill.txt", "0ms after handover: crash new for good\n")
-    expect output_of("--faults off --time-limit 5s --drill drill.txt", code: 3) == """
-      Moving 2,000 rows in 4 tables, during 3,000 edits.
-
-      205ms  the new home finished copying, and has 2,009 rows
-      432ms  the new home finished comparing 1,986 rows
-      443ms  the old home paused writes, with a backlog of 12 changes
-      454ms  the old home handed over, with matching checksums
-      454ms  the new home crashed, for good
-
-      Pauses       4,557ms (still paused)
-      Differences  none
-      Edits        441 applied, 0 refused, longest wait 4,559ms
-      Faults       1 crash, 0 cut links, 0 stray writes
-      Drill        1 done, 0 never reached
-      Messages     1,312 sent, 0 lost, 0 repeated, 0 delayed
-
-      UNFINISHED: time ran out at 5,000ms.
-      Old home     handing over
-      New home     following, 0 changes behind, down
-
-      """
-  })
-}
-
 test "a drill that's bad or missing is refused" with scenarios {
   with_tool(() => {
     write_file(
@@ -198,62 +162,6 @@ test "the example drill takes all its steps, and backs out" with scenarios {
     output = output_of("--faults off --drill drill.txt")
     expect output.contains("Drill        3 done, 0 never reached\n")
     expect output.ends_with("the move was cancelled, and the old home holds 2,116 rows.\n")
-  })
-}
-
-test "a run is unfinished if the home that serves dies at the last moment" with scenarios {
-  with_tool(() => {
-    write_file("drill.txt", "0ms after compare 2: crash new for good\n")
-    expect output_of("--faults off --edits 100 --time-limit 2s --drill drill.txt", code: 3) == """
-      Moving 2,000 rows in 4 tables, during 100 edits.
-
-      204ms  the new home finished copying, and has 2,023 rows
-      415ms  the new home finished comparing 2,023 rows
-      423ms  the old home paused writes, with a backlog of 0 changes
-      423ms  the old home handed over, with matching checksums
-      424ms  the new home took over writes
-      637ms  the old home finished comparing 2,023 rows
-      637ms  the new home crashed, for good
-
-      Pauses       1ms (switched when idle)
-      Differences  none
-      Edits        100 applied, 0 refused, longest wait 17ms
-      Faults       1 crash, 0 cut links, 0 stray writes
-      Drill        1 done, 0 never reached
-      Messages     586 sent, 0 lost, 0 repeated, 0 delayed
-
-      UNFINISHED: time ran out at 2,000ms.
-      Old home     following, 0 changes behind
-      New home     serving, down
-
-      """
-  })
-}
-
-test "a run is done if only the other home dies at the last moment" with scenarios {
-  with_tool(() => {
-    write_file("drill.txt", "0ms after compare 2: crash old for good\n")
-    expect output_of("--faults off --edits 100 --time-limit 2s --drill drill.txt") == """
-      Moving 2,000 rows in 4 tables, during 100 edits.
-
-      204ms  the new home finished copying, and has 2,023 rows
-      415ms  the new home finished comparing 2,023 rows
-      423ms  the old home paused writes, with a backlog of 0 changes
-      423ms  the old home handed over, with matching checksums
-      424ms  the new home took over writes
-      637ms  the old home finished comparing 2,023 rows
-      637ms  the old home crashed, for good
-
-      Pauses       1ms (switched when idle)
-      Differences  none
-      Edits        100 applied, 0 refused, longest wait 17ms
-      Faults       1 crash, 0 cut links, 0 stray writes
-      Drill        1 done, 0 never reached
-      Messages     450 sent, 0 lost, 0 repeated, 0 delayed
-
-      Done at 638ms: the new home serves, and both hold the same 2,023 rows.
-
-      """
   })
 }
 

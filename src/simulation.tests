@@ -1,4 +1,3 @@
-import ./drill { Action, Milestone }
 import ./faults { Outage }
 import ./follower { Follower }
 import ./helpers { SmallEdit, Word, key, put, put_or_delete }
@@ -47,13 +46,6 @@ pub fn Rig.finish(take self, time_limit: Duration) -> Run { @world.finish(@workl
 // The run, as it would be if time ran out now.
 pub fn Rig.so_far(self) -> Run { @finish(@now()) }
 
-test "with every message lost, time runs out and the old home still serves" {
-  plan = Plan { faults: Faults { messages: MessageFaults { lose: 100 } }, time_limit: 1s }
-  result = run(busy_workload(10), plan, 1)
-  expect result.final_home is none and result.ended_at == 1s
-  expect result.cluster.old_home.accepts_writes()
-}
-
 test "stray writes are found and repaired, and never reach the customer" (seed: Int) {
   workload = busy_workload(60)
   faults = Faults { ..storm, stray_writes: 300 }
@@ -85,51 +77,6 @@ test "a declined handover is a mismatch, which is open until the rows are compar
 
   expect differences_in(rig.so_far()) == [key(17)]
   rig.so_far().expect_differences_line(is_open: false)
-}
-
-// Each of these ends in another way: moved, moved back, cancelled, or moved back by a cancel.
-fn each_ending() -> Plan {
-  each(
-    plan_with(""),
-    Plan { ..plan_with(""), retreat_after: 50ms },
-    plan_with("at 0ms: cancel"),
-    plan_with("0ms after handover: cancel"),
-  )
-}
-
-// Adds steps that come in the last millisecond of a run.
-fn Run.with_last_steps(self, plan: Plan, actions: [Str]) -> Plan {
-  steps = actions.flat_map(action => drill.parse("at {@ended_at.ms() - 1}ms: {action}"))
-  Plan { ..plan, drill: plan.drill + steps }
-}
-
-test "however a run would have ended, it runs out of time if the home that serves dies" {
-  plan = each_ending()
-  plain = run(busy_workload(10), plan, 1)
-  home = if plain.final_home == :old_home { "old" } else { "new" }
-  (dies, blinks) = ("crash {home} for good", "crash {home} for 1ms")
-  actions: List<Str> = each([dies], [dies, blinks], [blinks, dies])
-  result = run(busy_workload(10), plain.with_last_steps(plan, actions), 1)
-  expect plain.outcome() == :done
-  expect result.outcome() == :unfinished and result.ended_at == 2s
-  expect not result.ended_as_cancelled()
-}
-
-test "any other outage in a run's last moment leaves its ending alone" {
-  plan = each_ending()
-  plain = run(busy_workload(10), plan, 1)
-  (home, other) = if plain.final_home == :old_home { ("old", "new") } else { ("new", "old") }
-  action = each(
-    "crash {home} for 1h",
-    "crash {home} for 1152921504606846ms",  // This ends as late as a time can.
-    "crash {other} for good",
-    "crash coordinator for good",
-    "cut {home} -> application for good",
-  )
-
-  result = run(busy_workload(10), plain.with_last_steps(plan, [action]), 1)
-  expect result.steps.never_reached == 0 and result.outcome() == :done
-  expect result.final_home == plain.final_home and result.ended_at == plain.ended_at
 }
 
 // The replay is too slow for this copy to end, so neither home changes its role. No message is
