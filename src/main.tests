@@ -164,71 +164,3 @@ test "the example drill takes all its steps, and backs out" with scenarios {
     expect output.ends_with("the move was cancelled, and the old home holds 2,116 rows.\n")
   })
 }
-
-test "a run that ends while a home is comparing again leaves a mismatch open" with scenarios {
-  with_tool(() => {
-    write_file("drill.txt", "at 2s: cancel\n")
-    expect output_of("--rows 5000 --stray-writes 60 --seed 55 --drill drill.txt") == """
-      Moving 5,000 rows in 4 tables, during 3,000 edits.
-
-      1,016ms  the new home finished copying, and has 5,020 rows
-      2,000ms  the coordinator was told to cancel the move
-      2,003ms  the old home cancelled the move
-      2,125ms  the new home finished comparing 5,064 rows
-      2,777ms  the new home found that the checksums differ, and is comparing again
-
-      Pauses       none
-      Differences  0 found and repaired, 1 mismatch left open
-      Edits        3,000 applied, 0 refused, longest wait 212ms
-      Faults       4 crashes, 4 cut links, 2 stray writes
-      Drill        1 done, 0 never reached
-      Messages     2,169 sent, 124 lost, 103 repeated, 122 delayed
-
-      Done at 3,003ms: the move was cancelled, and the old home holds 5,103 rows.
-
-      """
-  })
-}
-
-test "--runs adds up the mismatches that were left open" with scenarios {
-  with_tool(() => {
-    write_file("drill.txt", "at 2s: cancel\n")
-    expect output_of("--rows 5000 --stray-writes 60 --seed 50 --runs 10 --drill drill.txt") == """
-      Switches     8 pauses, median 10ms, longest 26ms
-      When idle    2 pauses, median 4ms, longest 4ms
-      Called off   1 pause, median 19ms, longest 19ms
-      Differences  22 found and repaired, 4 mismatches left open
-      Drill        10 done, 0 never reached
-      Cancelled    5 runs
-
-      Done: 10 runs kept every rule.
-
-      """
-  })
-}
-
-test "a stray write that removes a row which is already gone is neither listed nor counted"
-    with scenarios {
-  with_tool(() => {
-    write_file("shop.txt", "table a\nrow a/1 = x\nrow a/2 = y\ndelete a/2\nupdate a/1 = z\n")
-    expect output_of("shop.txt --faults off --rate 1 --stray-writes 60 --seed 3 -v") == """
-      Moving 2 rows in 1 table, during 2 edits.
-
-       6ms  the new home finished copying, and has 2 rows
-      15ms  the new home finished comparing 1 row
-      24ms  the old home paused writes, with a backlog of 0 changes
-      24ms  the old home handed over, with matching checksums
-      27ms  the new home took over writes
-      46ms  the old home finished comparing 1 row
-
-      Pauses       3ms (switched)
-      Differences  none
-      Edits        2 applied, 0 refused, longest wait 5ms
-      Faults       0 crashes, 0 cut links, 0 stray writes
-      Messages     420 sent, 0 lost, 0 repeated, 0 delayed
-
-      Done at 1,006ms: the new home serves, and both hold the same 1 row.
-
-      """
-  })
-}

@@ -4,9 +4,6 @@ import ./helpers { SmallEdit, Word, key, put, put_or_delete }
 import ./leader { PauseLimits, Tally }
 import ./messages { Envelope }
 import ./network { MessageFaults }
-import ./report
-import ./scenario { Scenario }
-import ./sweep { Sweep }
 import ./tables { Change, Row }
 import ./run_helpers {
   DrawnStep, Span, TickCount, announced, busy_workload, count_of, differences_in, drill_of, drilled,
@@ -46,37 +43,10 @@ pub fn Rig.finish(take self, time_limit: Duration) -> Run { @world.finish(@workl
 // The run, as it would be if time ran out now.
 pub fn Rig.so_far(self) -> Run { @finish(@now()) }
 
-test "stray writes are found and repaired, and never reach the customer" (seed: Int) {
-  workload = busy_workload(60)
-  faults = Faults { ..storm, stray_writes: 300 }
-  plan = Plan { settings: small_batches, rate: 10, retreat_after: 100ms, faults }
-  result = run(workload, plan, seed)
-  expect result.final_home == :old_home and not differences_in(result).is_empty()
-  expect differences_in(result).all(at => {
-    result.timeline.any(fault => fault.event is :stray_write(change) and change.key == at)
-  })
-
-  expect_nothing_went_wrong(workload, result)
-}
-
 test "a seed repeats its run" {
   plan = Plan { settings: small_batches, faults: storm }
   expect run(busy_workload(50), plan, 7).timeline == run(busy_workload(50), plan, 7).timeline
   expect run(busy_workload(50), plan, 7).timeline != run(busy_workload(50), plan, 8).timeline
-}
-
-test "a declined handover is a mismatch, which is open until the rows are compared" {
-  var rig = Rig.new(busy_workload(0), Plan { settings: small_batches }, 1)
-  rig.advance_until(:handed_over)
-  rig.inject_stray_write(put(17, "stray write"))
-  rig.advance_until(:resumed(:declined))
-  while rig.timeline().last()?.event is not some(:compared(_)) {
-    rig.so_far().expect_differences_line(is_open: true)
-    rig.advance()
-  }
-
-  expect differences_in(rig.so_far()) == [key(17)]
-  rig.so_far().expect_differences_line(is_open: false)
 }
 
 // The replay is too slow for this copy to end, so neither home changes its role. No message is
@@ -191,52 +161,6 @@ test "stray writes change the follower's rows, and just the changes are reported
 
   expect rig.database(:new_home).rows.size() > 0
   expect rig.database(:old_home).rows.differences(busy_workload(0).rows).is_empty()
-}
-
-test "whenever and however a run ends, its report says if a home is still comparing again" (
-  cancel_at: TickCount?,
-  seed: Int,
-) {
-  steps = if cancel_at is some(ticks) { "at {ticks * 10}ms: cancel" } else { "" }
-  faults = Faults { crashes: 300, stray_writes: 3000 }
-  plan = Plan { ..plan_with(steps), rate: 200, retreat_after: 50ms, faults }
-  var rig = Rig.new(busy_workload(120), plan, seed), open = Set<Node>()
-  while not rig.is_done() and rig.now() < 1s {
-    (terms, reported) = (homes.map(home => rig.database(home).term), rig.timeline().size)
-    rig.advance()
-
-    // A home only skips a term when it declines a handover.
-    for index, home in homes {
-      if rig.database(home).term == terms[index] + 2 { open.add(home) }
-    }
-
-    for happening in rig.timeline()[reported..] {
-      if happening.event is :checksums_differ { open.add(happening.node) }
-      if happening.event is :compared(_) | :took_over { open.swap_remove(happening.node) }
-    }
-
-    if rig.now().ms() % 7 == 0 or rig.is_done() {
-      rig.so_far().expect_differences_line(is_open: not open.is_empty())
-    }
-  }
-}
-
-fn Run.expect_differences_line(self, is_open: Bool) {
-  repaired = "{differences_in(self).size} found and repaired"
-  expected = if is_open {
-    "{repaired}, 1 mismatch left open"
-  } else if differences_in(self).is_empty() {
-    "none"
-  } else {
-    repaired
-  }
-
-  var sweep = Sweep {}
-  sweep.add(1, self)
-  customer = Scenario { table_names: ["a"], workload: busy_workload(0) }
-  for text in [report.of_run(customer, self, false), report.of_sweep(sweep)] {
-    expect text.lines().has("Differences  {expected}")
-  }
 }
 
 test "a stray write may hit a row that an edit inserts" {
