@@ -1,7 +1,7 @@
+// Tests the command line, and what's said of bad input. src/rule_tests has the rules of a move.
 import server/scenarios { CommandResult, run_command, write_file }
 
 const bakery: [u8] = embed "../examples/bakery.txt"
-const example_drill: [u8] = embed "../examples/drill.txt"
 
 pub fn with_tool(scene: fn()) {
   files: [(Str, [u8])] = [("bakery", bakery), ("bad", "table a\nrow b/1 = x\n")]
@@ -13,6 +13,22 @@ pub fn output_of(command: Str, code: Int = 0) -> Text {
   result = run_command(command)
   expect result.exit_code == code and result.stderr == ""
   result.stdout
+}
+
+// The lower limits that a text states, as in "at least 1" or "0 to 100".
+fn lower_limits(text: Str) -> List<Int> {
+  words = text.words().map(word => word.trim_chars(ascii_set("(),")))
+  var limits = List<Int>()
+  for index in 0..words.size {
+    match words[index..] {
+      ["at", "least", word, ..] | [word, "to", ..] => {
+        if word.to_int() is some(limit) { limits.push(limit) }
+      }
+      else => {}
+    }
+  }
+
+  limits
 }
 
 test "without a file, a shop is made up" with scenarios {
@@ -52,6 +68,9 @@ test "a fault's own option overrides the level" with scenarios {
   })
 }
 
+// No command line breaks a rule, so no other test sees this code.
+expect exit_code(:broken) == 1
+
 test "bad input is refused" with scenarios {
   with_tool(() => {
     expect run_command("bad")
@@ -73,9 +92,6 @@ test "bad input is refused" with scenarios {
   })
 }
 
-// No command line breaks a rule, so the tests above never see this code.
-expect exit_code(:broken) == 1
-
 test "a file with a lone carriage return is refused" with scenarios {
   with_tool(() => {
     problem = "a carriage return has to be followed by a line feed"
@@ -86,6 +102,19 @@ test "a file with a lone carriage return is refused" with scenarios {
     write_file("shop.txt", "table a\r\nrow a/1 = x\rrow a/2 = y\n")
     expect run_command("shop.txt")
       == CommandResult { exit_code: 2, stderr: "move-tenant: line 2: {problem}\n" }
+  })
+}
+
+test "a drill that's bad or missing is refused" with scenarios {
+  with_tool(() => {
+    write_file(
+      "drill.txt",
+      "# Two steps.\nat 1s: cancel\n5ms after copy: crash application for 1s\n",
+    )
+    stderr = "move-tenant: drill line 3: the application can't crash\n"
+    expect run_command("--drill drill.txt") == CommandResult { exit_code: 2, stderr }
+    expect run_command("--drill x")
+      == CommandResult { exit_code: 2, stderr: "move-tenant: \"x\": no such file or folder\n" }
   })
 }
 
@@ -102,22 +131,6 @@ test "--rows, --rate and --runs are said to start at 1" with scenarios {
       expect run_command("{option} -1") == CommandResult { exit_code: 2, stderr }
     }
   })
-}
-
-// The lower limits that a text states, as in "at least 1" or "0 to 100".
-fn lower_limits(text: Str) -> List<Int> {
-  words = text.words().map(word => word.trim_chars(ascii_set("(),")))
-  var limits = List<Int>()
-  for index in 0..words.size {
-    match words[index..] {
-      ["at", "least", word, ..] | [word, "to", ..] => {
-        if word.to_int() is some(limit) { limits.push(limit) }
-      }
-      else => {}
-    }
-  }
-
-  limits
 }
 
 test "the help and the errors give each number's real lower limit" with scenarios {
@@ -140,27 +153,5 @@ test "the help and the errors give each number's real lower limit" with scenario
     }
 
     expect checked > 0
-  })
-}
-
-test "a drill that's bad or missing is refused" with scenarios {
-  with_tool(() => {
-    write_file(
-      "drill.txt",
-      "# Two steps.\nat 1s: cancel\n5ms after copy: crash application for 1s\n",
-    )
-    stderr = "move-tenant: drill line 3: the application can't crash\n"
-    expect run_command("--drill drill.txt") == CommandResult { exit_code: 2, stderr }
-    expect run_command("--drill x")
-      == CommandResult { exit_code: 2, stderr: "move-tenant: \"x\": no such file or folder\n" }
-  })
-}
-
-test "the example drill takes all its steps, and backs out" with scenarios {
-  with_tool(() => {
-    write_file("drill.txt", example_drill)
-    output = output_of("--faults off --drill drill.txt")
-    expect output.contains("Drill        3 done, 0 never reached\n")
-    expect output.ends_with("the move was cancelled, and the old home holds 2,116 rows.\n")
   })
 }

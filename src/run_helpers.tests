@@ -9,7 +9,7 @@ import ./leader { PauseLimits, Tally }
 import ./messages { Home, Node }
 import ./model { Model }
 import ./network { MessageFaults }
-import ./simulation { Happening, Plan, Run, Workload }
+import ./simulation { Happening, Plan, Rig, Run, Workload }
 import ./tables { Key, Tables }
 
 // A customer with 30 rows, and a stream that keeps changing them.
@@ -45,6 +45,13 @@ pub type TickCount = Int where 0 <= it <= 80
 pub fn announced(plan: Plan, pause_at: Duration) -> Plan {
   limits = PauseLimits { ..plan.settings.limits, pause_at }
   Plan { ..plan, settings: Settings { ..plan.settings, limits } }
+}
+
+// The replay is too slow for this copy to end, so neither home changes its role. No message is
+// held up, so each one arrives within 4ms.
+pub fn endless_copy(faults: Faults, seed: Int) -> Rig {
+  plan = Plan { settings: Settings { chunk_size: 1, replay_size: 1 }, rate: 200, faults }
+  Rig.new(busy_workload(1000), plan, seed)
 }
 
 // With so few times to choose from, drawn steps often tie or overlap.

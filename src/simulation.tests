@@ -1,14 +1,13 @@
-import ./faults { Outage }
+// Tests the simulation itself. src/rule_tests has the rules of a move.
 import ./follower { Follower }
-import ./helpers { SmallEdit, Word, key, put, put_or_delete }
-import ./leader { PauseLimits, Tally }
+import ./helpers { Word, key, put, put_or_delete }
+import ./leader { PauseLimits }
 import ./messages { Envelope }
-import ./network { MessageFaults }
-import ./tables { Change, Row }
 import ./run_helpers {
-  DrawnStep, Span, TickCount, announced, busy_workload, count_of, differences_in, drill_of, drilled,
-  expect_nothing_went_wrong, jittery, plan_with, small_batches, storm, was_cut, was_down,
+  DrawnStep, busy_workload, drill_of, endless_copy, plan_with, small_batches, storm, was_cut,
+  was_down,
 }
+import ./tables { Change, Row }
 
 // A run that a test takes a millisecond at a time.
 pub type Rig { world: World, workload: Workload }
@@ -43,19 +42,6 @@ pub fn Rig.finish(take self, time_limit: Duration) -> Run { @world.finish(@workl
 // The run, as it would be if time ran out now.
 pub fn Rig.so_far(self) -> Run { @finish(@now()) }
 
-test "a seed repeats its run" {
-  plan = Plan { settings: small_batches, faults: storm }
-  expect run(busy_workload(50), plan, 7).timeline == run(busy_workload(50), plan, 7).timeline
-  expect run(busy_workload(50), plan, 7).timeline != run(busy_workload(50), plan, 8).timeline
-}
-
-// The replay is too slow for this copy to end, so neither home changes its role. No message is
-// held up, so each one arrives within 4ms.
-fn endless_copy(faults: Faults, seed: Int) -> Rig {
-  plan = Plan { settings: Settings { chunk_size: 1, replay_size: 1 }, rate: 200, faults }
-  Rig.new(busy_workload(1000), plan, seed)
-}
-
 // Simulates one millisecond, and returns the messages that arrived in it.
 fn Rig.advance_and_listen(edit self) -> List<Envelope> {
   var network = copy @world.network, arrivals = List<Envelope>()
@@ -80,6 +66,44 @@ fn Rig.expect_silence_just_when_reported(edit self) {
       expect heard.has((from, to)) == not is_silenced
     }
   }
+}
+
+// Whether the home holds something that a crash loses: an order to leave, or a chunk that waits.
+fn Rig.has_unsaved_state(self, home: Home) -> Bool {
+  match @database(home).role {
+    :leading(leader) => leader.phase is not :staying
+    :handing_over(_) => false
+    :following(follower) => follower.chunk_request() is none
+  }
+}
+
+// Finishes a run that has to end as broken.
+fn Rig.violations(take self) -> List<Violation> {
+  result = @finish(5s)
+  expect result.outcome() == :broken
+  result.violations
+}
+
+// The faults are those that the plan and the seed ask for, and each does what the timeline says.
+
+test "a seed repeats its run" {
+  plan = Plan { settings: small_batches, faults: storm }
+  expect run(busy_workload(50), plan, 7).timeline == run(busy_workload(50), plan, 7).timeline
+  expect run(busy_workload(50), plan, 7).timeline != run(busy_workload(50), plan, 8).timeline
+}
+
+test "each kind of message fault in the plan reaches the network" {
+  traffic = run(busy_workload(50), Plan { faults: Faults { messages: storm.messages } }, 1).traffic
+  expect traffic.lost > 0 and traffic.repeated > 0 and traffic.delayed > 0
+}
+
+test "a stray write may hit a row that an edit inserts" {
+  workload = Workload {
+    rows: Tables.of([put(1, "a")]),
+    edits: [:insert(key(2), Row { value: "b" })],
+  }
+
+  expect workload.keys() == [key(1), key(2)]
 }
 
 test "a node is heard at every tick, except during the crashes and cuts that are reported" (
@@ -122,15 +146,6 @@ test "a crashed node neither answers its messages nor changes its rows" (seed: I
   expect ignored > 0
 }
 
-// Whether the home holds something that a crash loses: an order to leave, or a chunk that waits.
-fn Rig.has_unsaved_state(self, home: Home) -> Bool {
-  match @database(home).role {
-    :leading(leader) => leader.phase is not :staying
-    :handing_over(_) => false
-    :following(follower) => follower.chunk_request() is none
-  }
-}
-
 test "a home comes back from a crash without what it only held in memory" {
   home = each(homes)
   var rig = endless_copy(Faults { crashes: 300 }, 1), losses = 0
@@ -147,43 +162,7 @@ test "a home comes back from a crash without what it only held in memory" {
   expect losses > 0
 }
 
-test "stray writes change the follower's rows, and just the changes are reported" (seed: Int) {
-  var rig = endless_copy(Faults { messages: MessageFaults { lose: 100 }, stray_writes: 6000 }, seed)
-  for _ in 0..500 {
-    (before, reported) = (copy rig.database(:new_home).rows, rig.timeline().size)
-    rig.advance()
-    rows = rig.database(:new_home).rows
-    changes =
-      rows.differences(before).map(changed => Change { key: changed, row: rows.get(changed) })
-    expect rig.timeline()[reported..].map(fault => (fault.node, fault.event))
-      == changes.map(change => (Node.new_home, Event.stray_write(change)))
-  }
-
-  expect rig.database(:new_home).rows.size() > 0
-  expect rig.database(:old_home).rows.differences(busy_workload(0).rows).is_empty()
-}
-
-test "a stray write may hit a row that an edit inserts" {
-  workload = Workload {
-    rows: Tables.of([put(1, "a")]),
-    edits: [:insert(key(2), Row { value: "b" })],
-  }
-
-  expect workload.keys() == [key(1), key(2)]
-}
-
-test "each kind of message fault in the plan reaches the network" {
-  traffic = run(busy_workload(50), Plan { faults: Faults { messages: storm.messages } }, 1).traffic
-  expect traffic.lost > 0 and traffic.repeated > 0 and traffic.delayed > 0
-}
-
-// Correct nodes never break a rule, so these tests sabotage a run, and expect its result to say so.
-
-fn Rig.violations(take self) -> List<Violation> {
-  result = @finish(5s)
-  expect result.outcome() == :broken
-  result.violations
-}
+// Correct nodes never break a rule, so the rest sabotage a run, and expect its result to say so.
 
 test "a run in which the copy goes wrong by itself is broken" {
   var rig = Rig.new(busy_workload(0), Plan { settings: small_batches }, 1)

@@ -9,6 +9,8 @@ import ../run_helpers { DrawnStep, busy_workload, drill_of, drilled }
 import ../schedule { StepCounts }
 import ../simulation { Happening, Run, run }
 
+const example_drill: [u8] = embed "../../examples/drill.txt"
+
 // Works out from the whole timeline when a step was due, without a Schedule.
 fn Run.due_time(self, step: Step) -> Duration? {
   match step.when {
@@ -170,5 +172,14 @@ test "a customer's own file can be drilled" with scenarios {
         New home     copying, 5 changes behind
 
         """
+  })
+}
+
+test "the example drill takes all its steps, and backs out" with scenarios {
+  with_tool(() => {
+    write_file("drill.txt", example_drill)
+    output = output_of("--faults off --drill drill.txt")
+    expect output.contains("Drill        3 done, 0 never reached\n")
+    expect output.ends_with("the move was cancelled, and the old home holds 2,116 rows.\n")
   })
 }

@@ -1,11 +1,15 @@
 // Stray writes are repaired, and only reported if they changed a row (rule 15 in NOTES.md).
 import server/scenarios { write_file }
+import ../events { Event }
 import ../faults { Faults }
 import ../main { output_of, with_tool }
+import ../messages { Node }
+import ../network { MessageFaults }
 import ../run_helpers {
-  busy_workload, differences_in, expect_nothing_went_wrong, small_batches, storm,
+  busy_workload, differences_in, endless_copy, expect_nothing_went_wrong, small_batches, storm,
 }
 import ../simulation { Plan, run }
+import ../tables { Change }
 
 test "stray writes are found and repaired, and never reach the customer" (seed: Int) {
   workload = busy_workload(60)
@@ -18,6 +22,22 @@ test "stray writes are found and repaired, and never reach the customer" (seed: 
   })
 
   expect_nothing_went_wrong(workload, result)
+}
+
+test "stray writes change the follower's rows, and just the changes are reported" (seed: Int) {
+  var rig = endless_copy(Faults { messages: MessageFaults { lose: 100 }, stray_writes: 6000 }, seed)
+  for _ in 0..500 {
+    (before, reported) = (copy rig.database(:new_home).rows, rig.timeline().size)
+    rig.advance()
+    rows = rig.database(:new_home).rows
+    changes =
+      rows.differences(before).map(changed => Change { key: changed, row: rows.get(changed) })
+    expect rig.timeline()[reported..].map(fault => (fault.node, fault.event))
+      == changes.map(change => (Node.new_home, Event.stray_write(change)))
+  }
+
+  expect rig.database(:new_home).rows.size() > 0
+  expect rig.database(:old_home).rows.differences(busy_workload(0).rows).is_empty()
 }
 
 test "a stray write that removes a row which is already gone is neither listed nor counted"
