@@ -118,6 +118,14 @@ test "a drill that's bad or missing is refused" with scenarios {
   })
 }
 
+test "if the file and the drill are both bad, it's the file that's reported" with scenarios {
+  with_tool(() => {
+    write_file("drill.txt", "at 1s: stop\n")
+    expect run_command("bad --drill drill.txt")
+      == CommandResult { exit_code: 2, stderr: "move-tenant: line 2: there's no table named b\n" }
+  })
+}
+
 test "--rows, --rate and --runs are said to start at 1" with scenarios {
   with_tool(() => {
     expect output_of("--help")

@@ -137,3 +137,61 @@ test "a cancelled move is unfinished until the edits are confirmed" {
   expect count_of(result, :cancelled) == 1
   expect result.outcome() == :unfinished and not result.ended_as_cancelled()
 }
+
+test "a cancel that misses the handover leads to a retreat, without --retreat-after's wait"
+    with scenarios {
+  with_tool(() => {
+    write_file("drill.txt", "0ms after handover: cancel\n")
+    options = "--faults off --rows 200 --edits 400 --retreat-after 1h --drill drill.txt"
+    expect output_of(options) == """
+      Moving 200 rows in 4 tables, during 400 edits.
+
+       24ms  the new home finished copying, and has 204 rows
+       57ms  the new home finished comparing 217 rows
+       61ms  the old home paused writes, with a backlog of 0 changes
+       61ms  the old home handed over, with matching checksums
+       61ms  the coordinator was told to cancel the move
+       64ms  the new home took over writes
+       68ms  the coordinator ordered a retreat
+      107ms  the old home finished comparing 226 rows
+      123ms  the new home paused writes, with a backlog of 0 changes
+      123ms  the new home handed over, with matching checksums
+      126ms  the old home took over writes
+      165ms  the new home finished comparing 233 rows
+
+      Pauses       3ms (switched), 3ms (switched)
+      Differences  none
+      Edits        400 applied, 0 refused, longest wait 22ms
+      Faults       0 crashes, 0 cut links, 0 stray writes
+      Drill        1 done, 0 never reached
+      Messages     296 sent, 0 lost, 0 repeated, 0 delayed
+
+      Done at 415ms: the old home serves, and both hold the same 236 rows.
+
+      """
+  })
+}
+
+test "a cancelled move doesn't wait for the announced time" with scenarios {
+  with_tool(() => {
+    write_file("drill.txt", "at 300ms: cancel\n")
+    expect output_of("--faults off --rows 200 --edits 400 --pause-at 10s --drill drill.txt") == """
+      Moving 200 rows in 4 tables, during 400 edits.
+
+       24ms  the new home finished copying, and has 204 rows
+       57ms  the new home finished comparing 217 rows
+      300ms  the coordinator was told to cancel the move
+      302ms  the old home cancelled the move
+
+      Pauses       none
+      Differences  none
+      Edits        400 applied, 0 refused, longest wait 17ms
+      Faults       0 crashes, 0 cut links, 0 stray writes
+      Drill        1 done, 0 never reached
+      Messages     299 sent, 0 lost, 0 repeated, 0 delayed
+
+      Done at 407ms: the move was cancelled, and the old home holds 236 rows.
+
+      """
+  })
+}

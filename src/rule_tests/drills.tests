@@ -183,3 +183,30 @@ test "the example drill takes all its steps, and backs out" with scenarios {
     expect output.ends_with("the move was cancelled, and the old home holds 2,116 rows.\n")
   })
 }
+
+test "an empty file moves, with an empty drill" with scenarios {
+  with_tool(() => {
+    write_file("shop.txt", "")
+    write_file("drill.txt", "# Nothing yet.\n")
+    expect output_of("shop.txt --faults off --drill drill.txt") == """
+      Moving 0 rows in 0 tables, during 0 edits.
+
+       6ms  the new home finished copying, and has 0 rows
+      13ms  the new home finished comparing 0 rows
+      23ms  the old home paused writes, with a backlog of 0 changes
+      23ms  the old home handed over, with matching checksums
+      24ms  the new home took over writes
+      35ms  the old home finished comparing 0 rows
+
+      Pauses       1ms (switched when idle)
+      Differences  none
+      Edits        0 applied, 0 refused, longest wait 0ms
+      Faults       0 crashes, 0 cut links, 0 stray writes
+      Drill        0 done, 0 never reached
+      Messages     28 sent, 0 lost, 0 repeated, 0 delayed
+
+      Done at 36ms: the new home serves, and both hold the same 0 rows.
+
+      """
+  })
+}

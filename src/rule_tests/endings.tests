@@ -150,3 +150,28 @@ test "a run that sticks in a pause gives the true backlog, and not the leader's"
     }
   })
 }
+
+test "a cancelled move is unfinished if the old home then dies for good" with scenarios {
+  with_tool(() => {
+    write_file("drill.txt", "at 100ms: cancel\nat 200ms: crash old for good\n")
+    expect output_of("--faults off --edits 400 --time-limit 1s --drill drill.txt", code: 3) == """
+      Moving 2,000 rows in 4 tables, during 400 edits.
+
+      100ms  the coordinator was told to cancel the move
+      108ms  the old home cancelled the move
+      200ms  the old home crashed, for good
+
+      Pauses       none
+      Differences  none
+      Edits        191 applied, 0 refused, longest wait 809ms
+      Faults       1 crash, 0 cut links, 0 stray writes
+      Drill        2 done, 0 never reached
+      Messages     423 sent, 0 lost, 0 repeated, 0 delayed
+
+      UNFINISHED: time ran out at 1,000ms.
+      Old home     serving, down
+      New home     copying, 10 changes behind
+
+      """
+  })
+}

@@ -111,3 +111,32 @@ test "--runs adds up the mismatches that were left open" with scenarios {
       """
   })
 }
+
+test "a run that runs out of time just after a declined handover leaves a mismatch open"
+    with scenarios {
+  with_tool(() => {
+    options =
+      "--faults off --rows 300 --edits 300 --stray-writes 600 --seed 108 --time-limit 120ms -v"
+    expect output_of(options, code: 3) == """
+      Moving 300 rows in 4 tables, during 300 edits.
+
+       47ms  the new home finished copying, and has 304 rows
+       85ms  the new home finished comparing 309 rows
+      101ms  the new home was hit by a stray write to items/273
+      102ms  the old home paused writes, with a backlog of 0 changes
+      102ms  the old home handed over, with matching checksums
+      105ms  the old home resumed writes, because the other home found that its rows differed
+
+      Pauses       3ms (called off)
+      Differences  0 found and repaired, 1 mismatch left open
+      Edits        111 applied, 0 refused, longest wait 21ms
+      Faults       0 crashes, 0 cut links, 1 stray write
+      Messages     107 sent, 0 lost, 0 repeated, 0 delayed
+
+      UNFINISHED: time ran out at 120ms.
+      Old home     serving
+      New home     comparing, 0 changes behind
+
+      """
+  })
+}

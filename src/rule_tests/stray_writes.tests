@@ -65,3 +65,61 @@ test "a stray write that removes a row which is already gone is neither listed n
       """
   })
 }
+
+test "a stray write that shows during a pause calls it off, and is repaired" with scenarios {
+  with_tool(() => {
+    expect output_of("--faults off --rows 300 --edits 300 --stray-writes 600 --seed 9") == """
+      Moving 300 rows in 4 tables, during 300 edits.
+
+       44ms  the new home finished copying, and has 307 rows
+       84ms  the new home finished comparing 312 rows
+       92ms  the old home paused writes, with a backlog of 12 changes
+      102ms  the old home resumed writes, because the rows differed
+      105ms  the new home found that the checksums differ, and is comparing again
+      114ms  the new home repaired orders/67: found no row, expected "value 20" -> customers/1
+      146ms  the new home finished comparing 311 rows
+      313ms  the old home paused writes, with a backlog of 9 changes
+      321ms  the old home handed over, with matching checksums
+      325ms  the new home took over writes
+      363ms  the old home finished comparing 314 rows
+
+      Pauses       10ms (called off), 12ms (switched when idle)
+      Differences  1 found and repaired
+      Edits        300 applied, 0 refused, longest wait 23ms
+      Faults       0 crashes, 0 cut links, 1 stray write
+      Messages     278 sent, 0 lost, 0 repeated, 0 delayed
+
+      Done at 364ms: the new home serves, and both hold the same 314 rows.
+
+      """
+  })
+}
+
+test "a stray write that's overwritten is listed, but isn't a difference" with scenarios {
+  with_tool(() => {
+    expect output_of("--faults heavy --rows 100 --edits 300 --seed 5 -v") == """
+      Moving 100 rows in 4 tables, during 300 edits.
+
+       24ms  the new home was hit by a stray write to products/150
+       45ms  the new home finished copying, and has 106 rows
+       61ms  the new home was cut off from the coordinator, for 85ms
+      112ms  the new home finished comparing 86 rows
+      122ms  the old home paused writes, with a backlog of 10 changes
+      161ms  the old home handed over, with matching checksums
+      163ms  the new home took over writes
+      175ms  the old home crashed, for 77ms
+      183ms  the new home crashed, for 36ms
+      277ms  the new home crashed, for 56ms
+      425ms  the old home finished comparing 109 rows
+
+      Pauses       41ms (switched)
+      Differences  none
+      Edits        300 applied, 0 refused, longest wait 85ms
+      Faults       3 crashes, 1 cut link, 1 stray write
+      Messages     231 sent, 45 lost, 32 repeated, 37 delayed
+
+      Done at 426ms: the new home serves, and both hold the same 109 rows.
+
+      """
+  })
+}
