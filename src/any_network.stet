@@ -132,7 +132,7 @@ pub type Pair {
   claim every envelope in @sent {
     envelope.message is not :progress(progress)
       or is_covered(
-        progress.latest_batch,
+        progress.latest_batch_at,
         if envelope.to is :old_home { @new_home_heard } else { @old_home_heard },
       )
   }

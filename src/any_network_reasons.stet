@@ -25,16 +25,16 @@ spec fn is_honest(envelope: Envelope, sender: Database, receiver: Database) -> B
   }
 }
 
-spec fn is_covered(latest_batch: Duration?, heard: Duration?) -> Bool {
-  latest_batch is not some(sent_at) or (heard is some(latest) and sent_at <= latest)
+spec fn is_covered(latest_batch_at: Duration?, heard: Duration?) -> Bool {
+  latest_batch_at is not some(sent_at) or (heard is some(latest) and sent_at <= latest)
 }
 
 // Neither a follower nor its leader takes the follower to have heard more than it really has.
 spec fn knows_no_more(database: Database, heard: Duration?, other_heard: Duration?) -> Bool {
   match database.role {
-    :leading(leader) => is_covered(leader.latest_batch, other_heard)
+    :leading(leader) => is_covered(leader.latest_batch_at, other_heard)
     :handing_over(_) => true
-    :following(follower) => is_covered(follower.latest_batch, heard)
+    :following(follower) => is_covered(follower.latest_batch_at, heard)
   }
 }
 

@@ -320,11 +320,12 @@ fn Database.lead(edit self, message: Message, now: Duration, edit output: Output
     :chunk_request(request) => output.answer = :chunk(request)
     :progress(progress) => {
       checksum = @rows.checksum
-      if leader.hear_progress(progress, checksum, @settings.limits, now, edit output.events) {
-        handover = Handover { position: leader.log.end, checksum, tally: leader.tally }
-        @hand_over(handover, edit output)
-      } else {
-        output.answer = :batch
+      match leader.hear_progress(progress, checksum, @settings.limits, now, edit output.events) {
+        :keep_leading => output.answer = :batch
+        :hand_over => {
+          handover = Handover { position: leader.log.end, checksum, tally: leader.tally }
+          @hand_over(handover, edit output)
+        }
       }
     }
     else => {}

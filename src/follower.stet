@@ -14,14 +14,14 @@ pub data Progress {
   position: Position,
   checksum: Checksum,
   stage: Stage,
-  latest_batch: Duration?,  // The latest `sent_at` of the batches that the follower has received.
+  latest_batch_at: Duration?,  // When the latest batch that it has received was sent.
 }
 
 pub data ChunkRequest { after: Key? }
 
 pub type Follower {
   pub readonly stage: Stage,
-  pub readonly latest_batch: Duration? = none,  // As in its reports. A crash keeps it.
+  pub readonly latest_batch_at: Duration? = none,  // As in its reports. A crash keeps it.
   cursor: Key? = none,  // The last key that this stage has covered.
   weaver: Weaver,  // A crash loses all of it but its position.
   waiting: Chunk? = none,  // A chunk that's ahead of the replay. A crash loses it.
@@ -50,7 +50,7 @@ pub fn Follower.progress(self, rows: Tables, now: Duration) -> Progress {
     position: @position(),
     checksum: rows.checksum,
     stage: @stage,
-    latest_batch: @latest_batch,
+    latest_batch_at: @latest_batch_at,
   }
 }
 
@@ -75,7 +75,7 @@ pub fn Follower.receive_batch(
   // It replays the rest of a batch that reaches its position, and none of any other.
   claim @position() == position_after(old @weaver.position, batch.start, batch.changes.size)
   claim if @stage is :copying { old @stage is :copying }
-  claim @latest_batch == later_of(old @latest_batch, batch.sent_at)
+  claim @latest_batch_at == later_of(old @latest_batch_at, batch.sent_at)
 
   // So each change of the log is applied once and in order, whichever part of it a batch has.
   claim every history: History {
@@ -101,7 +101,7 @@ pub fn Follower.receive_batch(
     if batch.start + index == @position() { @replay(edit rows, change) }
   }
 
-  @latest_batch = later_of(@latest_batch, batch.sent_at)
+  @latest_batch_at = later_of(@latest_batch_at, batch.sent_at)
   @weave_waiting_chunk(edit rows, edit events)
   if @stage is :in_step {
     @weaver.forget()
@@ -132,7 +132,7 @@ pub fn Follower.receive_chunk(
   chunk: Chunk,
   edit events: List<Event>,
 ) {
-  claim @position() == old @weaver.position and @latest_batch == old @latest_batch
+  claim @position() == old @weaver.position and @latest_batch_at == old @latest_batch_at
   claim if @stage is :copying { old @stage is :copying }
 
   // However late a chunk is, it never takes a row back in time or ahead of the replay.

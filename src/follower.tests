@@ -84,11 +84,11 @@ test "a stray write is noticed by the checksum, reported and repaired" {
 
 test "a report names the latest batch that was received, even after an older one or a crash" {
   var rig = Rig.new()
-  expect rig.follower.progress(rig.rows, 1s).latest_batch is none
+  expect rig.follower.progress(rig.rows, 1s).latest_batch_at is none
 
   for sent_at in [30ms, 20ms] { rig.deliver_batch(Batch { ..rig.read_batch(), sent_at }) }
   rig.follower.restart()
-  expect rig.follower.progress(rig.rows, 1s).latest_batch == 30ms
+  expect rig.follower.progress(rig.rows, 1s).latest_batch_at == 30ms
 }
 
 // A delivery names a message by its age, and may repeat one.

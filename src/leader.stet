@@ -20,6 +20,14 @@ pub data PauseLimits {
   pause_at: Duration? = none,  // The time that was announced. No pause begins before it.
 }
 
+// The announced time belongs to its tick, so that writes pause at just that time. Only after it, or
+// if none was announced, does a report begin a pause.
+fn PauseLimits.lets_tick_pause(self, now: Duration) -> Bool { @pause_at == now }
+
+fn PauseLimits.lets_report_pause(self, now: Duration) -> Bool {
+  @pause_at is not some(announced) or now > announced
+}
+
 // How far the application's stream of edits has got. An edit that's refused is done too.
 pub data Tally { done: Size = 0, refused: Size = 0 }
 
@@ -27,13 +35,22 @@ pub data Tally { done: Size = 0, refused: Size = 0 }
 // But `cancelled` is saved, or an order to leave that turned up late would start the move again.
 pub type Phase = staying | leaving | paused(deadline: Duration) | cancelled
 
+// What the home should do, once its leader has heard a report.
+pub type Decision = keep_leading | hand_over
+
 pub type Leader {
   pub readonly log: ChangeLog,
   pub readonly tally: Tally,
   pub readonly phase: Phase = :staying,
-  pub readonly trusts_follower: Bool = false,   // By the latest report. A crash keeps this.
-  pub readonly latest_batch: Duration? = none,  // The latest in any report. A crash keeps this.
-  latest_report: Duration = 0s,
+
+  // Whether the follower's rows are taken to be right. Its latest report said that it's done
+  // comparing them, and had this home's checksum if it had every change. A crash keeps this.
+  pub readonly trusts_follower: Bool = false,
+
+  // When the latest batch that the follower has reported receiving was sent. A crash keeps this.
+  pub readonly latest_batch_at: Duration? = none,
+
+  latest_report_at: Duration = 0s,          // When the latest report was sent. A crash loses this.
   pub readonly rests_until: Duration = 0s,  // No pause begins before this. A crash keeps it.
 }
 
@@ -45,7 +62,7 @@ pub fn Leader.is_paused(self) -> Bool { @phase is :paused(_) }
 
 // A report alone isn't enough, since it may be old, or from a home that can't hear this one.
 pub fn Leader.is_in_touch(self, now: Duration) -> Bool {
-  @latest_batch is some(sent_at) and now <= sent_at + touch_lasts
+  @latest_batch_at is some(sent_at) and now <= sent_at + touch_lasts
 }
 
 // True if the changes that have been added to the log since `before` turn `rows_before` into
@@ -139,8 +156,7 @@ pub fn Leader.cancel(edit self, edit events: List<Event>) {
   @phase = :cancelled
 }
 
-// Pauses writes or resumes them, as the follower's report calls for. Returns true if the customer
-// can be handed over now.
+// A report from the follower may begin a pause, and may end one.
 pub fn Leader.hear_progress(
   edit self,
   progress: Progress,
@@ -148,53 +164,73 @@ pub fn Leader.hear_progress(
   limits: PauseLimits,
   now: Duration,
   edit events: List<Event>,
-) -> Bool {
+) -> Decision {
   claim @log.confirmed == max(old @log.confirmed, progress.position)
   claim @log.end == old @log.end and @tally == old @tally
   claim @log.changes() == (old @log).changes()[@log.confirmed - old @log.confirmed..]
-  claim if result {
+  claim if result is :hand_over {
     progress.position == @log.end and progress.checksum == checksum
   }
 
-  claim if result { progress.stage is :in_step and @is_paused() }
+  claim if result is :hand_over { progress.stage is :in_step and @is_paused() }
   claim if @is_paused() and not (old self).is_paused() {
     progress.stage is :in_step and @log.backlog() <= limits.max_backlog
   }
 
-  claim if result or (@is_paused() and not (old self).is_paused()) { @is_in_touch(now) }
-  claim if @trusts_follower { old @trusts_follower or progress.stage is :in_step }
-
-  @log.confirm(progress.position)
-  if progress.latest_batch is some(sent_at) { @latest_batch = later_of(@latest_batch, sent_at) }
-
-  // A report that was overtaken could start a pause that's doomed, or call off a good one.
-  if progress.sent_at < @latest_report { return false }
-  @latest_report = progress.sent_at
-
-  is_caught_up = progress.position == @log.end
-  @trusts_follower =
-    progress.stage is :in_step and (not is_caught_up or progress.checksum == checksum)
-
-  // At the announced time itself, it's the tick that pauses.
-  if limits.pause_at is not some(announced) or now > announced {
-    @pause_if_ready(limits, now, edit events)
+  claim if result is :hand_over or (@is_paused() and not (old self).is_paused()) {
+    @is_in_touch(now)
   }
 
-  if @is_paused() and not @trusts_follower { @resume(:rows_differ, now, edit events) }
+  claim if @trusts_follower { old @trusts_follower or progress.stage is :in_step }
 
-  // The deadline may have passed since the last tick.
-  is_ready = is_caught_up and @is_in_touch(now)
-  if @phase is :paused(deadline) and is_ready and now > deadline {
+  @note_receipts(progress)
+
+  // A report that was overtaken could start a pause that's doomed, or call off a good one.
+  if progress.sent_at < @latest_report_at { return :keep_leading }
+  @note_latest_report(progress, checksum)
+  if limits.lets_report_pause(now) { @pause_if_ready(limits, now, edit events) }
+  @end_pause_if_due(progress, now, edit events)
+}
+
+// What the follower has received stays received, so even an overtaken report counts here.
+fn Leader.note_receipts(edit self, progress: Progress) {
+  @log.confirm(progress.position)
+  if progress.latest_batch_at is some(sent_at) {
+    @latest_batch_at = later_of(@latest_batch_at, sent_at)
+  }
+}
+
+fn Leader.note_latest_report(edit self, progress: Progress, checksum: Checksum) {
+  @latest_report_at = progress.sent_at
+  @trusts_follower =
+    progress.stage is :in_step and (progress.position != @log.end or progress.checksum == checksum)
+}
+
+// Calls a pause off, leaves it to wait for a better report, or lets it go on to its handover.
+fn Leader.end_pause_if_due(
+  edit self,
+  progress: Progress,
+  now: Duration,
+  edit events: List<Event>,
+) -> Decision {
+  :paused(deadline) = @phase else return :keep_leading
+  if not @trusts_follower {
+    @resume(:rows_differ, now, edit events)
+  } else if progress.position == @log.end and @is_in_touch(now) {
+    // A handover may come exactly at the deadline. But that may have passed since the last tick.
+    if now <= deadline { return :hand_over }
     @resume(:timed_out, now, edit events)
   }
 
-  @is_paused() and is_ready
+  :keep_leading
 }
 
 pub fn Leader.tick(edit self, limits: PauseLimits, now: Duration, edit events: List<Event>) {
+  // Unlike a report, a tick gives up at the deadline itself. It comes after the reports of its
+  // millisecond, so none can still be in time.
   if @phase is :paused(deadline) and now >= deadline {
     @resume(:timed_out, now, edit events)
-  } else if limits.pause_at == now {
+  } else if limits.lets_tick_pause(now) {
     @pause_if_ready(limits, now, edit events)
   }
 }
@@ -218,5 +254,5 @@ pub fn Leader.resume(edit self, reason: ResumeReason, now: Duration, edit events
 pub fn Leader.restart(edit self, edit events: List<Event>) {
   if @is_paused() { events.push(:resumed(:crashed)) }
   if @phase is not :cancelled { @phase = :staying }
-  @latest_report = 0s
+  @latest_report_at = 0s
 }

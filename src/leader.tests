@@ -19,11 +19,12 @@ fn Rig.update(edit self) {
 
 // A report from a follower that has only just received a batch.
 fn Rig.report(self, position: Position, stage: Stage = :in_step, now: Duration = 0s) -> Progress {
-  Progress { sent_at: now, position, checksum: @rows.checksum, stage, latest_batch: now }
+  Progress { sent_at: now, position, checksum: @rows.checksum, stage, latest_batch_at: now }
 }
 
+// Returns whether the report leads to a handover.
 fn Rig.deliver(edit self, progress: Progress, now: Duration) -> Bool {
-  @leader.hear_progress(progress, @rows.checksum, @limits, now, edit @events)
+  @leader.hear_progress(progress, @rows.checksum, @limits, now, edit @events) is :hand_over
 }
 
 fn Rig.hear(edit self, position: Position, stage: Stage = :in_step, now: Duration = 0s) -> Bool {
@@ -31,8 +32,8 @@ fn Rig.hear(edit self, position: Position, stage: Stage = :in_step, now: Duratio
 }
 
 // A new report that has every change, from a follower whose latest batch was sent at this time.
-fn Rig.hear_of_batch(edit self, latest_batch: Duration?, now: Duration) -> Bool {
-  @deliver(Progress { ..@report(5, now: now), latest_batch }, now)
+fn Rig.hear_of_batch(edit self, latest_batch_at: Duration?, now: Duration) -> Bool {
+  @deliver(Progress { ..@report(5, now: now), latest_batch_at }, now)
 }
 
 fn Rig.tick(edit self, now: Duration) { @leader.tick(@limits, now, edit @events) }

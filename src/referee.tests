@@ -14,7 +14,14 @@ fn following() -> Database { Database.new_home(Settings {}) }
 fn paused_with_two_changes() -> Database {
   var database = serving("a")
   update = Edit.update(key(1), "b")
-  progress = Progress { sent_at: 0s, position: 0, checksum: 0, stage: :in_step, latest_batch: 0s }
+  progress = Progress {
+    sent_at: 0s,
+    position: 0,
+    checksum: 0,
+    stage: :in_step,
+    latest_batch_at: 0s,
+  }
+
   for message in [Message.edits(edits_from(0, [update, update])), :leave, :progress(progress)] {
     _ = database.receive(Envelope { from: :new_home, to: :old_home, term: 0, message }, 0s)
   }
