@@ -9,23 +9,18 @@ import ./scenario { Scenario }
 import ./simulation { Outcome, Plan }
 import ./sweep { Sweep }
 
+type BadDrill { line: BadLine }
+
 fn main() -> u8 {
   chosen = cli.read<Options>("move-tenant") catch e { return cli.report(e) }
-  given = read_scenario(chosen) catch e {
+  (given, plan) = (read_scenario(chosen), chosen.plan(read_drill(chosen))) catch e {
     return match e {
       io.Error(reason) => io.report(2, "move-tenant: {reason}")
       BadLine(bad) => io.report(2, "move-tenant: {bad}")
+      BadDrill(bad) => io.report(2, "move-tenant: drill {bad.line}")
     }
   }
 
-  steps = read_drill(chosen) catch e {
-    return match e {
-      io.Error(reason) => io.report(2, "move-tenant: {reason}")
-      BadLine(bad) => io.report(2, "move-tenant: drill {bad}")
-    }
-  }
-
-  plan = Plan { ..chosen.plan(), drill: steps }
   (text, outcome) = if chosen.runs is some(runs) {
     run_many(chosen, given, plan, runs)
   } else {
@@ -41,9 +36,10 @@ fn read_scenario(chosen: Options) -> Scenario? {
   scenario.parse(io.read_text(file.path()))
 }
 
-fn read_drill(chosen: Options) -> List<Step> {
-  file = chosen.drill else return []
-  drill.parse(io.read_text(file.path()))
+fn read_drill(chosen: Options) -> List<Step>? {
+  file = try chosen.drill
+  text = io.read_text(file.path())
+  drill.parse(text) catch line { fail BadDrill { line } }
 }
 
 fn scenario_for(chosen: Options, given: Scenario?, seed: Int) -> Scenario {
@@ -53,7 +49,7 @@ fn scenario_for(chosen: Options, given: Scenario?, seed: Int) -> Scenario {
 fn run_once(chosen: Options, given: Scenario?, plan: Plan) -> (Text, Outcome) {
   customer = scenario_for(chosen, given, chosen.seed)
   run = simulation.run(customer.workload, plan, chosen.seed)
-  (report.of_run(customer, run, chosen.verbose, has_drill: chosen.drill is not none), run.outcome())
+  (report.of_run(customer, run, chosen.verbose), run.outcome())
 }
 
 fn run_many(chosen: Options, given: Scenario?, plan: Plan, runs: Size) -> (Text, Outcome) {
@@ -63,7 +59,7 @@ fn run_many(chosen: Options, given: Scenario?, plan: Plan, runs: Size) -> (Text,
     sweep.add(seed, simulation.run(scenario_for(chosen, given, seed).workload, plan, seed))
   }
 
-  (report.of_sweep(sweep, has_drill: chosen.drill is not none), sweep.outcome())
+  (report.of_sweep(sweep), sweep.outcome())
 }
 
 table exit_code(outcome: Outcome) -> u8 {

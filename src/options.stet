@@ -3,6 +3,7 @@ import cli
 import ./application { EditsPerSecond }
 import ./chunks { BatchSize }
 import ./database { Settings }
+import ./drill { Step }
 import ./faults { Faults, PerMinute }
 import ./leader { PauseLimits }
 import ./network { MessageFaults, Percent }
@@ -60,13 +61,15 @@ pub Options is cli.Cli {
   verbose as "-v --verbose"
 }
 
-pub fn Options.plan(self) -> Plan {
+// `drill` has the steps in the file that `--drill` names.
+pub fn Options.plan(self, take drill: List<Step>?) -> Plan {
   limits = PauseLimits { max_backlog: @max_backlog, max_pause: @max_pause, pause_at: @pause_at }
   Plan {
     settings: Settings { chunk_size: @chunk_size, replay_size: @replay_size, limits },
     rate: @rate,
     retreat_after: @retreat_after,
     faults: @chosen_faults(),
+    drill,
     time_limit: @time_limit,
   }
 }

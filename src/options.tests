@@ -3,7 +3,7 @@ import system { FakeEnv }
 fn plan_for(line: Str) -> Plan {
   with Env = FakeEnv { arguments: line.words().map(word => "{word}"), trusts_arguments: true } {
     options = cli.read<Options>("move-tenant") catch _ { panic("the options are valid") }
-    options.plan()
+    options.plan(none)
   }
 }
 

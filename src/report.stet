@@ -12,11 +12,11 @@ import ./simulation { Run }
 import ./sweep { Sweep }
 import ./tables { Row }
 
-pub fn of_run(scenario: Scenario, run: Run, shows_faults: Bool, has_drill: Bool = false) -> Text {
+pub fn of_run(scenario: Scenario, run: Run, shows_faults: Bool) -> Text {
   workload = scenario.workload
   heading = "Moving {count(workload.rows.size(), "row")} in "
     + "{count(scenario.table_names.size, "table")}, during {count(workload.edits.size, "edit")}.\n"
-  [heading, timeline(scenario, run, shows_faults), summary(run, has_drill), verdict(scenario, run)]
+  [heading, timeline(scenario, run, shows_faults), summary(run), verdict(scenario, run)]
     .filter(part => not part.is_empty())
     .join("\n")
 }
@@ -69,7 +69,7 @@ fn describe_row(scenario: Scenario, row: Row?) -> Text {
   "\"{present.value}\" -> {present.links.map(link => scenario.name_of(link)).join(" ")}"
 }
 
-fn summary(run: Run, has_drill: Bool = false) -> Text {
+fn summary(run: Run) -> Text {
   pauses = run.pauses.map(pause => "{ms(pause.lasted)} ({describe_ending(pause.ending)})")
   tally = run.cluster.tally()
   traffic = run.traffic
@@ -84,7 +84,7 @@ fn summary(run: Run, has_drill: Bool = false) -> Text {
     + "longest wait {ms(run.cluster.application.longest_wait(run.ended_at))}\n"
     + "Faults       {crashes.with_noun("crash", "crashes")}, {count(cuts, "cut link")}, "
     + "{count(stray_writes, "stray write")}\n"
-    + (if has_drill { drill_line(run.steps) } else { "" })
+    + (if run.steps is some(steps) { drill_line(steps) } else { "" })
     + "Messages     {traffic.sent.with_commas()} sent, {traffic.lost.with_commas()} lost, "
     + "{traffic.repeated.with_commas()} repeated, {traffic.delayed.with_commas()} delayed\n"
 }
@@ -154,7 +154,7 @@ fn describe_violation(scenario: Scenario, violation: Violation) -> Text {
   }
 }
 
-pub fn of_sweep(sweep: Sweep, has_drill: Bool = false) -> Text {
+pub fn of_sweep(sweep: Sweep) -> Text {
   var text = "Switches     {describe_pauses(sweep.switches)}\n"
   if not sweep.idle_switches.is_empty() {
     text.add("When idle    {describe_pauses(sweep.idle_switches)}\n")
@@ -162,7 +162,7 @@ pub fn of_sweep(sweep: Sweep, has_drill: Bool = false) -> Text {
 
   text.add("Called off   {describe_pauses(sweep.called_off)}\n")
   text.add("Differences  {describe_differences(sweep.differences, sweep.open_mismatches)}\n")
-  if has_drill { text.add(drill_line(sweep.steps)) }
+  if sweep.steps is some(steps) { text.add(drill_line(steps)) }
   if sweep.cancelled > 0 { text.add("Cancelled    {count(sweep.cancelled, "run")}\n") }
 
   text.add("\n")

@@ -4,6 +4,10 @@ import ./events { Event }
 
 pub data StepCounts { done: Size = 0, never_reached: Size = 0 }
 
+pub fn StepCounts.plus(self, other: StepCounts) -> StepCounts {
+  StepCounts { done: @done + other.done, never_reached: @never_reached + other.never_reached }
+}
+
 // `index` is the step's place in the drill.
 type Waiting { delay: Duration, index: Size }
 type Timed { due: Duration, index: Size }

@@ -30,7 +30,7 @@ pub data Plan {
   rate: EditsPerSecond = 1000,
   retreat_after: Duration? = none,
   faults: Faults = Faults {},
-  drill: List<Step> = [],
+  drill: List<Step>? = none,  // An empty drill is reported, like any other.
   time_limit: Duration = 1h,
 }
 
@@ -43,7 +43,7 @@ pub data Run {
   cluster: Cluster,
   down: List<Node>,  // The nodes that had crashed, and not restarted by the end.
   timeline: List<Happening>,
-  steps: StepCounts,
+  steps: StepCounts?,  // This is none if there was no drill.
   traffic: Traffic,
   pauses: List<Pause>,
   violations: List<Violation>,
@@ -72,7 +72,7 @@ type World {
   cluster: Cluster,
   network: Network,
   injector: Injector,
-  schedule: Schedule,
+  schedule: Schedule?,  // This is none if there's no drill.
   referee: Referee,
   down_until: Map<Node, Duration> = Map(),
   down_for_good: Set<Node> = Set(),  // `down_until` can't tell this from a very long outage.
@@ -107,7 +107,7 @@ fn World.new(workload: Workload, plan: Plan, seed: Int) -> World {
     cluster,
     network: Network.new(plan.faults.messages, random.stream(seed, 0)),
     injector: Injector.new(plan.faults, workload.keys(), random.stream(seed, 1)),
-    schedule: Schedule.new(plan.drill),
+    schedule: plan.drill.map(steps => Schedule.new(steps)),
     referee: Referee.new(plan.settings.limits.max_backlog),
   }
 }
@@ -127,7 +127,7 @@ fn World.finish(take self, workload: Workload, time_limit: Duration) -> Run {
     cluster: @cluster,
     down: @down_until.keys(),
     timeline: @timeline,
-    steps: @schedule.counts(),
+    steps: @schedule?.counts(),
     traffic: @network.traffic,
     pauses: @referee.pauses,
     violations: @referee.violations,
@@ -183,7 +183,7 @@ fn World.inject_faults(edit self) {
 
 // These draw no random numbers, so a run is just as it would have been until its first step.
 fn World.take_planned_steps(edit self) {
-  while @schedule.next_due(@now) is some(action) {
+  while @schedule?.next_due(@now) is some(action) {
     match action {
       :crash(crash) => @crash(crash, is_planned: true)
       :cut(cut) => @cut(cut, is_planned: true)
@@ -222,6 +222,6 @@ fn World.finish_step(edit self, node: Node, take output: Output) {
 fn World.record(edit self, node: Node, take event: Event, is_planned: Bool = false) {
   if event is :crashed(:for_good) { @down_for_good.add(node) }
   @referee.hear(node, event)
-  @schedule.hear(event, @now)
+  if edit @schedule is some(schedule) { schedule.hear(event, @now) }
   @timeline.push(Happening { at: @now, node, event, is_planned })
 }

@@ -9,7 +9,7 @@ pub data Sweep {
   called_off: List<Duration> = [],
   differences: Size = 0,
   open_mismatches: Size = 0,
-  steps: StepCounts = StepCounts {},
+  steps: StepCounts? = none,  // This is none if there was no drill.
   cancelled: Size = 0,
   broken_seeds: List<Int> = [],
   unfinished_seeds: List<Int> = [],
@@ -19,8 +19,7 @@ pub fn Sweep.add(edit self, seed: Int, run: Run) {
   @runs += 1
   @differences += run.difference_count()
   @open_mismatches += run.open_mismatch_count()
-  @steps.done += run.steps.done
-  @steps.never_reached += run.steps.never_reached
+  if run.steps is some(counts) { @steps = counts.plus(@steps else StepCounts {}) }
   if run.ended_as_cancelled() { @cancelled += 1 }
   for pause in run.pauses {
     match pause.ending {

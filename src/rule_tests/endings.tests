@@ -20,7 +20,7 @@ fn each_ending() -> Plan {
 // Adds steps that come in the last millisecond of a run.
 fn Run.with_last_steps(self, plan: Plan, actions: [Str]) -> Plan {
   steps = actions.flat_map(action => drill.parse("at {@ended_at.ms() - 1}ms: {action}"))
-  Plan { ..plan, drill: plan.drill + steps }
+  Plan { ..plan, drill: (plan.drill else []) + steps }
 }
 
 test "however a run would have ended, it runs out of time if the home that serves dies" {
@@ -77,7 +77,7 @@ test "any other outage in a run's last moment leaves its ending alone" {
   )
 
   result = run(busy_workload(10), plain.with_last_steps(plan, [action]), 1)
-  expect result.steps.never_reached == 0 and result.outcome() == :done
+  expect result.steps?.never_reached == 0 and result.outcome() == :done
   expect result.final_home == plain.final_home and result.ended_at == plain.ended_at
 }
 
