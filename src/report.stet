@@ -5,12 +5,15 @@ import ./events { Event }
 import ./faults { Outage }
 import ./follower { Stage }
 import ./messages { Home, other_home }
-import ./referee { Ending, Violation }
+import ./network { Traffic }
+import ./referee { Ending, Pause, Violation }
 import ./scenario { Scenario }
 import ./schedule { StepCounts }
 import ./simulation { Run }
 import ./sweep { Sweep }
 import ./tables { Row }
+
+const label_width = 13
 
 pub fn of_run(scenario: Scenario, run: Run, shows_faults: Bool) -> Text {
   workload = scenario.workload
@@ -70,28 +73,47 @@ fn describe_row(scenario: Scenario, row: Row?) -> Text {
 }
 
 fn summary(run: Run) -> Text {
-  pauses = run.pauses.map(pause => "{ms(pause.lasted)} ({describe_ending(pause.ending)})")
+  labelled_lines([
+    ("Pauses", list_pauses(run.pauses)),
+    ("Differences", describe_differences(run.difference_count(), run.open_mismatch_count())),
+    ("Edits", describe_edits(run)),
+    ("Faults", describe_faults(run)),
+    ("Drill", run.steps.map(describe_steps)),
+    ("Messages", describe_traffic(run.traffic)),
+  ])
+}
+
+// The values line up in the same column in every report. A line that has none is left out.
+fn labelled_lines(lines: [(Str, Text?)]) -> Text {
+  lines.filter_map(((label, value)) => "{label.pad_end(label_width)}{try value}\n").join("")
+}
+
+fn list_pauses(pauses: [Pause]) -> Text {
+  if pauses.is_empty() { return "none" }
+  pauses.map(pause => "{ms(pause.lasted)} ({describe_ending(pause.ending)})").join(", ")
+}
+
+fn describe_edits(run: Run) -> Text {
   tally = run.cluster.tally()
-  traffic = run.traffic
+  "{(tally.done - tally.refused).with_commas()} applied, {tally.refused.with_commas()} refused, "
+    + "longest wait {ms(run.cluster.application.longest_wait(run.ended_at))}"
+}
+
+fn describe_faults(run: Run) -> Text {
   crashes = run.timeline.count(happening => happening.event is :crashed(_))
   cuts = run.timeline.count(happening => happening.event is :cut_off(_, _))
   stray_writes = run.timeline.count(happening => happening.event is :stray_write(_))
-
-  "Pauses       {if pauses.is_empty() { "none" } else { pauses.join(", ") }}\n"
-    + "Differences  {describe_differences(run.difference_count(), run.open_mismatch_count())}\n"
-    + "Edits        {(tally.done - tally.refused).with_commas()} applied, "
-    + "{tally.refused.with_commas()} refused, "
-    + "longest wait {ms(run.cluster.application.longest_wait(run.ended_at))}\n"
-    + "Faults       {crashes.with_noun("crash", "crashes")}, {count(cuts, "cut link")}, "
-    + "{count(stray_writes, "stray write")}\n"
-    + (if run.steps is some(steps) { drill_line(steps) } else { "" })
-    + "Messages     {traffic.sent.with_commas()} sent, {traffic.lost.with_commas()} lost, "
-    + "{traffic.repeated.with_commas()} repeated, {traffic.delayed.with_commas()} delayed\n"
+  "{crashes.with_noun("crash", "crashes")}, {count(cuts, "cut link")}, "
+    + count(stray_writes, "stray write")
 }
 
-fn drill_line(steps: StepCounts) -> Text {
-  "Drill        {steps.done.with_commas()} done, "
-    + "{steps.never_reached.with_commas()} never reached\n"
+fn describe_steps(steps: StepCounts) -> Text {
+  "{steps.done.with_commas()} done, {steps.never_reached.with_commas()} never reached"
+}
+
+fn describe_traffic(traffic: Traffic) -> Text {
+  "{traffic.sent.with_commas()} sent, {traffic.lost.with_commas()} lost, "
+    + "{traffic.repeated.with_commas()} repeated, {traffic.delayed.with_commas()} delayed"
 }
 
 table describe_ending(ending: Ending) -> Str {
@@ -118,9 +140,10 @@ fn verdict(scenario: Scenario, run: Run) -> Text {
 }
 
 fn where_it_stuck(run: Run) -> Text {
-  "UNFINISHED: time ran out at {ms(run.ended_at)}.\n"
-    + "Old home     {describe_home(run, :old_home)}\n"
-    + "New home     {describe_home(run, :new_home)}\n"
+  "UNFINISHED: time ran out at {ms(run.ended_at)}.\n" + labelled_lines([
+    ("Old home", describe_home(run, :old_home)),
+    ("New home", describe_home(run, :new_home)),
+  ])
 }
 
 fn describe_home(run: Run, home: Home) -> Text {
@@ -155,15 +178,15 @@ fn describe_violation(scenario: Scenario, violation: Violation) -> Text {
 }
 
 pub fn of_sweep(sweep: Sweep) -> Text {
-  var text = "Switches     {describe_pauses(sweep.switches)}\n"
-  if not sweep.idle_switches.is_empty() {
-    text.add("When idle    {describe_pauses(sweep.idle_switches)}\n")
-  }
-
-  text.add("Called off   {describe_pauses(sweep.called_off)}\n")
-  text.add("Differences  {describe_differences(sweep.differences, sweep.open_mismatches)}\n")
-  if sweep.steps is some(steps) { text.add(drill_line(steps)) }
-  if sweep.cancelled > 0 { text.add("Cancelled    {count(sweep.cancelled, "run")}\n") }
+  idle = sweep.idle_switches
+  var text = labelled_lines([
+    ("Switches", describe_pauses(sweep.switches)),
+    ("When idle", if idle.is_empty() { none } else { describe_pauses(idle) }),
+    ("Called off", describe_pauses(sweep.called_off)),
+    ("Differences", describe_differences(sweep.differences, sweep.open_mismatches)),
+    ("Drill", sweep.steps.map(describe_steps)),
+    ("Cancelled", if sweep.cancelled == 0 { none } else { count(sweep.cancelled, "run") }),
+  ])
 
   text.add("\n")
   for seed in sweep.broken_seeds { text.add("BROKEN: --seed {seed} broke a rule.\n") }
