@@ -3,7 +3,7 @@ import ./leader { PauseLimits }
 import ./messages { home_for }
 import ./model { Model }
 
-type Step =
+type Transition =
   | exchange(Home)  // The home ticks, and every message that follows from that arrives.
   | tick(Home)
   | deliver(age: u8)  // Any earlier message arrives, perhaps not for the first time.
@@ -26,10 +26,10 @@ fn Rig.owner(self) -> read Database {
   if home_for(@term()) is :old_home { @pair.old_home } else { @pair.new_home }
 }
 
-fn Rig.take_step(edit self, step: Step) {
+fn Rig.advance(edit self, transition: Transition) {
   @now += 10ms
   term = @term()
-  match step {
+  match transition {
     :exchange(home) => {
       var next = @pair.sent.size
       @pair.tick(home, @now)
@@ -59,19 +59,19 @@ fn Rig.take_step(edit self, step: Step) {
 }
 
 fn Rig.exchange(edit self) {
-  @take_step(:exchange(:old_home))
-  @take_step(:exchange(:new_home))
+  @advance(:exchange(:old_home))
+  @advance(:exchange(:new_home))
 }
 
 test "whichever home serves has just the accepted edits, and can always move again" (
   warm_up: SmallId,
-  rounds: List<List<Step>>,
+  rounds: List<List<Transition>>,
 ) {
   var rig = Rig.new()
   for _ in 0..warm_up { rig.exchange() }
-  for steps in rounds {
-    rig.take_step(:leave)
-    for step in steps { rig.take_step(step) }
+  for transitions in rounds {
+    rig.advance(:leave)
+    for transition in transitions { rig.advance(transition) }
 
     // Once the network behaves, a home that's told to leave does so. It takes one exchange for each
     // change in the backlog, and the rest is for comparing the rows and resting between pauses.
@@ -79,7 +79,7 @@ test "whichever home serves has just the accepted edits, and can always move aga
     leaving = home_for(rig.term())
     for _ in 0..backlog + 40 {
       if rig.owner().home != leaving and rig.owner().accepts_writes() { break }
-      rig.take_step(:leave)
+      rig.advance(:leave)
       rig.exchange()
     }
 
@@ -87,13 +87,15 @@ test "whichever home serves has just the accepted edits, and can always move aga
   }
 }
 
-test "after a cancel, the old home takes every edit, whatever comes next" (steps: List<Step>) {
+test "after a cancel, the old home takes every edit, whatever comes next" (
+  transitions: List<Transition>,
+) {
   var rig = Rig.new()
   for _ in 0..5 { rig.exchange() }
-  rig.take_step(:leave)
+  rig.advance(:leave)
   rig.pair.ask(:old_home, 0, :cancel, rig.now)
-  for step in steps {
-    rig.take_step(step)
+  for transition in transitions {
+    rig.advance(transition)
     expect rig.pair.old_home.accepts_writes()
   }
 }

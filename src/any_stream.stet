@@ -39,7 +39,8 @@ pub fn Move.new(
   Move { pair: Pair.new(rows, settings), application: Application.new(stream, rate) }
 }
 
-pub type Step =
+// Anything that can happen next.
+pub type Transition =
   | send_edits
   | deliver_request(index: Size)  // One of `requests` arrives.
   | deliver(index: Size)          // One of the homes' messages arrives.
@@ -49,8 +50,8 @@ pub type Step =
   | restart(Home)
   | stray_write(Home, Change)
 
-pub fn Move.take_step(edit self, step: Step, now: Duration) {
-  match step {
+pub fn Move.advance(edit self, transition: Transition, now: Duration) {
+  match transition {
     :send_edits => @requests.append(@application.tick(now).sent)
     :deliver_request(index) => {
       request = @requests[index]

@@ -5,11 +5,11 @@ import ./model { Model }
 // Every node ticks, and each message that follows from that arrives twice, after an old one.
 fn Move.exchange(edit self, now: Duration) {
   var next_request = @requests.size, next = @pair.sent.size
-  @take_step(:send_edits, now)
-  for home in homes { @take_step(:tick(home), now) }
+  @advance(:send_edits, now)
+  for home in homes { @advance(:tick(home), now) }
   while next_request < @requests.size {
     for index in [next_request / 2, next_request, next_request] {
-      @take_step(:deliver_request(index), now)
+      @advance(:deliver_request(index), now)
     }
 
     next_request += 1
@@ -19,7 +19,7 @@ fn Move.exchange(edit self, now: Duration) {
   for _ in 0..2 {
     end = @pair.sent.size
     for index in next..end {
-      for delivered in [index / 2, index, index] { @take_step(:deliver(delivered), now) }
+      for delivered in [index / 2, index, index] { @advance(:deliver(delivered), now) }
     }
 
     next = end
@@ -33,7 +33,7 @@ test "a stream gets through a move and a retreat" (stream: List<SmallEdit>) {
   var move = Move.new(rows, requests, Settings {}, 100)
   for round in 0..60 {
     for term in 0..2 {
-      move.take_step(:order_to_leave(home_for(term), term), round * 10ms)
+      move.advance(:order_to_leave(home_for(term), term), round * 10ms)
     }
 
     move.exchange(round * 10ms)

@@ -92,7 +92,7 @@ test "a report names the latest batch that was received, even after an older one
 }
 
 // A delivery names a message by its age, and may repeat one.
-type Step =
+type Transition =
   | write(SmallId, Word?)
   | read_batch
   | read_chunk
@@ -101,12 +101,12 @@ type Step =
   | crash
 
 test "in any order of messages, each row held is right and the comparison finds nothing" (
-  steps: List<Step>,
+  transitions: List<Transition>,
 ) {
   var rig = Rig.new(), batches = List<Batch>(), chunks = List<Chunk>()
   var versions: List<Tables> = [rig.source]
-  for step in steps {
-    match step {
+  for transition in transitions {
+    match transition {
       :write(id, word) => {
         rig.write(put_or_delete(id, word))
         versions.push(rig.source)

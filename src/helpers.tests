@@ -2,7 +2,7 @@ import ./edits { Edit }
 import ./excerpt { Excerpt }
 import ./tables { Change, Key, Row }
 
-// With so few ids and values, generated steps often meet at the same row.
+// With so few ids and values, generated changes often meet at the same row.
 pub type SmallId = Int where 0 <= it <= 5
 pub type Word = red | green | blue
 

@@ -63,5 +63,5 @@ pub data Envelope { from: Node, to: Node, term: Term, message: Message }
 // at every tick, so `Database.read_answer` only has to fill in those that aren't lost.
 pub type Answer = batch | chunk(ChunkRequest)
 
-// All that comes of one step of a node. The step's changes are saved before anything is sent.
+// All that comes of a node's acting once. What it changed is saved before anything is sent.
 pub data Output { sent: List<Envelope> = [], answer: Answer? = none, events: List<Event> = [] }

@@ -5,9 +5,9 @@ fn numbered(number: Size) -> Envelope {
 // Sends 100 messages 10ms apart, and returns their numbers in the order that they arrive.
 fn arrivals(edit network: Network) -> List<Size> {
   var numbers = List<Size>()
-  for step in 0..200 {
-    while network.next_arrival(step * 10ms) is some(envelope) { numbers.push(envelope.term) }
-    if step < 100 { network.send(numbered(step), step * 10ms) }
+  for tick in 0..200 {
+    while network.next_arrival(tick * 10ms) is some(envelope) { numbers.push(envelope.term) }
+    if tick < 100 { network.send(numbered(tick), tick * 10ms) }
   }
 
   numbers
@@ -49,11 +49,11 @@ test "a message that's made on demand fares like any other, and is only made if 
   var plain = Network.new(faults, random.new(seed)), made = 0
   plain.cut(:old_home, :new_home, 300ms)
   var lazy = copy plain
-  for step in 0..100 {
-    plain.send(numbered(step), step * 10ms)
-    lazy.send_with(:old_home, :new_home, step * 10ms, () => {
+  for tick in 0..100 {
+    plain.send(numbered(tick), tick * 10ms)
+    lazy.send_with(:old_home, :new_home, tick * 10ms, () => {
       made += 1
-      numbered(step)
+      numbered(tick)
     })
   }
 

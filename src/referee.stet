@@ -1,5 +1,5 @@
-// Watches both homes after every step, as no node can. It times the pauses, and checks the rules
-// against what the homes really hold, not against their reports or checksums.
+// Watches both homes each time that a node acts, as no node can. It times the pauses, and checks
+// the rules against what the homes really hold, not against their reports or checksums.
 import ./cluster { Cluster }
 import ./edits { Edit }
 import ./events { Event }

@@ -115,7 +115,7 @@ fn World.new(workload: Workload, plan: Plan, seed: Int) -> World {
 // Runs until the move is done or time is up. The final rows are judged against `workload`.
 fn World.finish(take self, workload: Workload, time_limit: Duration) -> Run {
   while @final_home() is none and @now < time_limit { @advance() }
-  @referee.watch(@cluster, @now)  // A pause may have gone on since the last step of a node.
+  @referee.watch(@cluster, @now)  // A pause may have gone on since a node last acted.
   final_home = @final_home()
   if final_home is not none {
     @referee.check_final_rows(@cluster, workload.rows, workload.edits)
@@ -145,16 +145,18 @@ fn World.advance(edit self) {
   @restart_nodes()
   @inject_faults()
   while @network.next_arrival(@now) is some(envelope) {
-    if @is_up(envelope.to) { @finish_step(envelope.to, @cluster.deliver(envelope, @now)) }
+    if @is_up(envelope.to) {
+      @handle_output(envelope.to, @cluster.deliver(envelope, @now))
+    }
   }
 
   if @now.ms() % tick_ms == 0 {
     for node in Node.all {
-      if @is_up(node) { @finish_step(node, @cluster.tick(node, @now)) }
+      if @is_up(node) { @handle_output(node, @cluster.tick(node, @now)) }
     }
   }
 
-  @take_planned_steps()
+  @take_drill_steps()
   @now += 1ms
 }
 
@@ -164,7 +166,7 @@ fn World.restart_nodes(edit self) {
   for node in Node.all {
     if @down_until.get(node) is some(until) and @now >= until {
       @down_until.swap_remove(node)
-      @finish_step(node, @cluster.restart(node))
+      @handle_output(node, @cluster.restart(node))
     }
   }
 }
@@ -182,7 +184,7 @@ fn World.inject_faults(edit self) {
 }
 
 // These draw no random numbers, so a run is just as it would have been until its first step.
-fn World.take_planned_steps(edit self) {
+fn World.take_drill_steps(edit self) {
   while @schedule?.next_due(@now) is some(action) {
     match action {
       :crash(crash) => @crash(crash, is_planned: true)
@@ -206,7 +208,7 @@ fn World.cut(edit self, cut: Cut, is_planned: Bool = false) {
   @record(cut.to, :cut_off(cut.from, cut.lasts), is_planned)
 }
 
-fn World.finish_step(edit self, node: Node, take output: Output) {
+fn World.handle_output(edit self, node: Node, take output: Output) {
   Output { sent, answer, events } = take output
   for envelope in take sent { @network.send(envelope, @now) }
   if answer is some(unread) {
