@@ -28,3 +28,6 @@ pub type Event =
   | crashed(lasts: Outage)
   | cut_off(from: Node, lasts: Outage)
   | stray_write(Change)
+
+// What a node can say that it has done. Only the simulation can say that one has crashed.
+pub type NodeEvent = Event where it is not :crashed(_)

@@ -2,7 +2,7 @@
 // goes through the rows in chunks: once to copy them, and again to compare and repair them.
 import ./change_log { Batch }
 import ./chunks { Chunk, Position, Weaver }
-import ./events { Event }
+import ./events { NodeEvent }
 import ./history { History, row_at_next }
 import ./tables { Change, Checksum, Key, Tables, is_past }
 
@@ -70,7 +70,7 @@ pub fn Follower.receive_batch(
   edit self,
   edit rows: Tables,
   batch: Batch,
-  edit events: List<Event>,
+  edit events: List<NodeEvent>,
 ) {
   // It replays the rest of a batch that reaches its position, and none of any other.
   claim @position() == position_after(old @weaver.position, batch.start, batch.changes.size)
@@ -130,7 +130,7 @@ pub fn Follower.receive_chunk(
   edit self,
   edit rows: Tables,
   chunk: Chunk,
-  edit events: List<Event>,
+  edit events: List<NodeEvent>,
 ) {
   claim @position() == old @weaver.position and @latest_batch_at == old @latest_batch_at
   claim if @stage is :copying { old @stage is :copying }
@@ -152,7 +152,7 @@ pub fn Follower.receive_chunk(
   @weave_waiting_chunk(edit rows, edit events)
 }
 
-fn Follower.weave_waiting_chunk(edit self, edit rows: Tables, edit events: List<Event>) {
+fn Follower.weave_waiting_chunk(edit self, edit rows: Tables, edit events: List<NodeEvent>) {
   claim every history: History {
     every key: Key {
       if (old self).agrees(old rows, history, key) { @agrees(rows, history, key) }
@@ -183,7 +183,7 @@ fn Follower.weave_waiting_chunk(edit self, edit rows: Tables, edit events: List<
 }
 
 // Starts the comparison over, which finds and repairs the rows that made the checksums differ.
-fn Follower.compare_again(edit self, edit events: List<Event>) {
+fn Follower.compare_again(edit self, edit events: List<NodeEvent>) {
   proved require @stage is :in_step
 
   events.push(:checksums_differ)

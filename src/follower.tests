@@ -9,7 +9,7 @@ type Rig {
   log: ChangeLog = ChangeLog.new(0),
   rows: Tables = Tables.new(),
   follower: Follower = Follower.new(0, :copying),
-  events: List<Event> = [],
+  events: List<NodeEvent> = [],
 }
 
 fn Rig.new() -> Rig {

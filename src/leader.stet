@@ -2,7 +2,7 @@
 import ./change_log { ChangeLog }
 import ./chunks { Position }
 import ./edits { Edit }
-import ./events { Event, ResumeReason }
+import ./events { NodeEvent, ResumeReason }
 import ./follower { Progress, later_of }
 import ./history { row_after, row_after_both }
 import ./one_database { after_edits, holds, refusals }
@@ -149,7 +149,7 @@ pub fn Leader.start_leaving(edit self) {
   if @phase is :staying { @phase = :leaving }
 }
 
-pub fn Leader.cancel(edit self, edit events: List<Event>) {
+pub fn Leader.cancel(edit self, edit events: List<NodeEvent>) {
   if @phase is :cancelled { return }
   events.push(:cancelled)
   if @is_paused() { events.push(:resumed(:cancelled)) }
@@ -163,7 +163,7 @@ pub fn Leader.hear_progress(
   checksum: Checksum,
   limits: PauseLimits,
   now: Duration,
-  edit events: List<Event>,
+  edit events: List<NodeEvent>,
 ) -> Decision {
   claim @log.confirmed == max(old @log.confirmed, progress.position)
   claim @log.end == old @log.end and @tally == old @tally
@@ -211,7 +211,7 @@ fn Leader.end_pause_if_due(
   edit self,
   progress: Progress,
   now: Duration,
-  edit events: List<Event>,
+  edit events: List<NodeEvent>,
 ) -> Decision {
   :paused(deadline) = @phase else return :keep_leading
   if not @trusts_follower {
@@ -225,7 +225,7 @@ fn Leader.end_pause_if_due(
   :keep_leading
 }
 
-pub fn Leader.tick(edit self, limits: PauseLimits, now: Duration, edit events: List<Event>) {
+pub fn Leader.tick(edit self, limits: PauseLimits, now: Duration, edit events: List<NodeEvent>) {
   // Unlike a report, a tick gives up at the deadline itself. It comes after the reports of its
   // millisecond, so none can still be in time.
   if @phase is :paused(deadline) and now >= deadline {
@@ -235,7 +235,12 @@ pub fn Leader.tick(edit self, limits: PauseLimits, now: Duration, edit events: L
   }
 }
 
-fn Leader.pause_if_ready(edit self, limits: PauseLimits, now: Duration, edit events: List<Event>) {
+fn Leader.pause_if_ready(
+  edit self,
+  limits: PauseLimits,
+  now: Duration,
+  edit events: List<NodeEvent>,
+) {
   if @phase is :leaving and now >= @rests_until {
     if @trusts_follower and @is_in_touch(now) and @log.backlog() <= limits.max_backlog {
       @phase = :paused(now + limits.max_pause)
@@ -245,13 +250,13 @@ fn Leader.pause_if_ready(edit self, limits: PauseLimits, now: Duration, edit eve
 }
 
 // Calls off a pause, and means to try again after a rest.
-pub fn Leader.resume(edit self, reason: ResumeReason, now: Duration, edit events: List<Event>) {
+pub fn Leader.resume(edit self, reason: ResumeReason, now: Duration, edit events: List<NodeEvent>) {
   @phase = :leaving
   @rests_until = now + rest_between_pauses
   events.push(:resumed(reason))
 }
 
-pub fn Leader.restart(edit self, edit events: List<Event>) {
+pub fn Leader.restart(edit self, edit events: List<NodeEvent>) {
   if @is_paused() { events.push(:resumed(:crashed)) }
   if @phase is not :cancelled { @phase = :staying }
   @latest_report_at = 0s

@@ -2,7 +2,7 @@ import ./follower { Stage }
 import ./helpers { key, put }
 
 // A leader that has been told to leave, and has 5 changes in its log.
-type Rig { leader: Leader, limits: PauseLimits, rows: Tables, events: List<Event> = [] }
+type Rig { leader: Leader, limits: PauseLimits, rows: Tables, events: List<NodeEvent> = [] }
 
 fn Rig.new(pause_at: Duration? = none) -> Rig {
   limits = PauseLimits { max_backlog: 3, max_pause: 50ms, pause_at }

@@ -2,7 +2,7 @@
 // so a node says what it needs again at each tick, until it no longer needs it.
 import ./change_log { Batch }
 import ./chunks { Chunk, Position }
-import ./events { Event }
+import ./events { NodeEvent }
 import ./excerpt { Excerpt }
 import ./follower { ChunkRequest, Progress }
 import ./history { History }
@@ -64,4 +64,4 @@ pub data Envelope { from: Node, to: Node, term: Term, message: Message }
 pub type Answer = batch | chunk(ChunkRequest)
 
 // All that comes of a node's acting once. What it changed is saved before anything is sent.
-pub data Output { sent: List<Envelope> = [], answer: Answer? = none, events: List<Event> = [] }
+pub data Output { sent: List<Envelope> = [], answer: Answer? = none, events: List<NodeEvent> = [] }

@@ -68,20 +68,22 @@ pub fn Run.open_mismatch_count(self) -> Size {
   homes.count(home => @cluster.database(home).has_open_mismatch())
 }
 
+// How long a crashed node stays down. For good isn't a time, since a long outage can reach any.
+type Downtime = until(Duration) | for_good
+
 type World {
   cluster: Cluster,
   network: Network,
   injector: Injector,
   schedule: Schedule?,  // This is none if there's no drill.
   referee: Referee,
-  down_until: Map<Node, Duration> = Map(),
-  down_for_good: Set<Node> = Set(),  // `down_until` can't tell this from a very long outage.
+  down: Map<Node, Downtime> = Map(),
   now: Duration = 0s,
   timeline: List<Happening> = [],
 }
   // No crash for good is missed.
   claim every happening in @timeline {
-    if happening.event is :crashed(:for_good) { @down_for_good.has(happening.node) }
+    if happening.event is :crashed(:for_good) { @down.get(happening.node) == :for_good }
   }
 
 pub fn run(workload: Workload, plan: Plan, seed: Int) -> Run {
@@ -125,7 +127,7 @@ fn World.finish(take self, workload: Workload, time_limit: Duration) -> Run {
     final_home,
     ended_at: @now,
     cluster: @cluster,
-    down: @down_until.keys(),
+    down: @down.keys(),
     timeline: @timeline,
     steps: @schedule?.counts(),
     traffic: @network.traffic,
@@ -137,7 +139,7 @@ fn World.finish(take self, workload: Workload, time_limit: Duration) -> Run {
 // A home that will never come back serves nobody, even if the nodes have nothing left to do.
 fn World.final_home(self) -> Home? {
   home = try @cluster.final_home()
-  if @down_for_good.has(home) { none } else { home }
+  if @is_down_for_good(home) { none } else { home }
 }
 
 // Simulates one millisecond.
@@ -160,12 +162,14 @@ fn World.advance(edit self) {
   @now += 1ms
 }
 
-fn World.is_up(self, node: Node) -> Bool { not @down_until.has(node) }
+fn World.is_up(self, node: Node) -> Bool { not @down.has(node) }
+
+fn World.is_down_for_good(self, node: Node) -> Bool { @down.get(node) == :for_good }
 
 fn World.restart_nodes(edit self) {
   for node in Node.all {
-    if @down_until.get(node) is some(until) and @now >= until {
-      @down_until.swap_remove(node)
+    if @down.get(node) is some(:until(end)) and @now >= end {
+      @down.swap_remove(node)
       @handle_output(node, @cluster.restart(node))
     }
   }
@@ -197,9 +201,13 @@ fn World.take_drill_steps(edit self) {
   }
 }
 
+// Where crashes overlap, the later end holds.
 fn World.crash(edit self, crash: Crash, is_planned: Bool = false) {
-  edit until = @down_until.get_or_insert(crash.node, @now)
-  until = max(until, crash.lasts.end(@now))
+  @down[crash.node] = match (@down.get(crash.node) else :until(@now), crash.lasts) {
+    (:until(end), :lasting(length)) => :until(max(end, @now + length))
+    (:for_good, _) | (_, :for_good) => :for_good
+  }
+
   @record(crash.node, :crashed(crash.lasts), is_planned)
 }
 
@@ -222,7 +230,8 @@ fn World.handle_output(edit self, node: Node, take output: Output) {
 }
 
 fn World.record(edit self, node: Node, take event: Event, is_planned: Bool = false) {
-  if event is :crashed(:for_good) { @down_for_good.add(node) }
+  proved require if event is :crashed(:for_good) { @is_down_for_good(node) }
+
   @referee.hear(node, event)
   if edit @schedule is some(schedule) { schedule.hear(event, @now) }
   @timeline.push(Happening { at: @now, node, event, is_planned })
