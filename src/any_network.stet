@@ -279,7 +279,7 @@ pub fn Pair.new(take rows: Tables, settings: Settings) -> Pair {
   }
 }
 
-pub fn Pair.deliver(edit self, index: Size, now: Duration) {
+pub fn Pair.deliver(edit self, index: Size, now: Duration, loses_answer: Bool = false) {
   require index < @sent.size
 
   claim @paused_at
@@ -307,11 +307,11 @@ pub fn Pair.deliver(edit self, index: Size, now: Duration) {
   match envelope.to {
     :old_home => {
       @old_home_heard = proof_only(latest(@old_home_heard, @sent_at[index]))
-      @sent.append(replies(edit @old_home, envelope, now))
+      @sent.append(@old_home.receive(envelope, now, () => loses_answer).sent)
     }
     :new_home => {
       @new_home_heard = proof_only(latest(@new_home_heard, @sent_at[index]))
-      @sent.append(replies(edit @new_home, envelope, now))
+      @sent.append(@new_home.receive(envelope, now, () => loses_answer).sent)
     }
     :coordinator | :application => {}
   }
@@ -325,13 +325,6 @@ pub fn Pair.deliver(edit self, index: Size, now: Duration) {
   spec has_paused =
     stopped_writes(old @old_home, @old_home) or stopped_writes(old @new_home, @new_home)
   @paused_at = proof_only(if has_paused { now } else { @paused_at })
-}
-
-// Has a home receive a message, and returns all that it sends.
-fn replies(edit database: Database, envelope: Envelope, now: Duration) -> List<Envelope> {
-  output = database.receive(envelope, now)
-  answer = output.answer else return output.sent
-  output.sent + [database.read_answer(answer, now)]
 }
 
 // The application and the coordinator aren't trusted: they may ask anything of either home.

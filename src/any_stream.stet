@@ -42,8 +42,8 @@ pub fn Move.new(
 // Anything that can happen next.
 pub type Transition =
   | send_edits
-  | deliver_request(index: Size)  // One of `requests` arrives.
-  | deliver(index: Size)          // One of the homes' messages arrives.
+  | deliver_request(index: Size)              // One of `requests` arrives.
+  | deliver(index: Size, loses_answer: Bool)  // One of the homes' messages arrives.
   | order_to_leave(Home, Term)
   | order_to_cancel(Home, Term)
   | tick(Home)
@@ -59,10 +59,10 @@ pub fn Move.advance(edit self, transition: Transition, now: Duration) {
         @pair.ask(home, request.term, :edits(excerpt), now)
       }
     }
-    :deliver(index) => if @pair.sent[index].to is :application {
+    :deliver(index, loses_answer) => if @pair.sent[index].to is :application {
       @requests.append(@application.receive(@pair.sent[index], now).sent)
     } else {
-      @pair.deliver(index, now)
+      @pair.deliver(index, now, loses_answer)
     }
     :order_to_leave(home, term) => @pair.ask(home, term, :leave, now)
     :order_to_cancel(home, term) => @pair.ask(home, term, :cancel, now)

@@ -19,7 +19,7 @@ fn Move.exchange(edit self, now: Duration) {
   for _ in 0..2 {
     end = @pair.sent.size
     for index in next..end {
-      for delivered in [index / 2, index, index] { @advance(:deliver(delivered), now) }
+      for delivered in [index / 2, index, index] { @advance(:deliver(delivered, false), now) }
     }
 
     next = end

@@ -25,10 +25,15 @@ pub fn Cluster.tick(edit self, node: Node, now: Duration) -> Output {
   }
 }
 
-pub fn Cluster.deliver(edit self, envelope: Envelope, now: Duration) -> Output {
+pub fn Cluster.deliver(
+  edit self,
+  envelope: Envelope,
+  now: Duration,
+  is_answer_lost: fn() -> Bool,
+) -> Output {
   match envelope.to {
-    :old_home => @old_home.receive(envelope, now)
-    :new_home => @new_home.receive(envelope, now)
+    :old_home => @old_home.receive(envelope, now, is_answer_lost)
+    :new_home => @new_home.receive(envelope, now, is_answer_lost)
     :coordinator => @coordinator.receive(envelope, now)
     :application => @application.receive(envelope, now)
   }

@@ -3,9 +3,7 @@ import ./chunks { BatchSize, Chunk, Position }
 import ./follower { Follower, position_after }
 import ./history { History }
 import ./leader { Leader, PauseLimits, Tally, has_made, next_edits }
-import ./messages {
-  Answer, Envelope, Handover, Home, Message, Node, Output, Term, home_for, other_home,
-}
+import ./messages { Envelope, Handover, Home, Message, Node, Output, Term, home_for, other_home }
 import ./tables { Change, Key, Tables }
 
 pub data Settings {
@@ -152,7 +150,17 @@ pub fn Database.tick(edit self, now: Duration) -> Output {
   output
 }
 
-pub fn Database.receive(edit self, envelope: Envelope, now: Duration) -> Output {
+pub fn never_lost() -> Bool { false }
+
+// A leader answers the other home with a batch or a chunk. Those can be large, and are asked for at
+// every tick, so it first calls `is_answer_lost`, and doesn't read or send one that would be lost.
+// It calls that at most once, and then has nothing else to send.
+pub fn Database.receive(
+  edit self,
+  envelope: Envelope,
+  now: Duration,
+  is_answer_lost: fn() -> Bool = never_lost,
+) -> Output {
   claim every sent in result.sent { @is_source_of(sent.message) and @stands_by(sent.message) }
 
   // Only edits make a row differ from what it was at this home's position.
@@ -205,12 +213,35 @@ pub fn Database.receive(edit self, envelope: Envelope, now: Duration) -> Output 
   claim if envelope.term == old @term
       and envelope.message is :progress(progress)
       and @role is :leading(leader) {
-    result.sent.is_empty() and result.answer == :batch and leader.log.confirmed >= progress.position
+    leader.log.confirmed >= progress.position
+      and result.sent.size <= 1
+      and every sent in result.sent {
+        sent.message is :batch(batch)
+          and batch.start == leader.log.confirmed
+          and batch.changes.size == min(@settings.replay_size, leader.log.end - batch.start)
+          and batch.sent_at == now
+      }
   }
 
-  // Only a leader has an answer to read, and only for the other home.
-  claim if result.answer is not none {
-    @role is :leading(_) and envelope.message is :progress(_) | :chunk_request(_)
+  claim if envelope.message is :chunk_request(_) {
+    every sent in result.sent { sent.message is :chunk(_) }
+  }
+
+  // Each report and each request for a chunk gets its answer, unless that would be lost.
+  claim if envelope.term == old @term
+      and envelope.message is :progress(_) | :chunk_request(_)
+      and @role is :leading(_) {
+    result.sent.size == if is_answer_lost() { 0 } else { 1 }
+  }
+
+  // Only a leader sends a batch or a chunk, and only in answer to the other home.
+  claim every sent in result.sent {
+    if sent.message is :batch(_) | :chunk(_) {
+      @role is :leading(_)
+        and envelope.message is :progress(_) | :chunk_request(_)
+        and sent.to == other_home(@home)
+        and sent.term == @term
+    }
   }
 
   claim if envelope.term == old @term
@@ -275,7 +306,7 @@ pub fn Database.receive(edit self, envelope: Envelope, now: Duration) -> Output 
     :declined => @take_back(envelope.term, now, edit output)
     else => if envelope.term == @term {
       match @role {
-        :leading(_) => @lead(envelope.message, now, edit output)
+        :leading(_) => @lead(envelope.message, now, is_answer_lost, edit output)
         :following(_) => @follow(envelope.message, edit output)
         :handing_over(_) => {}
       }
@@ -285,30 +316,13 @@ pub fn Database.receive(edit self, envelope: Envelope, now: Duration) -> Output 
   output
 }
 
-// Reads what `receive` has just answered with, before the home takes another step.
-pub fn Database.read_answer(self, answer: Answer, now: Duration) -> Envelope {
-  claim @is_source_of(result.message) and @stands_by(result.message)
-  claim result.to == other_home(@home) and result.term == @term
-  claim if answer is :batch and @role is :leading(leader) {
-    result.message is :batch(batch)
-      and batch.start == leader.log.confirmed
-      and batch.changes.size == min(@settings.replay_size, leader.log.end - batch.start)
-      and batch.sent_at == now
-  }
-
-  claim if answer is :chunk(_) { result.message is :chunk(_) }
-
-  :leading(leader) = @role else panic("only a leader answers")
-  message: Message = match answer {
-    :batch => :batch(leader.log.next_batch(@settings.replay_size, @rows.checksum, now))
-    :chunk(request) =>
-      :chunk(Chunk.read(@rows, leader.log.end, request.after, @settings.chunk_size))
-  }
-
-  Envelope { from: @home, to: other_home(@home), term: @term, message }
-}
-
-fn Database.lead(edit self, message: Message, now: Duration, edit output: Output) {
+fn Database.lead(
+  edit self,
+  message: Message,
+  now: Duration,
+  is_answer_lost: fn() -> Bool,
+  edit output: Output,
+) {
   :leading(leader) = edit @role else return
   match message {
     :edits(excerpt) => {
@@ -317,11 +331,17 @@ fn Database.lead(edit self, message: Message, now: Duration, edit output: Output
     }
     :leave => leader.start_leaving()
     :cancel => leader.cancel(edit output.events)
-    :chunk_request(request) => output.answer = :chunk(request)
+    :chunk_request(request) => if not is_answer_lost() {
+      chunk = Chunk.read(@rows, leader.log.end, request.after, @settings.chunk_size)
+      @tell_peer(edit output, :chunk(chunk))
+    }
     :progress(progress) => {
       checksum = @rows.checksum
       match leader.hear_progress(progress, checksum, @settings.limits, now, edit output.events) {
-        :keep_leading => output.answer = :batch
+        :keep_leading => if not is_answer_lost() {
+          batch = leader.log.next_batch(@settings.replay_size, checksum, now)
+          @tell_peer(edit output, :batch(batch))
+        }
         :hand_over => {
           handover = Handover { position: leader.log.end, checksum, tally: leader.tally }
           @hand_over(handover, edit output)

@@ -24,9 +24,7 @@ fn Rig.collect(edit self, output: Output) {
 
 fn Rig.deliver(edit self, envelope: Envelope) {
   edit database = if envelope.to is :old_home { @old_home } else { @new_home }
-  var output = database.receive(envelope, @now)
-  if output.answer is some(answer) { output.sent.push(database.read_answer(answer, @now)) }
-  @collect(output)
+  @collect(database.receive(envelope, @now))
 }
 
 fn Rig.tick(edit self) {
@@ -78,6 +76,19 @@ test "the new home gets the rows, and the edits that are made meanwhile" {
   rig.run(9)
   expect rig.is_identical()
   expect rig.new_home.rows.differences(Tables.of([put(1, "x"), put(2, "b")])).is_empty()
+}
+
+test "a leader asks once whether its answer is lost, and then sends just that or nothing" {
+  var rig = Rig.new(), asked = 0
+  rig.tick()
+  expect rig.in_flight.size == 2
+  (request, is_lost) = (rig.in_flight[each(0, 1)], each(false, true))
+  output = rig.old_home.receive(request, rig.now, () => {
+    asked += 1
+    is_lost
+  })
+
+  expect asked == 1 and output.sent.size == if is_lost { 0 } else { 1 }
 }
 
 test "an edit that's sent again, or out of turn, isn't applied" {

@@ -59,9 +59,5 @@ pub spec fn Message.agrees(self, history: History, key: Key) -> Bool {
 
 pub data Envelope { from: Node, to: Node, term: Term, message: Message }
 
-// A batch or a chunk that the leader sends to the other home. These can be large, and are asked for
-// at every tick, so `Database.read_answer` only has to fill in those that aren't lost.
-pub type Answer = batch | chunk(ChunkRequest)
-
 // All that comes of a node's acting once. What it changed is saved before anything is sent.
-pub data Output { sent: List<Envelope> = [], answer: Answer? = none, events: List<NodeEvent> = [] }
+pub data Output { sent: List<Envelope> = [], events: List<NodeEvent> = [] }

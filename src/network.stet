@@ -25,30 +25,32 @@ pub type Network {
 pub fn Network.new(faults: MessageFaults, rng: random.Rng) -> Network { Network { faults, rng } }
 
 pub fn Network.send(edit self, take envelope: Envelope, now: Duration) {
-  if @lets_through(envelope.from, envelope.to, now) { @carry_and_repeat(envelope, now) }
-}
-
-// Like `send`, but only makes the message if it isn't lost.
-pub fn Network.send_with(edit self, from: Node, to: Node, now: Duration, make: fn() -> Envelope) {
-  if @lets_through(from, to, now) { @carry_and_repeat(make(), now) }
-}
-
-// Counts a message as sent, and decides whether it's lost.
-fn Network.lets_through(edit self, from: Node, to: Node, now: Duration) -> Bool {
+  if @loses(envelope.from, envelope.to, now) { return }
   @traffic.sent += 1
-  is_cut = @cut_until.get((from, to)) is some(until) and now < until
-  is_lost = is_cut or @happens(@faults.lose)
-  if is_lost { @traffic.lost += 1 }
-  not is_lost
-}
-
-fn Network.carry_and_repeat(edit self, take envelope: Envelope, now: Duration) {
   if @happens(@faults.repeat) {
     @traffic.repeated += 1
     @carry(envelope, now)
   }
 
   @carry(envelope, now)
+}
+
+// Saves a sender from making a message that would be lost. If the next one is, it's counted, and
+// mustn't be sent too. If it isn't, nothing changes, and `send` will carry it.
+pub fn Network.loses_next(edit self, from: Node, to: Node, now: Duration) -> Bool {
+  before = @rng
+  is_lost = @loses(from, to, now)
+  if not is_lost { @rng = before }  // So `send` draws the same number.
+  is_lost
+}
+
+// Decides whether a message is lost, and counts it if so.
+fn Network.loses(edit self, from: Node, to: Node, now: Duration) -> Bool {
+  is_cut = @cut_until.get((from, to)) is some(until) and now < until
+  if not is_cut and not @happens(@faults.lose) { return false }
+  @traffic.sent += 1
+  @traffic.lost += 1
+  true
 }
 
 fn Network.carry(edit self, take envelope: Envelope, now: Duration) {

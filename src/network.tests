@@ -51,10 +51,10 @@ test "a message that's made on demand fares like any other, and is only made if 
   var lazy = copy plain
   for tick in 0..100 {
     plain.send(numbered(tick), tick * 10ms)
-    lazy.send_with(:old_home, :new_home, tick * 10ms, () => {
+    if not lazy.loses_next(:old_home, :new_home, tick * 10ms) {
       made += 1
-      numbered(tick)
-    })
+      lazy.send(numbered(tick), tick * 10ms)
+    }
   }
 
   expect lazy.traffic == plain.traffic and made == 100 - lazy.traffic.lost

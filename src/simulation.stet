@@ -8,7 +8,7 @@ import ./drill { Step }
 import ./edits { Edit }
 import ./events { Event }
 import ./faults { Crash, Cut, Faults, Injector }
-import ./messages { Home, Node, Output, homes, other_home }
+import ./messages { Envelope, Home, Node, Output, homes }
 import ./network { Network, Traffic }
 import ./referee { Pause, Referee, Violation }
 import ./schedule { Schedule, StepCounts }
@@ -147,9 +147,7 @@ fn World.advance(edit self) {
   @restart_nodes()
   @inject_faults()
   while @network.next_arrival(@now) is some(envelope) {
-    if @is_up(envelope.to) {
-      @handle_output(envelope.to, @cluster.deliver(envelope, @now))
-    }
+    if @is_up(envelope.to) { @deliver(envelope) }
   }
 
   if @now.ms() % tick_ms == 0 {
@@ -216,15 +214,15 @@ fn World.cut(edit self, cut: Cut, is_planned: Bool = false) {
   @record(cut.to, :cut_off(cut.from, cut.lasts), is_planned)
 }
 
-fn World.handle_output(edit self, node: Node, take output: Output) {
-  Output { sent, answer, events } = take output
-  for envelope in take sent { @network.send(envelope, @now) }
-  if answer is some(unread) {
-    home = Home.of(node) else panic("only a home has batches and chunks")
-    database = @cluster.database(home)
-    @network.send_with(home, other_home(home), @now, () => database.read_answer(unread, @now))
-  }
+fn World.deliver(edit self, envelope: Envelope) {
+  (node, sender) = (envelope.to, envelope.from)
+  output = @cluster.deliver(envelope, @now, () => @network.loses_next(node, sender, @now))
+  @handle_output(node, output)
+}
 
+fn World.handle_output(edit self, node: Node, take output: Output) {
+  Output { sent, events } = take output
+  for envelope in take sent { @network.send(envelope, @now) }
   for event in take events { @record(node, event) }
   @referee.watch(@cluster, @now)
 }
