@@ -1,5 +1,8 @@
 // A database node. Both homes follow these same rules, and only start in different roles.
+part database_claims
+
 import ./chunks { BatchSize, Chunk, Position }
+import ./events { NodeEvent }
 import ./follower { Follower, position_after }
 import ./history { History }
 import ./leader { Leader, PauseLimits, Tally, has_made, next_edits }
@@ -161,143 +164,32 @@ pub fn Database.receive(
   now: Duration,
   is_answer_lost: fn() -> Bool = never_lost,
 ) -> Output {
+  // What a home says is true.
   claim every sent in result.sent { @is_source_of(sent.message) and @stands_by(sent.message) }
 
-  // Only edits make a row differ from what it was at this home's position.
-  claim every history: History {
-    every key: Key {
-      if (old self).agrees(history, key)
-          and envelope.message.agrees(history, key)
-          and envelope.message is not :edits(_)
-          and not (envelope.message is :handover(_)
-            and envelope.term == old @term + 1
-            and (old self).is_copying()) {
-        @agrees(history, key)
-      }
-    }
-  }
-
-  // A home that accepts writes makes the edits that come next, and confirms just what it has made.
-  claim if envelope.message is :edits(excerpt)
-      and envelope.term == old @term
-      and (old self).accepts_writes() {
-    before = (old self).tally()
-    has_made(
-      next_edits(before.done, excerpt.start, excerpt.edits()),
-      before,
-      old @rows,
-      @tally(),
-      @rows,
-    )
-  }
-
-  claim every sent in result.sent {
-    sent.message is not :edits_done(count) or (@role is :leading(_) and count == @tally().done)
-  }
-
-  // A request changes no role, and whatever it does to the rows is logged.
-  claim if envelope.message is :edits(_) | :leave | :cancel {
-    if old @role is :leading(before) {
-      @term == old @term
-        and @role is :leading(leader)
-        and leader.log.confirmed == before.log.confirmed
-        and leader.has_logged(before, old @rows, @rows)
-        and every sent in result.sent { sent.message is :edits_done(_) }
-    } else {
-      identical(self, old self) and result.sent.is_empty()
-    }
-  }
-
-  // Whichever way the changes flow, a leader answers a report with those that come next, and a
-  // follower replays them.
-  claim if envelope.term == old @term
-      and envelope.message is :progress(progress)
-      and @role is :leading(leader) {
-    leader.log.confirmed >= progress.position
-      and result.sent.size <= 1
-      and every sent in result.sent {
-        sent.message is :batch(batch)
-          and batch.start == leader.log.confirmed
-          and batch.changes.size == min(@settings.replay_size, leader.log.end - batch.start)
-          and batch.sent_at == now
-      }
-  }
-
-  claim if envelope.message is :chunk_request(_) {
-    every sent in result.sent { sent.message is :chunk(_) }
-  }
-
-  // Each report and each request for a chunk gets its answer, unless that would be lost.
-  claim if envelope.term == old @term
-      and envelope.message is :progress(_) | :chunk_request(_)
-      and @role is :leading(_) {
+  // Copying and replaying, in either direction (rules 1 and 6 in NOTES.md).
+  claim only_edits_change_rows(old self, self, envelope)
+  claim replays_batch(old self, self, envelope)
+  claim only_leader_answers(self, envelope, result.sent)
+  claim answers_with_what_is_next(old self, self, envelope, result.sent, now)
+  claim if is_owed_answer(old self, self, envelope) {
     result.sent.size == if is_answer_lost() { 0 } else { 1 }
   }
 
-  // Only a leader sends a batch or a chunk, and only in answer to the other home.
-  claim every sent in result.sent {
-    if sent.message is :batch(_) | :chunk(_) {
-      @role is :leading(_)
-        and envelope.message is :progress(_) | :chunk_request(_)
-        and sent.to == other_home(@home)
-        and sent.term == @term
-    }
-  }
+  // Edits (rules 2 and 5).
+  claim makes_next_edits(old self, self, envelope)
+  claim only_writer_makes_edits(old self, self, envelope)
+  claim confirms_just_its_edits(self, result.sent)
+  claim logs_request(old self, self, envelope, result.sent)
 
-  claim if envelope.term == old @term
-      and envelope.message is :batch(batch)
-      and old @role is :following(follower) {
-    @position() == position_after(follower.position(), batch.start, batch.changes.size)
-  }
+  // Pausing and switching (rules 3 and 4).
+  claim only_trusts_compared_rows(old self, self, envelope)
+  claim only_pauses_within_limit(old self, self, envelope)
+  claim only_hands_over_on_match(old self, self, envelope)
+  claim only_takes_over_on_match(old self, self, envelope)
 
-  // A home cancels the move just when it's told to in a term in which it serves. It says so then,
-  // and only the first time.
-  claim @has_cancelled()
-    == ((old self).has_cancelled()
-      or (envelope.message is :cancel and envelope.term == old @term and old @role is :leading(_)))
-  claim if envelope.message is :cancel {
-    result.events.has(:cancelled) == (@has_cancelled() and not (old self).has_cancelled())
-  }
-
-  // Edits change nothing in a home that isn't accepting writes.
-  claim if envelope.message is :edits(_) and not (old self).accepts_writes() {
-    identical(@rows, old @rows)
-  }
-
-  // Writes only stop when the follower has compared its rows, and what it's known to lack fits the
-  // limit.
-  claim if (old self).accepts_writes() and not @accepts_writes() {
-    old @role is :leading(leader)
-      and envelope.message is :progress(progress)
-      and progress.stage is :in_step
-      and leader.log.end - max(leader.log.confirmed, progress.position)
-        <= @settings.limits.max_backlog
-  }
-
-  // In each term, a home only trusts its follower after a report that the rows are compared.
-  claim if @trusts_follower() {
-    @term == old @term
-      and ((old self).trusts_follower()
-        or (envelope.term == @term
-          and envelope.message is :progress(progress)
-          and progress.stage is :in_step))
-  }
-
-  // A home only gives up its term to a follower that reports every change, and the same checksum.
-  claim if old @role is :leading(leader) and @role is not :leading(_) {
-    envelope.message is :progress(progress)
-      and progress.stage is :in_step
-      and progress.position == leader.log.end
-      and progress.checksum == @rows.checksum
-  }
-
-  // A follower only starts to serve if it has every change, and the same checksum.
-  claim if old @role is :following(follower) and @role is :leading(_) {
-    envelope.message is :handover(handover)
-      and envelope.term == old @term + 1
-      and handover.position == follower.position()
-      and handover.checksum == @rows.checksum
-  }
+  // Cancelling (rule 9).
+  claim cancels_just_when_told(old self, self, envelope, result.events)
 
   var output = Output {}
   match envelope.message {
