@@ -157,18 +157,9 @@ fn Weaver.is_newer(self, key: Key, chunk: Chunk) -> Bool {
 pub fn Weaver.weave(self, edit rows: Tables, chunk: Chunk) -> List<Difference> {
   proved require @can_weave(chunk)
 
-  // A key that was written or deleted after the chunk was read is left as it is.
-  claim every replayed in @history {
-    replayed.1 < chunk.position or rows.get(replayed.0) == (old rows).get(replayed.0)
-  }
-
-  // Each of the chunk's other rows is copied.
-  claim every key, row in chunk.rows {
-    rows.get(key) == row
-      or any replayed in @history { replayed.0 == key and replayed.1 >= chunk.position }
-  }
-
-  // Any other row in the range is removed, and the rows outside the range are left alone.
+  // A key that was written or deleted after the chunk was read is left as it is, and so is one
+  // outside its range. Every other key gets the chunk's row, or loses its own if the chunk has
+  // none.
   claim every key: Key {
     if chunk.covers(key) and not @has_replayed(key, since: chunk.position) {
       rows.get(key) == chunk.rows.get(key)
