@@ -10,14 +10,16 @@ import ./edits { Edit }
 import ./excerpt { Excerpt }
 import ./history { History, row_at_later }
 import ./leader { next_edits }
-import ./messages { Envelope, Home, Message, Term }
+import ./messages { Envelope, Home, Message, Output, Term }
 import ./one_database { after_edits, edits_add_up, holds, refusals }
 import ./tables { Change, Key, Rows, Tables }
+
+pub data Sent { envelope: Envelope, at: Duration }
 
 pub type Pair {
   pub readonly old_home: Database,
   pub readonly new_home: Database,
-  pub readonly sent: List<Envelope> = [],
+  pub readonly sent: List<Sent> = [],
   pub readonly history: ProofOnly<History>,
   pub readonly spoiled: ProofOnly<List<Key>> = proof_only([]),    // The keys that stray writes hit.
   pub readonly accepted: ProofOnly<List<Edit>> = proof_only([]),  // Even those that were refused.
@@ -28,9 +30,7 @@ pub type Pair {
   // When a home last stopped accepting writes.
   pub readonly paused_at: ProofOnly<Duration> = proof_only(0s),
 
-  // When each of `sent` was sent, and the latest of those times among the messages that each home
-  // has received from the other.
-  pub readonly sent_at: ProofOnly<List<Duration>> = proof_only([]),
+  // When the latest message that each home has received from the other was sent.
   pub readonly old_home_heard: ProofOnly<Duration?> = proof_only(none),
   pub readonly new_home_heard: ProofOnly<Duration?> = proof_only(none),
 }
@@ -61,8 +61,7 @@ pub type Pair {
 
   // Only a tick or a message from the other home begins a pause, and `tick` and `deliver` time it.
   claim every method except [deliver, tick] {
-    @paused_at == old @paused_at
-      and not (stopped_writes(old @old_home, @old_home) or stopped_writes(old @new_home, @new_home))
+    @paused_at == old @paused_at and not began_pause(old self, @old_home, @new_home)
   }
 
   // Only such a message begins a handover.
@@ -85,8 +84,8 @@ pub type Pair {
   // Each accepted edit has taken effect once and in order, in whichever home serves. No other edit
   // has been confirmed.
   claim has_each_edit(owner(@old_home, @new_home), @history, @accepted, @had_collision)
-  claim every envelope in @sent {
-    envelope.message is not :edits_done(count) or count <= @accepted.size
+  claim every sent in @sent {
+    sent.envelope.message is not :edits_done(count) or count <= @accepted.size
   }
   claim every method except [ask] { @accepted == old @accepted }
 
@@ -114,8 +113,7 @@ pub type Pair {
   claim every method except [stray_write] { @spoiled == old @spoiled }
 
   // Each message keeps its time, and a home only hears what's delivered to it.
-  claim @sent_at.size == @sent.size
-  claim every method { (old @sent_at).is_prefix_of(@sent_at) }
+  claim every method { (old @sent).is_prefix_of(@sent) }
   claim every method except [deliver] {
     @old_home_heard == old @old_home_heard and @new_home_heard == old @new_home_heard
   }
@@ -125,34 +123,37 @@ pub type Pair {
   claim has_right_deadline(@old_home, @paused_at) and has_right_deadline(@new_home, @paused_at)
   claim knows_no_more(@old_home, @old_home_heard, @new_home_heard)
   claim knows_no_more(@new_home, @new_home_heard, @old_home_heard)
-  claim every index in 0..@sent.size {
-    @sent[index].message is not :batch(batch) or batch.sent_at == @sent_at[index]
+  claim every sent in @sent {
+    sent.envelope.message is not :batch(batch) or batch.sent_at == sent.at
   }
 
-  claim every envelope in @sent {
-    envelope.message is not :progress(progress)
+  claim every sent in @sent {
+    sent.envelope.message is not :progress(progress)
       or is_covered(
         progress.latest_batch_at,
-        if envelope.to is :old_home { @new_home_heard } else { @old_home_heard },
+        if sent.envelope.to is :old_home { @new_home_heard } else { @old_home_heard },
       )
   }
 
-  claim every envelope in @sent {
-    (envelope.to is not :new_home or is_true_of(envelope, @old_home, @new_home.term))
-      and (envelope.to is not :old_home or is_true_of(envelope, @new_home, @old_home.term))
+  claim every sent in @sent {
+    (sent.envelope.to is not :new_home or is_true_of(sent.envelope, @old_home, @new_home.term))
+      and (sent.envelope.to is not :old_home
+        or is_true_of(sent.envelope, @new_home, @old_home.term))
   }
 
-  claim every envelope in @sent {
-    (envelope.to is not :new_home or is_honest(envelope, @old_home, @new_home))
-      and (envelope.to is not :old_home or is_honest(envelope, @new_home, @old_home))
+  claim every sent in @sent {
+    (sent.envelope.to is not :new_home or is_honest(sent.envelope, @old_home, @new_home))
+      and (sent.envelope.to is not :old_home or is_honest(sent.envelope, @new_home, @old_home))
   }
 
-  claim every envelope in @sent {
-    envelope.message is not :batch(batch) or @history.has_run(batch.start, batch.changes)
+  claim every sent in @sent {
+    sent.envelope.message is not :batch(batch) or @history.has_run(batch.start, batch.changes)
   }
 
-  claim every envelope in @sent {
-    every key: Key { @spoiled.has(key) or envelope.message.agrees(@history, key) }
+  claim every sent in @sent {
+    every key: Key {
+      @spoiled.has(key) or sent.envelope.message.agrees(@history, key)
+    }
   }
 
   claim every key: Key {
@@ -167,6 +168,20 @@ pub spec fn is_current(database: Database, history: History, key: Key) -> Bool {
 
 pub spec fn stopped_writes(before: Database, after: Database) -> Bool {
   before.accepts_writes() and not after.accepts_writes()
+}
+
+pub spec fn began_pause(before: Pair, old_home: Database, new_home: Database) -> Bool {
+  stopped_writes(before.old_home, old_home) or stopped_writes(before.new_home, new_home)
+}
+
+// What `paused_at` has to be, once a home has acted at `now`.
+pub spec fn latest_pause(
+  before: Pair,
+  old_home: Database,
+  new_home: Database,
+  now: Duration,
+) -> Duration {
+  if began_pause(before, old_home, new_home) { now } else { before.paused_at }
 }
 
 pub spec fn handed_over(before: Database, after: Database) -> Bool {
@@ -259,11 +274,8 @@ pub spec fn leads(first: Database, second: Database, history: History) -> Bool {
 
 spec fn latest(earlier: Duration?, time: Duration) -> Duration { max(earlier else time, time) }
 
-spec fn filled_to(times: [Duration], size: Int, now: Duration) -> [Duration] {
-  claim result.size == max(size, times.size) and times.is_prefix_of(result)
-  claim every index in times.size..size { result[index] == now }
-
-  times + range_list(times.size, size).map(_ => now)
+fn sent_by(output: Output, now: Duration) -> List<Sent> {
+  output.sent.map(envelope => Sent { envelope, at: now })
 }
 
 pub fn Pair.new(take rows: Tables, settings: Settings) -> Pair {
@@ -282,12 +294,7 @@ pub fn Pair.new(take rows: Tables, settings: Settings) -> Pair {
 pub fn Pair.deliver(edit self, index: Size, now: Duration, loses_answer: Bool = false) {
   require index < @sent.size
 
-  claim @paused_at
-    == if stopped_writes(old @old_home, @old_home) or stopped_writes(old @new_home, @new_home) {
-      now
-    } else {
-      old @paused_at
-    }
+  claim @paused_at == latest_pause(old self, @old_home, @new_home, now)
 
   // The customer is never handed over later than their limit after their writes were paused.
   claim if handed_over(old @old_home, @old_home) {
@@ -303,28 +310,23 @@ pub fn Pair.deliver(edit self, index: Size, now: Duration, loses_answer: Bool = 
   claim acts_in_touch(old @old_home, @old_home, @new_home_heard, now)
   claim acts_in_touch(old @new_home, @new_home, @old_home_heard, now)
 
-  envelope = copy @sent[index]
+  Sent { envelope, at } = copy @sent[index]
   match envelope.to {
     :old_home => {
-      @old_home_heard = proof_only(latest(@old_home_heard, @sent_at[index]))
-      @sent.append(@old_home.receive(envelope, now, () => loses_answer).sent)
+      @old_home_heard = proof_only(latest(@old_home_heard, at))
+      @sent.append(sent_by(@old_home.receive(envelope, now, () => loses_answer), now))
     }
     :new_home => {
-      @new_home_heard = proof_only(latest(@new_home_heard, @sent_at[index]))
-      @sent.append(@new_home.receive(envelope, now, () => loses_answer).sent)
+      @new_home_heard = proof_only(latest(@new_home_heard, at))
+      @sent.append(sent_by(@new_home.receive(envelope, now, () => loses_answer), now))
     }
     :coordinator | :application => {}
   }
 
-  @sent_at = proof_only(filled_to(@sent_at, @sent.size, now))
-
   @had_collision = proof_only(
     @had_collision or switched_to_other_rows(old @old_home, old @new_home, @old_home, @new_home)
   )
-
-  spec has_paused =
-    stopped_writes(old @old_home, @old_home) or stopped_writes(old @new_home, @new_home)
-  @paused_at = proof_only(if has_paused { now } else { @paused_at })
+  @paused_at = proof_only(latest_pause(old self, @old_home, @new_home, now))
 }
 
 // The application and the coordinator aren't trusted: they may ask anything of either home.
@@ -365,42 +367,33 @@ pub fn Pair.ask(edit self, home: Home, term: Term, request: Request, now: Durati
     }
 
     prove every earlier in @sent {
-      every key: Key { @spoiled.has(key) or earlier.message.agrees(after, key) }
+      every key: Key {
+        @spoiled.has(key) or earlier.envelope.message.agrees(after, key)
+      }
     } by {
-      message_still_agrees(earlier.message, before, logged, key)
+      message_still_agrees(earlier.envelope.message, before, logged, key)
     }
   }
 
-  @sent.append(output.sent)
-  @sent_at = proof_only(filled_to(@sent_at, @sent.size, now))
+  @sent.append(sent_by(output, now))
   @history = proof_only(after)
   @accepted = proof_only(@accepted + fresh)
 }
 
 pub fn Pair.tick(edit self, home: Home, now: Duration) {
-  claim @paused_at
-    == if stopped_writes(old @old_home, @old_home) or stopped_writes(old @new_home, @new_home) {
-      now
-    } else {
-      old @paused_at
-    }
+  claim @paused_at == latest_pause(old self, @old_home, @new_home, now)
 
   claim acts_in_touch(old @old_home, @old_home, @new_home_heard, now)
   claim acts_in_touch(old @new_home, @new_home, @old_home_heard, now)
 
   edit database = if home is :old_home { @old_home } else { @new_home }
-  @sent.append(database.tick(now).sent)
-  @sent_at = proof_only(filled_to(@sent_at, @sent.size, now))
-
-  spec has_paused =
-    stopped_writes(old @old_home, @old_home) or stopped_writes(old @new_home, @new_home)
-  @paused_at = proof_only(if has_paused { now } else { @paused_at })
+  @sent.append(sent_by(database.tick(now), now))
+  @paused_at = proof_only(latest_pause(old self, @old_home, @new_home, now))
 }
 
 pub fn Pair.restart(edit self, home: Home, now: Duration) {
   edit database = if home is :old_home { @old_home } else { @new_home }
-  @sent.append(database.restart().sent)
-  @sent_at = proof_only(filled_to(@sent_at, @sent.size, now))
+  @sent.append(sent_by(database.restart(), now))
 }
 
 pub fn Pair.stray_write(edit self, home: Home, change: Change) {

@@ -59,8 +59,8 @@ pub fn Move.advance(edit self, transition: Transition, now: Duration) {
         @pair.ask(home, request.term, :edits(excerpt), now)
       }
     }
-    :deliver(index, loses_answer) => if @pair.sent[index].to is :application {
-      @requests.append(@application.receive(@pair.sent[index], now).sent)
+    :deliver(index, loses_answer) => if @pair.sent[index].envelope.to is :application {
+      @requests.append(@application.receive(@pair.sent[index].envelope, now).sent)
     } else {
       @pair.deliver(index, now, loses_answer)
     }
