@@ -3,7 +3,8 @@
 // A Pair keeps every message that was ever sent, and may deliver any of them at any time, as often
 // as it likes. Its claims hold after any series of its methods, so they cover all losses, repeats,
 // delays and crashes. The command doesn't run this, but its databases are the ones used here.
-part any_network_reasons
+// The rules' numbers are those in NOTES.md.
+part any_network_rules, any_network_reasons
 
 import ./database { Database, Settings }
 import ./edits { Edit }
@@ -34,17 +35,17 @@ pub type Pair {
   pub readonly old_home_heard: ProofOnly<Duration?> = proof_only(none),
   pub readonly new_home_heard: ProofOnly<Duration?> = proof_only(none),
 }
-  // No home ever has a stale row or a deleted one, and only the first copy lacks any.
+  // Rule 1. No home ever has a stale row or a deleted one, and only the first copy lacks any.
   claim every key: Key {
     @spoiled.has(key)
       or (is_current(@old_home, @history, key) and is_current(@new_home, @history, key))
   }
 
-  // Only one side accepts writes at a time.
+  // Rule 2. Only one side accepts writes at a time.
   claim not (@old_home.accepts_writes() and @new_home.accepts_writes())
 
-  // At a switch, in either direction, the rows are identical. For those that a stray write has ever
-  // hit, that rests on the checksum.
+  // Rule 3. At a switch, in either direction, the rows are identical. For those that a stray write
+  // has ever hit, that rests on the checksum.
   claim every method {
     if took_over(old @old_home, @old_home) or took_over(old @new_home, @new_home) {
       @old_home.rows.checksum == @new_home.rows.checksum and every key: Key {
@@ -53,230 +54,90 @@ pub type Pair {
     }
   }
 
-  // A pause only begins when what the other home really lacks fits the limit.
+  // Rule 4. A pause only begins when what the other home really lacks fits the limit.
   claim every method {
     pauses_within_limit(old @old_home, @old_home, @new_home)
       and pauses_within_limit(old @new_home, @new_home, @old_home)
   }
 
-  // Only a tick or a message from the other home begins a pause, and `tick` and `deliver` time it.
-  claim every method except [deliver, tick] {
-    @paused_at == old @paused_at and not began_pause(old self, @old_home, @new_home)
-  }
-
-  // Only such a message begins a handover.
-  claim every method except [deliver] {
-    not (handed_over(old @old_home, @old_home) or handed_over(old @new_home, @new_home))
-  }
-
-  // Neither home ever stops accepting writes before the time that was announced.
-  claim every method {
-    keeps_announcement(old @old_home, @old_home, @paused_at)
-      and keeps_announcement(old @new_home, @new_home, @paused_at)
-  }
-
-  // A home that has cancelled the move accepts writes from then on, so it never pauses them or
-  // hands over.
-  claim every method {
-    if (old @old_home).has_cancelled() { @old_home.has_cancelled() and @old_home.accepts_writes() }
-  }
-
-  // Each accepted edit has taken effect once and in order, in whichever home serves. No other edit
-  // has been confirmed.
+  // Rule 5. Each accepted edit has taken effect once and in order, in whichever home serves, and no
+  // other has been confirmed. Only a collision could undo that, and it takes a stray write.
   claim has_each_edit(owner(@old_home, @new_home), @history, @accepted, @had_collision)
   claim every sent in @sent {
     sent.envelope.message is not :edits_done(count) or count <= @accepted.size
   }
-  claim every method except [ask] { @accepted == old @accepted }
-
-  // It takes a stray write to cause a collision.
   claim if @had_collision { not @spoiled.is_empty() }
-  claim every method {
-    @had_collision
-      == (old @had_collision
-        or switched_to_other_rows(old @old_home, old @new_home, @old_home, @new_home))
-  }
 
-  // No home needs a second copy, and a leader keeps each change that its follower lacks.
+  // Rule 6. No home needs a second copy, and a leader keeps each change that its follower lacks.
   claim not @old_home.is_copying()
   claim every method {
     if @new_home.is_copying() { (old @new_home).is_copying() }
   }
   claim leads(@old_home, @new_home, @history) or leads(@new_home, @old_home, @history)
 
-  // The history is never rewritten, and nothing else counts as a stray write.
+  // Rules 8 and 13 need the time, so `deliver` and `tick` claim them. Nothing else begins a pause,
+  // and only `deliver` begins a handover.
+  claim every method except [deliver, tick] { not began_pause(old self, @old_home, @new_home) }
+  claim every method except [deliver] {
+    not (handed_over(old @old_home, @old_home) or handed_over(old @new_home, @new_home))
+  }
+
+  // Rule 9. A home that has cancelled the move accepts writes from then on, so it never pauses them
+  // or hands over.
+  claim every method {
+    if (old @old_home).has_cancelled() { @old_home.has_cancelled() and @old_home.accepts_writes() }
+  }
+
+  // Rule 11. Neither home ever stops accepting writes before the time that was announced.
+  claim every method {
+    keeps_announcement(old @old_home, @old_home, @paused_at)
+      and keeps_announcement(old @new_home, @new_home, @paused_at)
+  }
+
+  // The records that those rules go by are never rewritten, and each only changes when it should.
+  claim every method { (old @sent).is_prefix_of(@sent) }
   claim every method {
     identical(@history.initial, (old @history).initial)
       and (old @history).changes.is_prefix_of(@history.changes)
   }
-
   claim every method except [stray_write] { @spoiled == old @spoiled }
-
-  // Each message keeps its time, and a home only hears what's delivered to it.
-  claim every method { (old @sent).is_prefix_of(@sent) }
+  claim every method except [ask] { @accepted == old @accepted }
+  claim every method {
+    @had_collision
+      == (old @had_collision
+        or switched_to_other_rows(old @old_home, old @new_home, @old_home, @new_home))
+  }
+  claim every method except [deliver, tick] { @paused_at == old @paused_at }
   claim every method except [deliver] {
     @old_home_heard == old @old_home_heard and @new_home_heard == old @new_home_heard
   }
 
-  // The rest is why those hold.
+  // The rest state no rule, and are only why the rules hold.
   claim @old_home.home is :old_home and @new_home.home is :new_home
   claim has_right_deadline(@old_home, @paused_at) and has_right_deadline(@new_home, @paused_at)
   claim knows_no_more(@old_home, @old_home_heard, @new_home_heard)
   claim knows_no_more(@new_home, @new_home_heard, @old_home_heard)
-  claim every sent in @sent {
-    sent.envelope.message is not :batch(batch) or batch.sent_at == sent.at
-  }
-
-  claim every sent in @sent {
-    sent.envelope.message is not :progress(progress)
-      or is_covered(
-        progress.latest_batch_at,
-        if sent.envelope.to is :old_home { @new_home_heard } else { @old_home_heard },
-      )
-  }
-
+  claim every sent in @sent { has_true_times(sent, @old_home_heard, @new_home_heard) }
   claim every sent in @sent {
     (sent.envelope.to is not :new_home or is_true_of(sent.envelope, @old_home, @new_home.term))
       and (sent.envelope.to is not :old_home
         or is_true_of(sent.envelope, @new_home, @old_home.term))
   }
-
   claim every sent in @sent {
     (sent.envelope.to is not :new_home or is_honest(sent.envelope, @old_home, @new_home))
       and (sent.envelope.to is not :old_home or is_honest(sent.envelope, @new_home, @old_home))
   }
-
   claim every sent in @sent {
     sent.envelope.message is not :batch(batch) or @history.has_run(batch.start, batch.changes)
   }
-
   claim every sent in @sent {
     every key: Key {
       @spoiled.has(key) or sent.envelope.message.agrees(@history, key)
     }
   }
-
   claim every key: Key {
     @spoiled.has(key) or (@old_home.agrees(@history, key) and @new_home.agrees(@history, key))
   }
-
-// True if the home has the row that this key held at the home's position, or has yet to copy it.
-pub spec fn is_current(database: Database, history: History, key: Key) -> Bool {
-  database.rows.get(key) == history.row_at(database.position(), key)
-    or (database.is_copying() and database.rows.get(key) is none)
-}
-
-pub spec fn stopped_writes(before: Database, after: Database) -> Bool {
-  before.accepts_writes() and not after.accepts_writes()
-}
-
-pub spec fn began_pause(before: Pair, old_home: Database, new_home: Database) -> Bool {
-  stopped_writes(before.old_home, old_home) or stopped_writes(before.new_home, new_home)
-}
-
-// What `paused_at` has to be, once a home has acted at `now`.
-pub spec fn latest_pause(
-  before: Pair,
-  old_home: Database,
-  new_home: Database,
-  now: Duration,
-) -> Duration {
-  if began_pause(before, old_home, new_home) { now } else { before.paused_at }
-}
-
-pub spec fn handed_over(before: Database, after: Database) -> Bool {
-  before.role is :leading(_) and after.role is not :leading(_)
-}
-
-// True unless the home paused or handed over now, and all that the other has heard from it was sent
-// more than 50ms ago.
-pub spec fn acts_in_touch(
-  before: Database,
-  after: Database,
-  heard: Duration?,
-  now: Duration,
-) -> Bool {
-  not (stopped_writes(before, after) or handed_over(before, after))
-    or (heard is some(sent_at) and now <= sent_at + 50ms)
-}
-
-pub spec fn took_over(before: Database, after: Database) -> Bool {
-  before.role is :following(_) and after.role is :leading(_)
-}
-
-pub spec fn switched_to_other_rows(
-  old_before: Database,
-  new_before: Database,
-  old_home: Database,
-  new_home: Database,
-) -> Bool {
-  (took_over(old_before, old_home) or took_over(new_before, new_home))
-    and not every key: Key { old_home.rows.get(key) == new_home.rows.get(key) }
-}
-
-// The home that serves, or else the one that's handing over.
-pub spec fn owner(old_home: Database, new_home: Database) -> Database {
-  if old_home.role is :leading(_) or new_home.role is :following(_) { old_home } else { new_home }
-}
-
-pub spec fn has_each_edit(
-  database: Database,
-  history: History,
-  accepted: [Edit],
-  had_collision: Bool,
-) -> Bool {
-  initial = history.initial.contents()
-  database.tally().done == accepted.size
-    and (had_collision
-      or (holds(database.rows, after_edits(initial, accepted))
-        and database.tally().refused == refusals(initial, accepted)))
-}
-
-pub spec fn pauses_within_limit(before: Database, after: Database, other: Database) -> Bool {
-  not before.accepts_writes()
-    or after.accepts_writes()
-    or after.position() - other.position() <= before.settings.limits.max_backlog
-}
-
-pub spec fn keeps_announcement(before: Database, after: Database, paused_at: Duration) -> Bool {
-  after.settings == before.settings
-    and (not stopped_writes(before, after)
-      or before.settings.limits.pause_at is not some(announced)
-      or paused_at >= announced)
-}
-
-pub spec fn has_right_deadline(database: Database, paused_at: Duration) -> Bool {
-  if database.role is :leading(leader) and leader.phase is :paused(deadline) {
-    deadline == paused_at + database.settings.limits.max_pause
-  } else {
-    true
-  }
-}
-
-// True if `first` serves, or was the last to. Then it has the whole history, and `second` has all
-// that's no longer in its log. A home only serves in a term that the other has already given up.
-pub spec fn leads(first: Database, second: Database, history: History) -> Bool {
-  first.position() == history.changes.size and match first.role {
-    :leading(leader) => {
-      second.term == first.term
-        and leader.log.confirmed <= second.position() <= first.position()
-        and history.has_run(leader.log.confirmed, leader.log.changes())
-    }
-    :handing_over(_) => {
-      second.role is :following(_)
-        and (second.term == first.term - 1 or second.term == first.term + 1)
-        and second.position() == first.position()
-        and not second.is_copying()
-    }
-    :following(_) => false
-  }
-}
-
-spec fn latest(earlier: Duration?, time: Duration) -> Duration { max(earlier else time, time) }
-
-fn sent_by(output: Output, now: Duration) -> List<Sent> {
-  output.sent.map(envelope => Sent { envelope, at: now })
-}
 
 pub fn Pair.new(take rows: Tables, settings: Settings) -> Pair {
   claim identical(result.history.initial, old rows) and result.history.changes.is_empty()
@@ -291,12 +152,14 @@ pub fn Pair.new(take rows: Tables, settings: Settings) -> Pair {
   }
 }
 
+// `loses_answer` says that a batch or a chunk in answer to this is lost before it's even read.
 pub fn Pair.deliver(edit self, index: Size, now: Duration, loses_answer: Bool = false) {
   require index < @sent.size
 
   claim @paused_at == latest_pause(old self, @old_home, @new_home, now)
 
-  // The customer is never handed over later than their limit after their writes were paused.
+  // Rule 8. The customer is never handed over later than their limit after their writes were
+  // paused.
   claim if handed_over(old @old_home, @old_home) {
     now <= @paused_at + @old_home.settings.limits.max_pause
   }
@@ -305,8 +168,8 @@ pub fn Pair.deliver(edit self, index: Size, now: Duration, loses_answer: Bool = 
     now <= @paused_at + @new_home.settings.limits.max_pause
   }
 
-  // Writes are only paused or handed over if the other home has really received something that was
-  // sent in the last 50ms.
+  // Rule 13. Writes are only paused or handed over if the other home has really received something
+  // that was sent in the last 50ms.
   claim acts_in_touch(old @old_home, @old_home, @new_home_heard, now)
   claim acts_in_touch(old @new_home, @new_home, @old_home_heard, now)
 
@@ -383,6 +246,7 @@ pub fn Pair.ask(edit self, home: Home, term: Term, request: Request, now: Durati
 pub fn Pair.tick(edit self, home: Home, now: Duration) {
   claim @paused_at == latest_pause(old self, @old_home, @new_home, now)
 
+  // Rule 13, as in `deliver`.
   claim acts_in_touch(old @old_home, @old_home, @new_home_heard, now)
   claim acts_in_touch(old @new_home, @new_home, @old_home_heard, now)
 
@@ -401,4 +265,8 @@ pub fn Pair.stray_write(edit self, home: Home, change: Change) {
 
   edit database = if home is :old_home { @old_home } else { @new_home }
   if database.stray_write(change) { @spoiled = proof_only(@spoiled + [change.key]) }
+}
+
+fn sent_by(output: Output, now: Duration) -> List<Sent> {
+  output.sent.map(envelope => Sent { envelope, at: now })
 }

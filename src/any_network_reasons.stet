@@ -25,8 +25,27 @@ spec fn is_honest(envelope: Envelope, sender: Database, receiver: Database) -> B
   }
 }
 
+spec fn has_right_deadline(database: Database, paused_at: Duration) -> Bool {
+  if database.role is :leading(leader) and leader.phase is :paused(deadline) {
+    deadline == paused_at + database.settings.limits.max_pause
+  } else {
+    true
+  }
+}
+
 spec fn is_covered(latest_batch_at: Duration?, heard: Duration?) -> Bool {
   latest_batch_at is not some(sent_at) or (heard is some(latest) and sent_at <= latest)
+}
+
+// A batch carries the time when it was sent, and a report names none later than its sender has
+// heard.
+spec fn has_true_times(sent: Sent, old_home_heard: Duration?, new_home_heard: Duration?) -> Bool {
+  heard = if sent.envelope.to is :old_home { new_home_heard } else { old_home_heard }
+  match sent.envelope.message {
+    :batch(batch) => batch.sent_at == sent.at
+    :progress(progress) => is_covered(progress.latest_batch_at, heard)
+    else => true
+  }
 }
 
 // Neither a follower nor its leader takes the follower to have heard more than it really has.

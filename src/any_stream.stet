@@ -13,7 +13,8 @@ pub type Move {
   pub readonly application: Application,
   pub readonly requests: List<Envelope> = [],  // All that the application has ever sent.
 }
-  // The homes accept the stream in order, and nothing is confirmed before it's accepted.
+  // Rule 5 in NOTES.md. The homes accept the stream in order, and nothing is confirmed before it's
+  // accepted.
   claim @pair.accepted.is_prefix_of(@application.stream.value)
   claim @application.confirmed <= @pair.accepted.size
 
