@@ -186,6 +186,12 @@ pub fn Pair.deliver(edit self, index: Size, now: Duration, loses_answer: Bool = 
     :coordinator | :application => {}
   }
 
+  // Taking the earlier messages by themselves keeps this proof quick.
+  prove every sent in old @sent {
+    (sent.envelope.to is not :new_home or is_honest(sent.envelope, @old_home, @new_home))
+      and (sent.envelope.to is not :old_home or is_honest(sent.envelope, @new_home, @old_home))
+  }
+
   @had_collision = proof_only(
     @had_collision or switched_to_other_rows(old @old_home, old @new_home, @old_home, @new_home)
   )
