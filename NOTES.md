@@ -20,14 +20,8 @@ They hold in any drill, whichever node crashes and whatever message is lost, rep
 15. A stray write is only listed or counted if it changed its row.
 
 ## Other rules
-### Files and edits
-- An insert is refused if its row exists or a row that it links to doesn't, and an update or a delete if its row is missing. A refused edit is counted, and the stream goes on.
-- A delete also deletes every row that links to it, directly or not. An update changes a row's value, and never its links.
-- In a file, a table or a row has to come after those that it links to, and all rows before the first edit. A table may link to itself. A value is all that follows the first `=`, trimmed, so a comment needs a line of its own.
-- A line ends with LF or CR LF. One with a CR that isn't directly followed by LF is a bad line, even if it's a comment or blank, or the CR ends the file. Lines are counted by LFs.
-
 ### The nodes and their faults
-- Nodes act every 10ms, and a message takes 1 to 4ms, or up to 200ms more if it's delayed. On each tick a follower asks for one chunk and one batch of changes, and the application sends up to 500 edits.
+- A message takes 1 to 4ms, or up to 200ms more if it's delayed. On each tick a follower asks for one chunk and one batch of changes, and the application sends up to 500 edits.
 - Each time that a node acts, it saves all that it changed before it sends anything.
 - `--faults light` is 5% of each message fault, and 60 crashes and 60 cuts a minute. `heavy` is 20%, 240 of each, and 60 stray writes a minute.
 - A random crash or cut link lasts 20 to 200ms. A random cut is in one direction, and loses what's sent while it lasts. A message that reaches a crashed node is dropped, and isn't counted as lost. A random crash never hits the application, and skips a node that's down, so a run has somewhat fewer crashes than `--crashes` says.

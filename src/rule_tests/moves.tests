@@ -1,7 +1,7 @@
 // A move and a retreat finish, and keep every row and edit (rules 1 to 3, 5 and 6 in NOTES.md).
-import server/scenarios { run_command }
+import server/scenarios { run_command, write_file }
 import ../helpers { SmallEdit }
-import ../main { with_tool }
+import ../main { output_of, with_tool }
 import ../run_helpers {
   busy_workload, count_of, differences_in, expect_nothing_went_wrong, small_batches, storm,
 }
@@ -56,5 +56,48 @@ test "the bakery moves, and can retreat" with scenarios {
     back = run_command("bakery --rate 20 --retreat-after 100ms --faults heavy")
     expect back.exit_code == 0
     expect back.stdout.ends_with("the old home serves, and both hold the same 7 rows.\n")
+  })
+}
+
+test "the README's first move prints what it shows" with scenarios {
+  with_tool(() => {
+    write_file(
+      "shop.txt",
+      """
+        table customers
+        table orders -> customers
+
+        row customers/1 = Ann
+        row customers/2 = Bo
+        row orders/1 -> customers/1 = open
+        row orders/2 -> customers/2 = open
+
+        update orders/1 = paid
+        insert orders/3 -> customers/1 = open
+        delete customers/2
+        update orders/3 = paid
+
+        """,
+    )
+
+    expect output_of("shop.txt --rate 20") == """
+      Moving 4 rows in 2 tables, during 4 edits.
+
+       7ms  the new home finished copying, and has 4 rows
+      17ms  the new home finished comparing 4 rows
+      22ms  the old home paused writes, with a backlog of 0 changes
+      22ms  the old home handed over, with matching checksums
+      24ms  the new home took over writes
+      34ms  the old home finished comparing 4 rows
+
+      Pauses       2ms (switched)
+      Differences  none
+      Edits        4 applied, 0 refused, longest wait 7ms
+      Faults       0 crashes, 0 cut links, 0 stray writes
+      Messages     87 sent, 2 lost, 1 repeated, 1 delayed
+
+      Done at 165ms: the new home serves, and both hold the same 3 rows.
+
+      """
   })
 }
