@@ -71,6 +71,8 @@ pub fn Run.open_mismatch_count(self) -> Size {
 // How long a crashed node stays down. For good isn't a time, since a long outage can reach any.
 type Downtime = until(Duration) | for_good
 
+fn Downtime.is_over(self, now: Duration) -> Bool { self is :until(end) and now >= end }
+
 type World {
   cluster: Cluster,
   network: Network,
@@ -165,8 +167,10 @@ fn World.is_up(self, node: Node) -> Bool { not @down.has(node) }
 fn World.is_down_for_good(self, node: Node) -> Bool { @down.get(node) == :for_good }
 
 fn World.restart_nodes(edit self) {
+  // This runs every millisecond, so it's worth not looking each node up.
+  if not @down.any((_, downtime) => downtime.is_over(@now)) { return }
   for node in Node.all {
-    if @down.get(node) is some(:until(end)) and @now >= end {
+    if @down.get(node) is some(downtime) and downtime.is_over(@now) {
       @down.swap_remove(node)
       @handle_output(node, @cluster.restart(node))
     }
