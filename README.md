@@ -154,8 +154,8 @@ These are the rules of [NOTES.md](NOTES.md), by the same numbers. What's proved 
    - *Proved:* The home that serves holds what one database would, after making your edits once each and in order, up to at least the last one that was confirmed. No edit leaves a link to a missing row (src/one_database.stet).
    - *Only tested:* Every edit is confirmed in the end.
 6. **Going back**
-   - *Proved:* After the switch, rule 1 holds with the old home as the follower, and it needs no new copy. The leader keeps each change that the follower lacks. When it's asked, it sends the next ones, unless it's told that they would be lost (src/database.stet).
-   - *Only tested:* The simulation only tells it that when its network would lose them. A retreat finishes.
+   - *Proved:* After the switch, rule 1 holds with the old home as the follower, and it needs no new copy. The leader keeps each change that the follower lacks. When it's asked, it sends the next ones, unless it expects them to be lost (src/database.stet).
+   - *Only tested:* It expects that just when the network would lose them. A retreat finishes.
 7. **Idle switches**
    - *Proved:* A switch is never recorded as an ordinary one if its pause began after the last edit, for up to a trillion edits (src/referee.stet).
    - *Only tested:* The referee notes the right time for the start of the pause, and an ordinary switch isn't called idle.

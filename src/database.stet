@@ -153,6 +153,7 @@ pub fn Database.tick(edit self, now: Duration) -> Output {
   output
 }
 
+// The default for a caller of `receive` that has no network to ask.
 pub fn never_lost() -> Bool { false }
 
 // A leader answers the other home with a batch or a chunk. Those can be large, and are asked for at
@@ -173,7 +174,7 @@ pub fn Database.receive(
   claim only_leader_answers(self, envelope, result.sent)
   claim answers_with_what_is_next(old self, self, envelope, result.sent, now)
   claim if is_owed_answer(old self, self, envelope) {
-    result.sent.size == if is_answer_lost() { 0 } else { 1 }
+    result.sent.size == if is_worth_reading returned false { 0 } else { 1 }
   }
 
   // Edits (rules 2 and 5).
@@ -223,14 +224,14 @@ fn Database.lead(
     }
     :leave => leader.start_leaving()
     :cancel => leader.cancel(edit output.events)
-    :chunk_request(request) => if not is_answer_lost() {
+    :chunk_request(request) => if is_worth_reading(is_answer_lost) {
       chunk = Chunk.read(@rows, leader.log.end, request.after, @settings.chunk_size)
       @tell_peer(edit output, :chunk(chunk))
     }
     :progress(progress) => {
       checksum = @rows.checksum
       match leader.hear_progress(progress, checksum, @settings.limits, now, edit output.events) {
-        :keep_leading => if not is_answer_lost() {
+        :keep_leading => if is_worth_reading(is_answer_lost) {
           batch = leader.log.next_batch(@settings.replay_size, checksum, now)
           @tell_peer(edit output, :batch(batch))
         }
@@ -243,6 +244,9 @@ fn Database.lead(
     else => {}
   }
 }
+
+// This has a name so that a claim can ask what it returned, which it can't of a closure.
+fn is_worth_reading(is_answer_lost: fn() -> Bool) -> Bool { not is_answer_lost() }
 
 fn Database.follow(edit self, message: Message, edit output: Output) {
   :following(follower) = edit @role else return
